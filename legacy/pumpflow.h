@@ -1,0 +1,37 @@
+/* PUMPFLOW: finds where the pumps' curve meets the resistance of their pipes.
+ *
+ * Flows are in m3/h and heads are in meters. It keeps no state between calls.
+ */
+#ifndef PUMPFLOW_H
+#define PUMPFLOW_H
+
+#include <stddef.h>
+
+enum pf_arrangement { PF_SINGLE, PF_PARALLEL, PF_SERIES };
+
+struct pf_point {
+  double flow, head;
+};
+
+/* A curve has two points or more. It starts at zero flow, and its head never rises. */
+struct pf_pump {
+  const struct pf_point *curve;
+  size_t points;
+};
+
+/* The pipes need lift + loss * (flow / at_flow)^2 of head. There's at least one pump. */
+struct pf_job {
+  enum pf_arrangement arrangement;
+  const struct pf_pump *pumps;
+  size_t pump_count;
+  double lift, loss, at_flow;
+};
+
+struct pf_result {
+  int solved; /* 0 if it ran out of steps, and then flow means nothing. */
+  double flow;
+};
+
+struct pf_result pf_solve(const struct pf_job *job);
+
+#endif

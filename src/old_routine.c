@@ -1,0 +1,54 @@
+// Answers the port in old_routine.stet, by handing the job to legacy/pumpflow.c.
+// files: legacy
+// cc: -Ilegacy -ffp-contract=off legacy/pumpflow.c -lm
+#include <math.h>
+#include <stdlib.h>
+#include "pumpflow.h"
+#include "stet.h"
+
+// A Decimal crosses as a count of its last place. These follow the types in jobs.stet.
+#define FLOW_UNITS 1e3
+#define HEAD_UNITS 1e6
+
+static enum pf_arrangement convert_arrangement(Arrangement arrangement) {
+  switch (arrangement) {
+    case Arrangement_single: return PF_SINGLE;
+    case Arrangement_parallel: return PF_PARALLEL;
+    case Arrangement_series: return PF_SERIES;
+  }
+  abort();
+}
+
+static struct pf_pump convert_pump(Pump pump) {
+  struct pf_point *curve = stet_allocate(pump.curve.size * sizeof *curve);
+  for (size_t i = 0; i < pump.curve.size; i++) {
+    Point point = pump.curve.data[i];
+    curve[i] = (struct pf_point){point.flow.units / FLOW_UNITS, point.head.units / HEAD_UNITS};
+  }
+  return (struct pf_pump){.curve = curve, .points = pump.curve.size};
+}
+
+static struct pf_job convert_job(Job job) {
+  struct pf_pump *pumps = stet_allocate(job.pumps.size * sizeof *pumps);
+  for (size_t i = 0; i < job.pumps.size; i++) pumps[i] = convert_pump(job.pumps.data[i]);
+  return (struct pf_job){
+    .arrangement = convert_arrangement(job.arrangement),
+    .pumps = pumps,
+    .pump_count = job.pumps.size,
+    .lift = job.pipes.lift.units / HEAD_UNITS,
+    .loss = job.pipes.loss.units / HEAD_UNITS,
+    .at_flow = job.pipes.at_flow.units / FLOW_UNITS,
+  };
+}
+
+// A line that's carried far past the end of a curve can give a flow that no Decimal holds.
+static CubicMetersPerHourOrNone convert_flow(struct pf_result result) {
+  double units = result.flow * FLOW_UNITS;
+  if (!result.solved || fabs(units) >= 0x1p63) return (CubicMetersPerHourOrNone){.is_some = false};
+  return (CubicMetersPerHourOrNone){.is_some = true, .value = {llround(units)}};
+}
+
+static CubicMetersPerHourOrNone old_routine_run(Job job) {
+  struct pf_job converted = convert_job(job);
+  return convert_flow(pf_solve(&converted));
+}
