@@ -9,6 +9,17 @@
 
 enum pf_arrangement { PF_SINGLE, PF_PARALLEL, PF_SERIES };
 
+/* Each exception is one bit, so that a set of them fits in an unsigned. */
+enum pf_exception {
+  PF_DEAD_HEAD = 1 << 0,
+  PF_SMALL_PUMP = 1 << 1,
+  PF_LAST_STEP = 1 << 2,
+  PF_CHECK_VALVE = 1 << 3,
+  PF_FLAT_CURVE = 1 << 4,
+  PF_TWIN_PUMPS = 1 << 5,
+  PF_END_OF_CURVE = 1 << 6
+};
+
 struct pf_point {
   double flow, head;
 };
@@ -30,8 +41,9 @@ struct pf_job {
 struct pf_result {
   int solved; /* 0 if it ran out of steps, and then flow means nothing. */
   double flow;
+  unsigned fired; /* The exceptions that were applied. */
 };
 
-struct pf_result pf_solve(const struct pf_job *job);
+struct pf_result pf_solve(const struct pf_job *job, unsigned switched_off);
 
 #endif

@@ -10,6 +10,16 @@
 #define FLOW_UNITS 1e3
 #define HEAD_UNITS 1e6
 
+static const enum pf_exception exception_bits[] = {
+  [Exception_dead_head] = PF_DEAD_HEAD,
+  [Exception_small_pump] = PF_SMALL_PUMP,
+  [Exception_last_step] = PF_LAST_STEP,
+  [Exception_check_valve] = PF_CHECK_VALVE,
+  [Exception_flat_curve] = PF_FLAT_CURVE,
+  [Exception_twin_pumps] = PF_TWIN_PUMPS,
+  [Exception_end_of_curve] = PF_END_OF_CURVE,
+};
+
 static enum pf_arrangement convert_arrangement(Arrangement arrangement) {
   switch (arrangement) {
     case Arrangement_single: return PF_SINGLE;
@@ -48,7 +58,16 @@ static CubicMetersPerHourOrNone convert_flow(struct pf_result result) {
   return (CubicMetersPerHourOrNone){.is_some = true, .value = {llround(units)}};
 }
 
-static CubicMetersPerHourOrNone old_routine_run(Job job) {
+static Run old_routine_run(Job job, ExceptionList switched_off) {
+  unsigned off_bits = 0;
+  for (size_t i = 0; i < switched_off.size; i++) off_bits |= exception_bits[switched_off.data[i]];
+
   struct pf_job converted = convert_job(job);
-  return convert_flow(pf_solve(&converted));
+  struct pf_result result = pf_solve(&converted, off_bits);
+
+  Run run = {.flow = convert_flow(result)};
+  for (size_t i = 0; i < sizeof exception_bits / sizeof *exception_bits; i++) {
+    if (result.fired & exception_bits[i]) stet_push(&run.fired, (Exception)i);
+  }
+  return run;
 }
