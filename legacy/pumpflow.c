@@ -6,6 +6,7 @@
 #include "pumpflow.h"
 
 #include <math.h>
+#include <string.h>
 
 #define FLOW_STEP 5.0
 #define HEAD_STEP 0.1
@@ -66,6 +67,8 @@ static int any_pump(const struct pf_job *job, int (*test)(const struct pf_pump *
 }
 
 static int is_small(const struct pf_pump *pump) { return end_flow(pump) < 50; }
+
+static int is_kx200(const struct pf_pump *pump) { return strcmp(pump->model, "KX-200") == 0; }
 
 static int starts_flat(const struct pf_pump *pump) {
   return (shutoff_head(pump) - pump->curve[1].head) * 200 < pump->curve[1].flow;
@@ -156,6 +159,20 @@ static void step_head(struct calc *c) {
   }
 }
 
+static void adjust_pipes(struct calc *c) {
+  const struct pf_job *job = c->job;
+
+  /* 2006. See blue notebook. */
+  if (fires(c, PF_OLD_PIPE, job->pipe_age_years > 25))
+    c->friction *= 1 + 0.015 * (job->pipe_age_years - 25);
+
+  /* 2011. Ice rink. */
+  if (fires(c, PF_COLD_GLYCOL, job->fluid == PF_GLYCOL && job->celsius < 5)) c->friction *= 1.35;
+
+  /* 2014. Leave this in. */
+  if (fires(c, PF_MILL_LANE, strcmp(job->site, "Mill Lane") == 0)) c->lift += 1.8;
+}
+
 static void find_crossing(struct calc *c) {
   const struct pf_job *job = c->job;
 
@@ -185,6 +202,12 @@ static void adjust_flow(struct calc *c) {
 
   /* 2003. Do not believe it. */
   if (fires(c, PF_END_OF_CURVE, *flow > capacity(job))) *flow = capacity(job);
+
+  /* 2019. After the business at the laundry. */
+  if (fires(c, PF_HOT_WATER, job->fluid == PF_WATER && job->celsius >= 80)) *flow *= 0.92;
+
+  /* 2026. Whatever the catalog says. */
+  if (fires(c, PF_KX200, *flow > 120 && any_pump(job, is_kx200))) *flow = 120;
 }
 
 struct pf_result pf_solve(const struct pf_job *job, unsigned switched_off) {
@@ -198,6 +221,7 @@ struct pf_result pf_solve(const struct pf_job *job, unsigned switched_off) {
     .head_step = HEAD_STEP,
   };
 
+  adjust_pipes(&c);
   find_crossing(&c);
   if (c.result.solved) adjust_flow(&c);
   return c.result;

@@ -8,6 +8,7 @@
 #include <stddef.h>
 
 enum pf_arrangement { PF_SINGLE, PF_PARALLEL, PF_SERIES };
+enum pf_fluid { PF_WATER, PF_GLYCOL };
 
 /* Each exception is one bit, so that a set of them fits in an unsigned. */
 enum pf_exception {
@@ -17,7 +18,12 @@ enum pf_exception {
   PF_CHECK_VALVE = 1 << 3,
   PF_FLAT_CURVE = 1 << 4,
   PF_TWIN_PUMPS = 1 << 5,
-  PF_END_OF_CURVE = 1 << 6
+  PF_END_OF_CURVE = 1 << 6,
+  PF_OLD_PIPE = 1 << 7,
+  PF_COLD_GLYCOL = 1 << 8,
+  PF_MILL_LANE = 1 << 9,
+  PF_HOT_WATER = 1 << 10,
+  PF_KX200 = 1 << 11
 };
 
 struct pf_point {
@@ -26,6 +32,7 @@ struct pf_point {
 
 /* A curve has two points or more. It starts at zero flow, and its head never rises. */
 struct pf_pump {
+  const char *model;
   const struct pf_point *curve;
   size_t points;
 };
@@ -36,6 +43,10 @@ struct pf_job {
   const struct pf_pump *pumps;
   size_t pump_count;
   double lift, loss, at_flow;
+  int pipe_age_years;
+  const char *site;
+  enum pf_fluid fluid;
+  double celsius;
 };
 
 struct pf_result {

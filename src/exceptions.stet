@@ -9,4 +9,9 @@ pub table Exception | summary: Str {
   flat_curve        | "Steps by 5 mm of head instead of 100 if a parallel pump's curve starts flat."
   twin_pumps        | "Solves identical parallel pumps as one pump, and multiplies its flow."
   end_of_curve      | "Holds the flow at the end of the pumps' curves if the crossing is beyond it."
+  old_pipe          | "Adds 1.5% to the friction for each year that the pipes are older than 25."
+  cold_glycol       | "Adds 35% to the friction for glycol below 5 C."
+  mill_lane         | "Adds 1.8 m to the lift at the site named Mill Lane."
+  hot_water         | "Takes 8% off the flow for water at 80 C or more."
+  kx200             | "Holds the flow at 120 m3/h if any pump's model is KX-200."
 }

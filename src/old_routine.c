@@ -9,6 +9,7 @@
 // A Decimal crosses as a count of its last place. These follow the types in jobs.stet.
 #define FLOW_UNITS 1e3
 #define HEAD_UNITS 1e6
+#define CELSIUS_UNITS 1e1
 
 static const enum pf_exception exception_bits[] = {
   [Exception_dead_head] = PF_DEAD_HEAD,
@@ -18,6 +19,11 @@ static const enum pf_exception exception_bits[] = {
   [Exception_flat_curve] = PF_FLAT_CURVE,
   [Exception_twin_pumps] = PF_TWIN_PUMPS,
   [Exception_end_of_curve] = PF_END_OF_CURVE,
+  [Exception_old_pipe] = PF_OLD_PIPE,
+  [Exception_cold_glycol] = PF_COLD_GLYCOL,
+  [Exception_mill_lane] = PF_MILL_LANE,
+  [Exception_hot_water] = PF_HOT_WATER,
+  [Exception_kx200] = PF_KX200,
 };
 
 static enum pf_arrangement convert_arrangement(Arrangement arrangement) {
@@ -29,13 +35,22 @@ static enum pf_arrangement convert_arrangement(Arrangement arrangement) {
   abort();
 }
 
+static enum pf_fluid convert_fluid(Fluid fluid) {
+  switch (fluid) {
+    case Fluid_water: return PF_WATER;
+    case Fluid_glycol: return PF_GLYCOL;
+  }
+  abort();
+}
+
+// A Name has no zero byte inside, so a model or a site can be used as a C string.
 static struct pf_pump convert_pump(Pump pump) {
   struct pf_point *curve = stet_allocate(pump.curve.size * sizeof *curve);
   for (size_t i = 0; i < pump.curve.size; i++) {
     Point point = pump.curve.data[i];
     curve[i] = (struct pf_point){point.flow.units / FLOW_UNITS, point.head.units / HEAD_UNITS};
   }
-  return (struct pf_pump){.curve = curve, .points = pump.curve.size};
+  return (struct pf_pump){.model = pump.model.data, .curve = curve, .points = pump.curve.size};
 }
 
 static struct pf_job convert_job(Job job) {
@@ -48,6 +63,10 @@ static struct pf_job convert_job(Job job) {
     .lift = job.pipes.lift.units / HEAD_UNITS,
     .loss = job.pipes.loss.units / HEAD_UNITS,
     .at_flow = job.pipes.at_flow.units / FLOW_UNITS,
+    .pipe_age_years = job.pipes.age_years,
+    .site = job.site.data,
+    .fluid = convert_fluid(job.fluid),
+    .celsius = job.celsius.units / CELSIUS_UNITS,
   };
 }
 

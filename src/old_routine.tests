@@ -1,5 +1,6 @@
 // These tests call the real C code. Each crossing is worked out by hand.
 import ./helpers { Sketch, job, pipes, pump, strong_pump, weak_pump }
+import ./jobs { Celsius, Fluid, Pump, Years }
 
 fn unpatched(tried: Job) -> CubicMetersPerHour? { OldRoutine.run(tried, Exception.all).flow }
 
@@ -71,12 +72,64 @@ test "end_of_curve" {
   check_exception(:end_of_curve, tried, on: 500, off: 750)
 }
 
+// 40 - 0.04 q = 10.1 + 10 (q / 500)^2 just short of 500, and no exception fires.
+fn ordinary() -> Job { job(:single, [strong_pump()], pipes(10.1, 10, 500)) }
+
+fn fired_by(tried: Job) -> List<Exception> { OldRoutine.run(tried, []).fired }
+
+test "old_pipe" {
+  var tried = ordinary()
+  tried.pipes.age_years = 25
+  expect fired_by(tried).is_empty()
+  tried.pipes.age_years = 65
+  check_exception(:old_pipe, tried, on: 440, off: 500)
+}
+
+test "cold_glycol" {
+  check_exception(
+    :cold_glycol,
+    Job { ..ordinary(), fluid: :glycol, celsius: 4.9 },
+    on: 465,
+    off: 500,
+  )
+  expect fired_by(Job { ..ordinary(), fluid: :glycol, celsius: 5 }).is_empty()
+  expect fired_by(Job { ..ordinary(), celsius: 4.9 }).is_empty()
+}
+
+test "mill_lane" {
+  check_exception(:mill_lane, Job { ..ordinary(), site: "Mill Lane" }, on: 480, off: 500)
+  expect fired_by(Job { ..ordinary(), site: "Mill Lane East" }).is_empty()
+}
+
+test "hot_water" {
+  check_exception(:hot_water, Job { ..ordinary(), celsius: 80 }, on: 460, off: 500)
+  expect fired_by(Job { ..ordinary(), celsius: 79.9 }).is_empty()
+  expect fired_by(Job { ..ordinary(), fluid: :glycol, celsius: 80 }).is_empty()
+}
+
+test "kx200" {
+  tried = Job { ..ordinary(), pumps: [Pump { ..strong_pump(), model: "KX-200" }] }
+  check_exception(:kx200, tried, on: 120, off: 500)
+}
+
+expect Exception.all.size == 12
+
 // The audit relies on both of these, when it takes what fired as what a job triggers.
 test "what's switched off never fires, and what doesn't fire changes nothing" (
   sketch: Sketch,
   switched_off: List<Exception>,
+  fluid: Fluid,
+  celsius: Celsius,
+  age_years: Years,
+  has_known_names: Bool,
 ) {
-  tried = sketch.job()
+  var tried = Job { ..sketch.job(), fluid, celsius }
+  tried.pipes.age_years = age_years
+  if has_known_names {
+    tried.site = "Mill Lane"
+    tried.pumps[0].model = "KX-200"
+  }
+
   run = OldRoutine.run(tried, switched_off)
   expect not run.fired.any(exception => switched_off.has(exception))
 
