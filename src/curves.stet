@@ -38,6 +38,14 @@ pub proof fn less_is_easier(curve: Curve, flow: Int, head: Int, less_flow: Int, 
   prove is_under_line(curve[at - 1], curve[at], less_flow, less_head)
 }
 
+pub proof fn shutoff_is_highest(curve: Curve) {
+  claim every flow: Int, head: Int {
+    if can_produce(curve, flow, head) { head <= curve[0].head.units }
+  }
+
+  keeps_falling(curve)
+}
+
 // The index of the first point, after the one at zero, that's at this flow or beyond it.
 spec fn stretch_of(curve: [Point], flow: Int) -> Int {
   1 + (curve[1..].find_where(point => point.flow.units >= flow) else 0)
@@ -68,6 +76,7 @@ pub fn head_at(curve: Curve, flow: Flow) -> Head {
 // Returns the most flow that the pump gives against this head, as far as its curve goes. If it
 // can't make that head at all, its check valve stays shut, and it gives none.
 pub fn flow_against(curve: Curve, head: Micrometers) -> Flow {
+  claim result <= last_point(curve).flow
   claim result == 0 or can_produce(curve, result.units, head)
   claim every flow: Int {
     if flow > result.units { not can_produce(curve, flow, head) }
