@@ -1,0 +1,31 @@
+// The text that each command prints.
+import unicode
+import ./jobs { CubicMetersPerHour, Job, Meters }
+import ./solver
+
+// Lines up the columns, and indents the rows under their heading.
+fn indented_table(rows: [List<Text>], alignments: [unicode.Align]) -> Text {
+  unicode.format_table(rows, alignments).lines().map(line => "  {line}\n").join("")
+}
+
+fn show_head(head: Meters) -> Text { F64(head).to_fixed(2) }
+
+// Shows where a job's curves cross, and what each pump does there.
+pub fn solution(job: Job) -> Text {
+  crossing = solver.solve(job)
+    else return "{job.name}: no answer, since a pump would run past the end of its curve\n"
+
+  var rows = List<List<Text>>()
+  for i, duty in crossing.duties {
+    rows.push([
+      "pump {i + 1}",
+      job.pumps[i].model,
+      "{duty.flow} m3/h",
+      "{show_head(duty.head)} m",
+      if duty.flow == 0 { "no flow" } else { "" },
+    ])
+  }
+
+  "{job.name}: {crossing.flow} m3/h at {show_head(crossing.head)} m\n"
+    + indented_table(rows, [:left, :left, :right, :right])
+}
