@@ -15,3 +15,6 @@ pub table Exception | summary: Str {
   hot_water         | "Takes 8% off the flow for water at 80 C or more."
   kx200             | "Holds the flow at 120 m3/h if any pump's model is KX-200."
 }
+
+// The name as it's written on the command line, such as dead-head.
+pub fn Exception.label(self) -> Text { @name.replace("_", "-") }

@@ -2,14 +2,23 @@
 import cli
 import io
 import system
+import ./exceptions { Exception }
 import ./jobs { Job }
 import ./report
+import ./trials { Trial }
 
 // Finds which of the old pump routine's exceptions still carry knowledge worth keeping.
 type Command =
-  | solve(jobs: cli.File)  // find each job's flow with the new solver
+  | solve(jobs: cli.File)           // find each job's flow with the new solver
+  | replay(jobs: cli.File, Replay)  // run each job through the old routine too
+  | exceptions                      // list the old routine's exceptions
+
+data Replay {
+  off: List<Exception>,  // switch off this exception
+}
 
 Command is cli.Cli
+Replay is cli.Cli { off as "--off NAME" }
 
 // The ways that a run can fail. Each one holds the message for the user.
 type Failure = bad_input(Text) | write_failed(Text)
@@ -22,6 +31,8 @@ fn read_jobs(file: cli.File) -> List<Job> {
 fn run(command: Command) {
   output = match command {
     :solve(file) => read_jobs(file).map(job => report.solution(job)).join("")
+    :replay(file, replay) => report.replay(read_jobs(file).map(job => Trial.of(job, replay.off)))
+    :exceptions => report.exception_list()
   }
 
   io.with_stdout(add => add(output)) catch e {

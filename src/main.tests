@@ -46,6 +46,45 @@ test "solve shows what each pump does" with scenarios {
   )
 }
 
+test "replay shows both solvers' answers, and what fired" with scenarios {
+  with_tool(
+    () => expect_output(
+      "replay jobs",
+      """
+        job         saved       old      new  fired
+        Pair      375.000   375.000  373.750  check-valve
+        Laundry         -   460.000  497.500  hot-water
+        Downhill        -  1000.000        -  end-of-curve
+        """,
+    )
+  )
+}
+
+test "replay switches off just the exceptions that are named" with scenarios {
+  with_tool(() => {
+    expect_output(
+      "replay jobs --off check-valve --off end-of-curve",
+      """
+        job         saved       old      new  fired
+        Pair      375.000   250.000  373.750
+        Laundry         -   460.000  497.500  hot-water
+        Downhill        -  1105.000        -
+        """,
+    )
+    expect run_command("replay jobs --off hot-wter").exit_code == 2
+  })
+}
+
+test "every exception that's listed can be switched off by that name" with scenarios {
+  with_tool(() => {
+    lines = run_command("exceptions").stdout.lines().map(line => Text(line.cut(' ').0))
+    expect lines.size == 12
+    for name in lines {
+      expect run_command("replay none --off {name}").exit_code == 0
+    }
+  })
+}
+
 test "a file that's missing or wrong is refused, with where and why" with scenarios {
   with_tool(() => {
     expect run_command("solve x")
