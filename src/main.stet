@@ -2,6 +2,7 @@
 import cli
 import io
 import system
+import ./audit { Audit, Tolerance }
 import ./exceptions { Exception }
 import ./jobs { Job }
 import ./report
@@ -9,16 +10,22 @@ import ./trials { Trial }
 
 // Finds which of the old pump routine's exceptions still carry knowledge worth keeping.
 type Command =
-  | solve(jobs: cli.File)           // find each job's flow with the new solver
-  | replay(jobs: cli.File, Replay)  // run each job through the old routine too
-  | exceptions                      // list the old routine's exceptions
+  | audit(jobs: cli.File, AuditOptions)    // sort the exceptions by replaying the saved jobs
+  | solve(jobs: cli.File)                  // find each job's flow with the new solver
+  | replay(jobs: cli.File, ReplayOptions)  // run each job through the old routine too
+  | exceptions                             // list the old routine's exceptions
 
-data Replay {
+data AuditOptions {
+  tolerance: Tolerance = 2,  // how far the new flow may be from the old
+}
+
+data ReplayOptions {
   off: List<Exception>,  // switch off this exception
 }
 
 Command is cli.Cli
-Replay is cli.Cli { off as "--off NAME" }
+AuditOptions is cli.Cli { tolerance as "--tolerance PERCENT" }
+ReplayOptions is cli.Cli { off as "--off NAME" }
 
 // The ways that a run can fail. Each one holds the message for the user.
 type Failure = bad_input(Text) | write_failed(Text)
@@ -30,8 +37,9 @@ fn read_jobs(file: cli.File) -> List<Job> {
 
 fn run(command: Command) {
   output = match command {
+    :audit(file, options) => report.audit_report(Audit.of(read_jobs(file), options.tolerance))
     :solve(file) => read_jobs(file).map(job => report.solution(job)).join("")
-    :replay(file, replay) => report.replay(read_jobs(file).map(job => Trial.of(job, replay.off)))
+    :replay(file, options) => report.replay(read_jobs(file).map(job => Trial.of(job, options.off)))
     :exceptions => report.exception_list()
   }
 

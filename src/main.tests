@@ -30,6 +30,62 @@ fn expect_output(arguments: Str, lines: Str) {
   expect run_command(arguments) == CommandResult { stdout: "{lines}\n" }
 }
 
+test "audit sorts all twelve exceptions, and shows the jobs behind each" with scenarios {
+  with_tool(
+    () => expect_output(
+      "audit jobs",
+      """
+        Replayed 3 saved jobs, with a tolerance of 2%. Flows are in m3/h.
+
+        == Unused (9) ==
+
+        dead-head: Answers zero if the lift is at least the pumps' head at zero flow.
+
+        small-pump: Steps by 0.1 m3/h instead of 5 if a pump's curve ends below 50 m3/h.
+
+        last-step: Interpolates within the last step of flow if it took fewer than 50 steps.
+
+        flat-curve: Steps by 5 mm of head instead of 100 if a parallel pump's curve starts flat.
+
+        twin-pumps: Solves identical parallel pumps as one pump, and multiplies its flow.
+
+        old-pipe: Adds 1.5% to the friction for each year that the pipes are older than 25.
+
+        cold-glycol: Adds 35% to the friction for glycol below 5 C.
+
+        mill-lane: Adds 1.8 m to the lift at the site named Mill Lane.
+
+        kx200: Holds the flow at 120 m3/h if any pump's model is KX-200.
+
+        == Made unnecessary (1) ==
+
+        check-valve: Stops a parallel pump from running backward when the others overpower it.
+          job     saved      old  without it      new     gap
+          Pair  375.000  375.000     250.000  373.750  -0.34%  matches
+
+        == Still needing his explanation (2) ==
+
+        end-of-curve: Holds the flow at the end of the pumps' curves if the crossing is beyond it.
+          job       saved       old  without it  new  gap
+          Downhill      -  1000.000    1105.000    -    -  past the end of a curve
+
+        hot-water: Takes 8% off the flow for water at 80 C or more.
+          job      saved      old  without it      new     gap
+          Laundry      -  460.000     500.000  497.500  +8.16%  differs because of it
+        """,
+    )
+  )
+}
+
+test "audit goes by the tolerance that's stated" with scenarios {
+  with_tool(() => {
+    expect run_command("audit jobs --tolerance 0.33").stdout.contains("Made unnecessary (0)")
+    expect run_command("audit jobs --tolerance 0.34").stdout.contains("Made unnecessary (1)")
+    expect run_command("audit jobs --tolerance 100").stdout.contains("Made unnecessary (2)")
+    expect run_command("audit jobs --tolerance {each("-1", "101", "nan")}").exit_code == 2
+  })
+}
+
 test "solve shows what each pump does" with scenarios {
   with_tool(
     () => expect_output(

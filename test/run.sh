@@ -21,6 +21,19 @@ expect_text() {
 
 cp "$(dirname "$0")/../examples/jobs.json" .
 
+# Prints the names of the exceptions in one group of the report in out.
+group() {
+  sed -n "/^== $1 /,/^== /p" out | sed -n 's/^\([a-z0-9-]*\): .*/\1/p' | paste -s -d ' ' -
+}
+
+expect_exit 0 "$PROGRAM" audit jobs.json
+test "$(group Unused)" = 'cold-glycol kx200'
+test "$(group Made)" = 'dead-head small-pump check-valve flat-curve twin-pumps'
+test "$(group Still)" = 'last-step end-of-curve old-pipe mill-lane hot-water'
+
+expect_exit 0 "$PROGRAM" replay jobs.json --off mill-lane
+grep -q '^Mill Lane lift  *-  295.000  291.843$' out
+
 expect_exit 0 "$PROGRAM" solve jobs.json
 expect_text out 'Hilltop tank: 0.000 m3/h at 34.00 m'
 

@@ -1,0 +1,45 @@
+import ./helpers { job, pipes, strong_pump }
+import ./jobs { Flow }
+import ./old_routine { Run }
+
+fn ordinary() -> Job { job(:single, [strong_pump()], pipes(10.1, 10, 500)) }
+
+fn trial(old_flow: CubicMetersPerHour?, new_flow: Flow?) -> Trial {
+  Trial { job: ordinary(), old_run: Run { flow: old_flow, fired: [:last_step] }, new_flow }
+}
+
+test "a gap is never rounded into the tolerance" {
+  expect show_gap(trial(100, 102)) == "+2.00%"
+  expect show_gap(trial(100, 102.001)) == "+2.01%" and show_gap(trial(100, 97.999)) == "-2.01%"
+  expect show_gap(trial(0.001, 10_000_000)) == "+999999999900.00%"
+}
+
+test "there's no gap from nothing" {
+  expect show_gap(trial(0, 0)) == "0.00%" and show_gap(trial(0, 1)) == "-"
+  expect show_gap(trial(none, 1)) == "-" and show_gap(trial(1, none)) == "-"
+}
+
+test "a remark says why a job didn't match" {
+  expect remark(trial(none, 100), :last_step, 100, 2) == "the old routine gave up"
+  expect remark(trial(90, 100), :last_step, 100, 2) == "differs because of it"
+  expect remark(trial(90, 100), :last_step, 95, 2) == "differs without it too"
+
+  var shared = trial(90, 100)
+  shared.old_run.fired.push(:hot_water)
+  expect remark(shared, :last_step, 95, 2) == "differs without it too (see hot-water)"
+
+  var filed = trial(100, 100)
+  filed.job.saved_flow = 90
+  expect remark(filed, :last_step, 100, 2) == "differs from the saved flow"
+}
+
+test "a job that differs with no exception to blame is still shown" {
+  expect other_differences(Audit.of([ordinary()], 2)) == ""
+  expect other_differences(Audit.of([ordinary()], 0.1)).lines().last()
+    == "test      -  500.000  498.749"
+}
+
+test "any job that's accepted can be audited and solved" (tried: Job, tolerance: Tolerance) {
+  expect audit_report(Audit.of([tried], tolerance)).starts_with("Replayed 1 saved job,")
+  expect solution(tried).starts_with(tried.name)
+}
