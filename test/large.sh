@@ -1,0 +1,42 @@
+#!/bin/sh
+# Runs the built program, $PROGRAM, on thirty years of jobs, and on one enormous station.
+set -e
+
+# The jobs are single, parallel and series by turns.
+awk 'function pump(head, flow) {
+  return sprintf("{\"curve\": [{\"flow\": 0, \"head\": %d}, {\"flow\": %d, \"head\": %d}, " \
+    "{\"flow\": %d, \"head\": 0}]}", head, flow, head - 3, 2 * flow)
+}
+BEGIN {
+  split("single parallel series", arrangements)
+  print "["
+  for (i = 0; i < 30000; i++) {
+    pumps = pump(20 + i % 31, 10 + i % 701)
+    if (i % 3) pumps = pumps ", " pump(20 + i % 37, 10 + i % 709)
+    printf "%s{\"name\": \"job %d\", \"arrangement\": \"%s\", \"celsius\": %d, \"pumps\": [%s], " \
+      "\"pipes\": {\"lift\": %d, \"loss\": %d, \"at_flow\": 300, \"age_years\": %d}}\n", \
+      i ? "," : "", i, arrangements[i % 3 + 1], i % 83, pumps, i % 41, i % 23, i % 29
+  }
+  print "]"
+}' > many.json
+
+"$PROGRAM" audit many.json > out
+grep -q '^Replayed 30,000 saved jobs' out
+test "$(grep -c '^[a-z0-9-]*: ' out)" = 12
+test "$("$PROGRAM" solve many.json | grep -c '^job ')" = 30000
+
+# A thousand pumps with a thousand points each, which add up to the largest flow that's allowed.
+# Each falls in a straight line from 10,000 m to nothing, so half their flow is at half the head.
+awk 'BEGIN {
+  printf "[{\"name\": \"huge\", \"arrangement\": \"parallel\", \"pumps\": ["
+  for (i = 0; i < 1000; i++) {
+    printf "%s{\"curve\": [{\"flow\": 0, \"head\": 10000}", i ? "," : ""
+    for (p = 1; p <= 1000; p++) printf ",{\"flow\": %d, \"head\": %d}", 10 * p, 10000 - 10 * p
+    print "]}"
+  }
+  print "], \"pipes\": {\"lift\": 0, \"loss\": 5000, \"at_flow\": 5000000}}]"
+}' > huge.json
+
+"$PROGRAM" solve huge.json > out
+test "$(head -n 1 out)" = 'huge: 5000000.000 m3/h at 5000.00 m'
+"$PROGRAM" replay huge.json | grep -q '^huge  *-  5000000.000  5000000.000  twin-pumps$'
