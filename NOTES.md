@@ -12,3 +12,15 @@
 4. An exception is called unused only if no saved job triggers it.
 5. The new solver's answer is where the pumps' curve meets the pipes' curve. If they don't meet, it says so, and that never counts as a match.
 6. An exception that's switched off never fires.
+
+## Other rules
+- A job triggers an exception if the old routine applies it when all twelve are switched on, even if it hardly changes the flow. The check valve counts only if it's still shut at the last step.
+- A job that doesn't match keeps every exception that it triggers, even one that isn't the cause. The report then points to the others that fired.
+- A gap that's exactly the tolerance matches. Only zero matches zero. A job that the old routine gives up on, after 100,000 steps, doesn't match.
+- The audit also lists any job that triggers nothing and still doesn't match.
+- The new solver never extends a curve past its last point. If any pump would run beyond it, the job has no answer.
+- A parallel pump that's overpowered gives no flow, as if it had a check valve. A series pump works against only its own share of the head.
+- New flows are rounded down to 0.001 m3/h. Where the two curves run level together, the answer is the greatest such flow. Parallel pumps on level stretches share the flow in proportion to those stretches' widths.
+- Sites and models are compared exactly as they're spelled.
+- One bad job refuses the whole file, since leaving it out could make an exception look unused or unnecessary. A job is bad if it has an unknown field, a name with control characters, or a curve with a hump, which could cross the pipes' curve twice.
+- Flows have up to 3 decimal places and go up to 10,000,000 m3/h, which also limits the total for parallel pumps. Heads have up to 6 places and go up to 10,000 m, and a lift may be as far below zero. Temperatures have 1 place, from -273 to 1000 C, and ages are whole years up to 1000. The tolerance has up to 2 places, from 0 to 100.
