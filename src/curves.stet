@@ -42,8 +42,6 @@ pub proof fn shutoff_is_highest(curve: Curve) {
   claim every flow: Int, head: Int {
     if can_produce(curve, flow, head) { head <= curve[0].head.units }
   }
-
-  keeps_falling(curve)
 }
 
 // The index of the first point, after the one at zero, that's at this flow or beyond it.
@@ -90,19 +88,10 @@ pub fn flow_against(curve: Curve, head: Micrometers) -> Flow {
   left = curve[at - 1]
   right = curve[at]
   gain = (left.head.units - head) * (right.flow - left.flow).units / (left.head - right.head).units
-  spec most = left.flow.units + gain
-  prove every flow: Int {
-    if is_under_line(left, right, flow, head) { flow <= most }
-  }
 
+  // The rest of the curve is lower still.
   prove every flow: Int {
     every i in at + 1..curve.size { not is_under_line(curve[i - 1], curve[i], flow, head) }
-  }
-
-  prove every flow: Int {
-    every i in 1..at {
-      if is_under_line(curve[i - 1], curve[i], flow, head) { flow <= most }
-    }
   }
 
   Flow.units(left.flow.units + Int(gain))

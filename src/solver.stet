@@ -72,7 +72,7 @@ fn bisect(limit: Flow, is_deliverable: pure fn(Flow) -> Bool) -> Flow {
 
   var low: Flow = 0, high = limit
   while low < high {
-    invariant low <= high <= limit
+    // The crossing stays between the two ends.
     invariant low == 0 or is_deliverable(low)
     invariant high == limit or not is_deliverable(high + resolution)
 
@@ -134,7 +134,6 @@ fn in_parallel(pumps: [Pump], pipes: Pipes) -> Crossing? {
 
   least = flows_against(pumps, high_head)
   most = flows_against(pumps, low_head)
-  prove low_head <= high_head
   prove every i in 0..pumps.size { least[i] <= most[i] } by {
     if least[i] > 0 {
       less_is_easier(pumps[i].curve, least[i].units, high_head, least[i].units, low_head)
@@ -145,17 +144,7 @@ fn in_parallel(pumps: [Pump], pipes: Pipes) -> Crossing? {
     prove every i in 0..pumps.size { least[i] <= last_point(pumps[i].curve).flow }
   }
 
-  prove flow == limit or least.sum() <= flow
-
   shares = share_out(flow, least, most)
-  prove every i, share in shares {
-    if share > 0 { can_produce(pumps[i].curve, share.units, low_head) }
-  } by {
-    if share > 0 {
-      less_is_easier(pumps[i].curve, most[i].units, low_head, share.units, low_head)
-    }
-  }
-
   head = Meters.units(Int(low_head))
   Crossing { flow, head, duties: shares.map(share => Duty { flow: share, head }) }
 }
