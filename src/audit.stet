@@ -123,6 +123,7 @@ pub fn Audit.of(saved: [Job], tolerance: Tolerance) -> Audit {
     trial.job == saved[i] and trial.new_flow == solver.solve(saved[i])?.flow
   }
 
+  claim every trial in result.trials { OldRoutine.run(trial.job, _) returned trial.old_run }
   claim before OldRoutine.run(_, switched_off) { switched_off.is_empty() }
 
   Audit.of_trials(saved.map(job => Trial.of(job, [])), tolerance)
