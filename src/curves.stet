@@ -1,65 +1,64 @@
-// Reads values off a pump's curve and the pipes' curve.
+// Reads values off a pump's curve and the pipes' curve. Nothing is rounded.
 //
-// The arithmetic is exact, and each result is rounded once, in the direction that can't flatter
-// the pump.
+// Flows and heads are counts of their type's last place, which are liters per hour and micrometers.
+import ./fractions { BigFraction, Fraction, Ratio, at_most, ratio }
 import ./jobs { CubicMetersPerHour, Curve, Flow, Head, Pipes, Point }
 
-// The pipes can need far more head than a Head holds, at a flow that no pump could push through.
-pub type Micrometers = i128
+// The head on the straight line between two points.
+spec fn head_between(left: Point, right: Point, flow: Int) -> Ratio {
+  Ratio {
+    top: left.head.units * (right.flow.units - flow) + right.head.units * (flow - left.flow.units),
+    bottom: max(right.flow.units - left.flow.units, 1),
+  }
+}
 
-// Says whether a point is on or below a pump's curve. Both numbers are counts of their type's last
-// place, which are liters per hour and micrometers.
-pub spec fn can_produce(curve: [Point], flow: Int, head: Int) -> Bool {
+// The flow on that line, if it isn't level.
+spec fn flow_between(left: Point, right: Point, head: Ratio) -> Ratio {
+  Ratio {
+    top: left.flow.units * (head.top - right.head.units * head.bottom)
+      + right.flow.units * (left.head.units * head.bottom - head.top),
+    bottom: max(left.head.units - right.head.units, 1) * head.bottom,
+  }
+}
+
+// Says whether a point is on or below a pump's curve.
+pub spec fn can_produce(curve: Curve, flow: Int, head: Ratio) -> Bool {
   any i in 1..curve.size { is_under_line(curve[i - 1], curve[i], flow, head) }
 }
 
-spec fn is_under_line(left: Point, right: Point, flow: Int, head: Int) -> Bool {
-  left.flow.units <= flow <= right.flow.units
-    and (left.head.units - head) * (right.flow.units - left.flow.units)
-      >= (left.head.units - right.head.units) * (flow - left.flow.units)
+spec fn is_under_line(left: Point, right: Point, flow: Int, head: Ratio) -> Bool {
+  left.flow.units <= flow <= right.flow.units and at_most(head, head_between(left, right, flow))
 }
 
-// A Curve's type orders each point and the next. This extends that to any two points.
-proof fn keeps_falling(curve: Curve) {
-  claim every i in 0..curve.size {
-    every j in i + 1..curve.size {
-      curve[i].flow < curve[j].flow and curve[i].head >= curve[j].head
-    }
-  }
+// The head that a pump makes, at a flow that its curve covers.
+pub spec fn pump_head(curve: Curve, flow: Int) -> Ratio {
+  at = max(curve.find_where(point => point.flow.units >= flow) else 1, 1)
+  head_between(curve[at - 1], curve[at], flow)
 }
 
-// A pump that can give some flow against some head can give less against less.
-pub proof fn less_is_easier(curve: Curve, flow: Int, head: Int, less_flow: Int, less_head: Int) {
-  require can_produce(curve, flow, head), 0 <= less_flow <= flow, less_head <= head
-  claim can_produce(curve, less_flow, less_head)
-
-  keeps_falling(curve)
-  spec at = stretch_of(curve, less_flow)
-  prove is_under_line(curve[at - 1], curve[at], less_flow, less_head)
+// The most flow that a pump gives against a head, as far as its curve goes. If it can't make that
+// head at all, its check valve stays shut, and it gives none.
+pub spec fn pump_flow(curve: Curve, head: Ratio) -> Ratio {
+  at = curve.find_where(point => not at_most(head, ratio(point.head.units)))
+    else return ratio(curve[curve.size - 1].flow.units)
+  if at == 0 { ratio(0) } else { flow_between(curve[at - 1], curve[at], head) }
 }
 
-pub proof fn shutoff_is_highest(curve: Curve) {
-  claim every flow: Int, head: Int {
-    if can_produce(curve, flow, head) { head <= curve[0].head.units }
-  }
-}
-
-// The index of the first point, after the one at zero, that's at this flow or beyond it.
-spec fn stretch_of(curve: [Point], flow: Int) -> Int {
-  1 + (curve[1..].find_where(point => point.flow.units >= flow) else 0)
+// The head that the pipes need, which is lift + loss * (flow / at_flow)^2.
+pub spec fn pipes_head(pipes: Pipes, flow: Ratio) -> Ratio {
+  scale = pipes.at_flow.units * pipes.at_flow.units * flow.bottom * flow.bottom
+  Ratio { top: pipes.lift.units * scale + pipes.loss.units * flow.top * flow.top, bottom: scale }
 }
 
 pub fn last_point(curve: Curve) -> Point { curve[curve.size - 1] }
 
-// Returns the most head that the pump makes at this flow.
-pub fn head_at(curve: Curve, flow: Flow) -> Head {
+pub fn head_at(curve: Curve, flow: Flow) -> Fraction {
   require flow <= last_point(curve).flow
-  claim can_produce(curve, flow.units, result.units)
-  claim not can_produce(curve, flow.units, result.units + 1)
+  claim result.value() == pump_head(curve, flow.units)
 
   var at = 1
   while curve[at].flow < flow {
-    invariant 1 <= at < curve.size and curve[at - 1].flow <= flow
+    invariant 1 <= at < curve.size and every i in 1..at { curve[i].flow < flow }
 
     at += 1
   }
@@ -67,47 +66,43 @@ pub fn head_at(curve: Curve, flow: Flow) -> Head {
   left = curve[at - 1]
   right = curve[at]
   gain = i128((left.head - right.head).units) * (right.flow - flow).units
-    / (right.flow - left.flow).units
-  Head.units(right.head.units + Int(gain))
+  Fraction(right.head.units, gain, (right.flow - left.flow).units)
 }
 
-// Returns the most flow that the pump gives against this head, as far as its curve goes. If it
-// can't make that head at all, its check valve stays shut, and it gives none.
-pub fn flow_against(curve: Curve, head: Micrometers) -> Flow {
-  claim result <= last_point(curve).flow
-  claim result == 0 or can_produce(curve, result.units, head)
-  claim every flow: Int {
-    if flow > result.units { not can_produce(curve, flow, head) }
-  }
+// The square of the largest flow, and so the largest bottom that `needed_head` returns.
+const max_head_bottom: i128 = 100_000_000_000_000_000_000
 
-  proof keeps_falling(curve)
+pub fn flow_against(curve: Curve, head: Fraction) -> Fraction {
+  require head.bottom <= max_head_bottom
+  claim result.value() == pump_flow(curve, head.value())
 
-  at = curve.find_where(point => point.head.units < head) else return last_point(curve).flow
-  if at == 0 { return 0 }
+  ceiling = head.whole + if head.rest > 0 { 1 } else { 0 }
+  at = curve.find_where(point => point.head.units < ceiling)
+    else return Fraction(last_point(curve).flow.units)
+  if at == 0 { return Fraction(0) }
 
+  // The head's whole part is divided first, since all of it at once could overflow.
   left = curve[at - 1]
-  right = curve[at]
-  gain = (left.head.units - head) * (right.flow - left.flow).units / (left.head - right.head).units
-
-  // The rest of the curve is lower still.
-  prove every flow: Int {
-    every i in at + 1..curve.size { not is_under_line(curve[i - 1], curve[i], flow, head) }
-  }
-
-  Flow.units(left.flow.units + Int(gain))
+  width = (curve[at].flow - left.flow).units
+  drop = (left.head - curve[at].head).units
+  gain = Fraction(left.flow.units, (left.head.units - head.whole) * width, drop)
+  Fraction(Int(gain.whole), gain.rest * head.bottom - head.rest * width, drop * head.bottom)
 }
 
-// Says whether a head is enough to push a flow through the pipes, in the units of `can_produce`.
-pub spec fn is_enough(pipes: Pipes, flow: Int, head: Int) -> Bool {
-  (head - pipes.lift.units) * pipes.at_flow.units * pipes.at_flow.units
-    >= pipes.loss.units * flow * flow
-}
-
-// Returns the least head that pushes this flow through the pipes.
-pub fn needed_head(pipes: Pipes, flow: CubicMetersPerHour) -> Micrometers {
-  claim is_enough(pipes, flow.units, result) and not is_enough(pipes, flow.units, result - 1)
+// The pipes can need far more head than a Head holds, at a flow that no pump could push through.
+pub fn needed_head(pipes: Pipes, flow: CubicMetersPerHour) -> Fraction {
+  claim result.value() == pipes_head(pipes, ratio(flow.units))
+  claim result.bottom <= max_head_bottom
 
   scaled_loss = i128(pipes.loss.units) * flow.units * flow.units
-  scale = i128(pipes.at_flow.units) * pipes.at_flow.units
-  pipes.lift.units + (scaled_loss + scale - 1) / scale
+  Fraction(pipes.lift.units, scaled_loss, i128(pipes.at_flow.units) * pipes.at_flow.units)
+}
+
+// Says whether the pipes need this much head or more, at a flow that's a sum of readings.
+pub fn needs_at_least(pipes: Pipes, flow: BigFraction, head: Head) -> Bool {
+  claim result == at_most(ratio(head.units), pipes_head(pipes, flow.value()))
+
+  scale = flow.bottom.mul_int(pipes.at_flow.units)
+  friction = flow.top.mul(flow.top).mul_int(pipes.loss.units)
+  friction.compare(scale.mul(scale).mul_int(head.units - pipes.lift.units)) >= 0
 }

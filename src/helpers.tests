@@ -1,4 +1,5 @@
 // Short ways to write jobs in tests, and to generate them.
+import ./fractions { Fraction }
 import ./jobs { Arrangement, Flow, Head, Job, Lift, Pipes, Point, Pump }
 
 pub fn pump(points: List<(Flow, Head)>) -> Pump {
@@ -9,6 +10,11 @@ pub fn pipes(lift: Lift, loss: Head, at_flow: Flow) -> Pipes { Pipes { lift, los
 
 pub fn job(arrangement: Arrangement, pumps: List<Pump>, pipes: Pipes) -> Job {
   Job { name: "test", arrangement, pumps, pipes }
+}
+
+// The number of units in a fraction that's whole, or none if it isn't.
+pub fn whole_units(exact: Fraction) -> Int? {
+  if exact.rest == 0 { Int(exact.whole) } else { none }
 }
 
 // These two lose 1 m of head for each 25 m3/h.

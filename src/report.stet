@@ -2,6 +2,7 @@
 import unicode
 import ./audit { Audit, Percent, Tolerance, is_close, matches }
 import ./exceptions { Exception }
+import ./fractions { Fraction }
 import ./jobs { CubicMetersPerHour, Job, Meters }
 import ./solver
 import ./trials { Trial }
@@ -11,7 +12,7 @@ fn indented_table(rows: [List<Text>], alignments: [unicode.Align]) -> Text {
   unicode.format_table(rows, alignments).lines().map(line => "  {line}\n").join("")
 }
 
-fn show_head(head: Meters) -> Text { F64(head).to_fixed(2) }
+fn show_head(head: Fraction) -> Text { F64(Meters.units(Int(head.whole))).to_fixed(2) }
 
 fn show_flow(flow: CubicMetersPerHour?) -> Text { flow.map(known => "{known}") else "-" }
 

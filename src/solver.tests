@@ -1,25 +1,33 @@
-import ./helpers { Sketch, job, pipes, pump, strong_pump, weak_pump }
-import ./jobs { Arrangement, Lift }
+import ./helpers { Sketch, job, pipes, pump, strong_pump, weak_pump, whole_units }
+import ./jobs { Arrangement, Lift, Meters }
 
-fn duty(flow: Flow, head: Meters) -> Duty { Duty { flow, head } }
+// A crossing's flow and head, and then each pump's, if the heads are all whole micrometers.
+fn readings(found: Crossing?) -> List<(Flow, Meters)>? {
+  crossing = try found
+  var all = List<(Flow, Meters)>()
+  for duty in [Duty { flow: crossing.flow, head: crossing.head }] + crossing.duties {
+    all.push((duty.flow, Meters.units(try whole_units(duty.head))))
+  }
+
+  all
+}
 
 test "one pump runs where the curves cross" {
-  expect in_series([strong_pump()], pipes(10, 10, 500))
-    == Crossing { flow: 500, head: 20, duties: [duty(500, 20)] }
+  expect readings(in_series([strong_pump()], pipes(10, 10, 500))) == [(500, 20), (500, 20)]
 
   // 40 - 0.04 q = 10 + 10 (q / 100)^2 at 100 sqrt(3.04) - 20, which is 154.35595...
   expect in_series([strong_pump()], pipes(10, 10, 100))?.flow == 154.355
 }
 
 test "pumps in series reach a lift that neither could alone" {
-  expect in_series([strong_pump(), weak_pump()], pipes(48, 4, 100))
-    == Crossing { flow: 100, head: 52, duties: [duty(100, 36), duty(100, 16)] }
+  expect readings(in_series([strong_pump(), weak_pump()], pipes(48, 4, 100)))
+    == [(100, 52), (100, 36), (100, 16)]
 }
 
 test "nothing flows if the lift is as much as the pumps can make" {
   expect in_series([strong_pump()], pipes(40, 0, 100))?.flow == 0
-  expect in_series([strong_pump(), weak_pump()], pipes(61, 4, 100))
-    == Crossing { flow: 0, head: 61, duties: [duty(0, 40), duty(0, 20)] }
+  expect readings(in_series([strong_pump(), weak_pump()], pipes(61, 4, 100)))
+    == [(0, 61), (0, 40), (0, 20)]
 }
 
 test "a crossing may be at the end of a curve, but not beyond it" {
@@ -30,27 +38,62 @@ test "a crossing may be at the end of a curve, but not beyond it" {
 }
 
 test "pumps in parallel add their flows" {
-  expect solve(job(:parallel, [strong_pump(), weak_pump()], pipes(6, 4, 1000)))
-    == Crossing { flow: 1000, head: 10, duties: [duty(750, 10), duty(250, 10)] }
+  expect readings(solve(job(:parallel, [strong_pump(), weak_pump()], pipes(6, 4, 1000))))
+    == [(1000, 10), (750, 10), (250, 10)]
 }
 
 test "a parallel pump that's overpowered gives nothing" {
-  expect in_parallel([weak_pump(), strong_pump()], pipes(20, 4, 400))
-    == Crossing { flow: 400, head: 24, duties: [duty(0, 24), duty(400, 24)] }
-  expect in_parallel([weak_pump(), strong_pump()], pipes(41, 4, 400))
-    == Crossing { flow: 0, head: 41, duties: [duty(0, 41), duty(0, 41)] }
+  expect readings(in_parallel([weak_pump(), strong_pump()], pipes(20, 4, 400)))
+    == [(400, 24), (0, 24), (400, 24)]
+  expect readings(in_parallel([weak_pump(), strong_pump()], pipes(41, 4, 400)))
+    == [(0, 41), (0, 41), (0, 41)]
 }
 
 test "pumps on a level stretch share what the others leave" {
   level = pump([(0, 20), (300, 20), (400, 0)])
-  expect in_parallel([level, strong_pump(), level], pipes(10, 10, 700))
-    == Crossing { flow: 700, head: 20, duties: [duty(100, 20), duty(500, 20), duty(100, 20)] }
+  expect readings(in_parallel([level, strong_pump(), level], pipes(10, 10, 700)))
+    == [(700, 20), (100, 20), (500, 20), (100, 20)]
 }
 
 test "a parallel pump may run at the end of its curve, but not beyond it" {
   short = pump([(0, 40), (100, 20)])
   expect in_parallel([short, strong_pump()], pipes(10, 10, 600))?.flow == 600
   expect in_parallel([short, strong_pump()], pipes(10, 9.999, 600)) is none
+}
+
+test "a crossing at a round flow is found, though no pump's share of it is round" {
+  // At 30 m they give 33 1/3 and 66 2/3. Rounding either up would put it above its curve.
+  pumps = [pump([(0, 40), (100, 10)]), pump([(0, 40), (200, 10)])]
+  expect readings(in_parallel(pumps, pipes(20, 10, 100))) == [(100, 30), (33.333, 30), (66.666, 30)]
+
+  // At 100 m3/h they make 26 2/3 m and 13 1/3 m.
+  stacked = [pump([(0, 40), (300, 0)]), pump([(0, 20), (300, 0)])]
+  expect in_series(stacked, pipes(30, 10, 100))?.flow == 100
+}
+
+test "many parallel pumps may cross exactly on one's last point" {
+  pumps = List.filled(6, pump([(0, 40), (100, 10)])) + [pump([(0, 40), (100, 30)])]
+  expect in_parallel(pumps, pipes(20, 10, 300))?.flow == 300
+  expect in_parallel(pumps, pipes(20, 9.999999, 300)) is none
+}
+
+test "the total doesn't fall short as pumps are added" {
+  count = each(3, 30, 3000)
+  pumps = List.filled(count, pump([(0, 40), (100, 10)]))
+  wanted = Flow(count / 3 * 100)
+  expect in_parallel(pumps, pipes(20, 10, wanted))?.flow == wanted
+}
+
+test "a crossing that's less than a liter past the end of a curve has no answer" {
+  short = pump([(0, 40), (500, 20)])
+  expect solve(job(each(Arrangement.all), [short], pipes(10, 9.999999, 500))) is none
+}
+
+test "a micrometer of head isn't lost on a curve that's nearly level" {
+  // The pump loses 0.000001 m by 1000 m3/h, so the two meet at 500 (sqrt(5) - 1), or 618.0339...
+  level = pump([(0, 40), (1000, 39.999999)])
+  tried = job(each(Arrangement.all), [level], pipes(39.999999, 0.000001, 1000))
+  expect solve(tried)?.flow == 618.033
 }
 
 test "the largest numbers don't overflow" (arrangement: Arrangement) {
