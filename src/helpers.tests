@@ -27,6 +27,7 @@ pub data Sketch {
   arrangement: Arrangement,
   first: PumpSketch,
   others: List<PumpSketch>,
+  copies: Step,  // Of the first pump.
   lift: Step,
   loss: Step,
   at_flow: Step,
@@ -36,25 +37,41 @@ pub data PumpSketch { end_head: Step, first: Stretch, others: List<Stretch> }
 pub data Stretch { width: Step, drop: Step }
 pub type Step = Int where 0 <= it <= 20
 
-fn PumpSketch.pump(self) -> Pump {
+// The size of a sketch's steps, in liters per hour and micrometers.
+pub table Grain | flow: Int | head: Int {
+  round         | 20_000    | 1_000_000
+  uneven        | 7_919     | 333_331
+  tiny          | 1         | 1
+  nearly_level  | 1_000_003 | 1
+  steep         | 1         | 80_000_000
+  huge          | 3_000_017 | 79_999_999
+}
+
+fn PumpSketch.pump(self, grain: Grain) -> Pump {
   stretches = [@first] + @others.first_items(4)
   var flow = 0, head = @end_head + stretches.sum(stretch => stretch.drop)
-  var curve: List<Point> = [Point { flow: 0, head: Head(head) }]
+  var curve: List<Point> = [Point { flow: 0, head: Head.units(head * grain.head) }]
   for stretch in stretches {
-    flow += 20 * (stretch.width + 1)
+    flow += stretch.width + 1
     head -= stretch.drop
-    curve.push(Point { flow: Flow(flow), head: Head(head) })
+    curve.push(Point { flow: Flow.units(flow * grain.flow), head: Head.units(head * grain.head) })
   }
 
   Pump { curve }
 }
 
-pub fn Sketch.job(self) -> Job {
-  others = @others.first_items(if @arrangement is :single { 0 } else { 3 })
+// It has up to 31 pumps.
+pub fn Sketch.job(self, grain: Grain = :round) -> Job {
+  others = @others.first_items(10) + List.filled(@copies, @first)
+  sketches = [@first] + if @arrangement is :single { [] } else { others }
   Job {
     name: "test",
     arrangement: @arrangement,
-    pumps: ([@first] + others).map(each_pump => each_pump.pump()),
-    pipes: pipes(Lift(2 * @lift - 4), Head(@loss), Flow(20 * (@at_flow + 1))),
+    pumps: sketches.map(each_pump => each_pump.pump(grain)),
+    pipes: pipes(
+      Lift.units((2 * @lift - 4) * grain.head),
+      Head.units(@loss * grain.head),
+      Flow.units((@at_flow + 1) * grain.flow),
+    ),
   }
 }

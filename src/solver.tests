@@ -1,4 +1,5 @@
-import ./helpers { Sketch, job, pipes, pump, strong_pump, weak_pump, whole_units }
+import ./helpers { Grain, Sketch, job, pipes, pump, strong_pump, weak_pump, whole_units }
+import ./model { model_flow }
 import ./jobs { Arrangement, Lift, Meters }
 
 // A crossing's flow and head, and then each pump's, if the heads are all whole micrometers.
@@ -102,86 +103,19 @@ test "the largest numbers don't overflow" (arrangement: Arrangement) {
   _ = solve(job(arrangement, [giant], pipes(lift, each(0, 10_000), each(0.001, 10_000_000))))
 }
 
-// What follows is a model in floats. It draws the pumps' combined curve through its corners, and
-// solves a quadratic on the stretch that the pipes' curve crosses.
-data Corner { flow: F64, head: F64 }
-
-// The least and the most of `y` that a curve has at `x`, or none if it doesn't reach there.
-fn span_at(line: [(F64, F64)], x: F64) -> (F64, F64)? {
-  var found = List<F64>()
-  for i in 1..line.size {
-    (x0, y0) = line[i - 1]
-    (x1, y1) = line[i]
-    if x0 == x { found.push(y0) }
-    if x1 == x { found.push(y1) }
-    if min(x0, x1) < x < max(x0, x1) { found.push(y0 + (y1 - y0) * (x - x0) / (x1 - x0)) }
-  }
-
-  (try found.min_by(y => y), try found.max_by(y => y))
+test "the solver gives exactly the model's flow" (sketch: Sketch, grain: Grain) {
+  tried = sketch.job(grain)
+  expect solve(tried)?.flow == model_flow(tried)
 }
 
-fn series_corners(pumps: [Pump]) -> List<Corner> {
-  lines = pumps.map(one => one.curve.map(point => (F64(point.flow), F64(point.head))))
-  var corners = List<Corner>()
-  for flow in lines.flat_map(line => line.map(point => point.0)).sorted_by(flow => flow) {
-    spans = lines.filter_map(line => span_at(line, flow))
-    if spans.size == pumps.size {
-      corners.push(Corner { flow, head: spans.sum(span => span.0) })
-    }
-  }
-
-  corners
-}
-
-fn parallel_corners(pumps: [Pump]) -> List<Corner> {
-  // Each curve is carried straight up from its first point, as a shut check valve does.
-  lines = pumps.map(one => {
-    one.curve.map(point => (F64(point.head), F64(point.flow))).reversed() + [(1e9, 0.0)]
-  })
-
-  var heads = lines.flat_map(line => line.map(point => point.0)).sorted_by(head => -head)
-  heads.dedup()
-  var corners = List<Corner>()
-  for head in heads {
-    spans = lines.filter_map(line => span_at(line, head))
-    if spans.size < pumps.size { break }
-    corners.push(Corner { flow: spans.sum(span => span.0), head })
-    corners.push(Corner { flow: spans.sum(span => span.1), head })
-  }
-
-  corners
-}
-
-fn model_flow(tried: Job) -> F64? {
-  corners = if tried.arrangement is :parallel {
-    parallel_corners(tried.pumps)
-  } else {
-    series_corners(tried.pumps)
-  }
-
-  lift = F64(tried.pipes.lift)
-  friction = F64(tried.pipes.loss) / F64(tried.pipes.at_flow).powi(2)
-  spares = corners.map(corner => corner.head - lift - friction * corner.flow.powi(2))
-  at = spares.find_where(spare => spare < -1e-9) else {
-    return if spares[spares.size - 1] > 1e-9 { none } else { corners[corners.size - 1].flow }
-  }
-
-  if at == 0 or corners[at].flow == corners[at - 1].flow { return corners[at].flow }
-
-  // This solves friction q^2 + slope q = surplus, in the form that works with no friction too.
-  left = corners[at - 1]
-  slope = (left.head - corners[at].head) / (corners[at].flow - left.flow)
-  surplus = left.head + slope * left.flow - lift
-  if surplus <= 0.0 { return 0.0 }
-  2.0 * surplus / (slope + (slope * slope + 4.0 * friction * surplus).sqrt())
-}
-
-test "the solver agrees with the model to 5 liters an hour" (sketch: Sketch) {
-  tried = sketch.job()
-  found = solve(tried)
-  modeled = model_flow(tried)
-  expect (found is none) == (modeled is none)
-  if found is some(crossing) and modeled is some(flow) {
-    expect (F64(crossing.flow) - flow).abs() <= 0.005
+// Generated pipes seldom put the crossing right on a point, or a micrometer to either side of it.
+test "the solver gives the model's flow for pipes that pass by a corner" (
+  sketch: Sketch,
+  grain: Grain,
+) {
+  var tried = sketch.job(grain)
+  for beside in model.pipes_by_corners(tried) {
+    tried.pipes = beside
+    expect solve(tried)?.flow == model_flow(tried)
   }
 }
