@@ -1,8 +1,10 @@
 // Reads values off a pump's curve and the pipes' curve. Nothing is rounded.
 //
 // Flows and heads are counts of their type's last place, which are liters per hour and micrometers.
-import ./fractions { BigFraction, Fraction, Ratio, at_most, ratio }
+import ./fractions { BigFraction, Fraction, Ratio, at_most, in_order, is_reading, ratio }
 import ./jobs { CubicMetersPerHour, Curve, Flow, Head, Pipes, Point }
+
+part proofs/curves
 
 // The head on the straight line between two points.
 spec fn head_between(left: Point, right: Point, flow: Int) -> Ratio {
@@ -54,7 +56,8 @@ pub fn last_point(curve: Curve) -> Point { curve[curve.size - 1] }
 
 pub fn head_at(curve: Curve, flow: Flow) -> Fraction {
   require flow <= last_point(curve).flow
-  claim result.value() == pump_head(curve, flow.units)
+  claim never panics
+  claim result.value() == pump_head(curve, flow.units) and is_reading(result)
 
   var at = 1
   while curve[at].flow < flow {
@@ -70,15 +73,19 @@ pub fn head_at(curve: Curve, flow: Flow) -> Fraction {
 }
 
 // The square of the largest flow, and so the largest bottom that `needed_head` returns.
-const max_head_bottom: i128 = 100_000_000_000_000_000_000
+pub const max_head_bottom: i128 = 100_000_000_000_000_000_000
 
 pub fn flow_against(curve: Curve, head: Fraction) -> Fraction {
   require head.bottom <= max_head_bottom
+  claim never panics
   claim result.value() == pump_flow(curve, head.value())
+  claim 0 <= result.whole <= last_point(curve).flow.units
 
+  proof pump_flow_is_on_curve(curve, head.value())
   ceiling = head.whole + if head.rest > 0 { 1 } else { 0 }
   at = curve.find_where(point => point.head.units < ceiling)
     else return Fraction(last_point(curve).flow.units)
+  prove at == points_above(curve, head.value())
   if at == 0 { return Fraction(0) }
 
   // The head's whole part is divided first, since all of it at once could overflow.
@@ -86,11 +93,17 @@ pub fn flow_against(curve: Curve, head: Fraction) -> Fraction {
   width = (curve[at].flow - left.flow).units
   drop = (left.head - curve[at].head).units
   gain = Fraction(left.flow.units, (left.head.units - head.whole) * width, drop)
+  prove gain.whole * drop + gain.rest
+    == left.flow.units * drop + (left.head.units - head.whole) * width
+  prove gain.whole * (drop * head.bottom) + gain.rest * head.bottom - head.rest * width
+    == flow_between(left, curve[at], head.value()).top
   Fraction(Int(gain.whole), gain.rest * head.bottom - head.rest * width, drop * head.bottom)
 }
 
 // The pipes can need far more head than a Head holds, at a flow that no pump could push through.
 pub fn needed_head(pipes: Pipes, flow: CubicMetersPerHour) -> Fraction {
+  require 0 <= flow <= 10_000_000.001  // The solver looks one liter past its answer.
+  claim never panics
   claim result.value() == pipes_head(pipes, ratio(flow.units))
   claim result.bottom <= max_head_bottom
 

@@ -11,6 +11,10 @@ pub spec fn ratio(whole: Int) -> Ratio { Ratio { top: whole, bottom: 1 } }
 
 pub spec fn at_most(a: Ratio, b: Ratio) -> Bool { a.top * b.bottom <= b.top * a.bottom }
 
+pub spec fn rounds_down_to(exact: Ratio, whole: Int) -> Bool {
+  at_most(ratio(whole), exact) and not at_most(ratio(whole + 1), exact)
+}
+
 pub spec fn plus(a: Ratio, b: Ratio) -> Ratio {
   Ratio { top: a.top * b.bottom + b.top * a.bottom, bottom: a.bottom * b.bottom }
 }
@@ -33,6 +37,9 @@ pub spec fn Fraction.value(self) -> Ratio {
 
 pub spec fn values(terms: [Fraction]) -> [Ratio] { terms.map(term => term.value()) }
 
+// It's no larger than a flow or a head can be, so any number of them add up without overflow.
+pub spec fn is_reading(term: Fraction) -> Bool { 0 <= term.whole <= 10_000_000_000 }
+
 // Returns `start + top / bottom`.
 pub fn Fraction.new(start: Int, top: i128 = 0, bottom: i128 = 1) -> Fraction {
   require -max_product <= top <= max_product, 0 < bottom <= max_product
@@ -51,10 +58,19 @@ fn Fraction.millionths(self) -> i128 {
 
 // Says exactly whether the terms add up to the target or more.
 pub fn reaches(terms: [Fraction], target: Fraction) -> Bool {
+  proved require every term in terms { is_reading(term) }
+  claim never panics except ["deep recursion"]
   claim result == at_most(target.value(), total(values(terms)))
 
   // Rounding takes less than a millionth off each number, so this settles all but a near tie.
-  estimate = terms.sum(term => term.millionths())
+  var estimate: i128 = 0
+  for at, term in terms {
+    invariant estimate == terms[..at].sum(done => done.millionths())
+    invariant 0 <= estimate <= at * 20_000_000_000_000_000
+
+    estimate += term.millionths()
+  }
+
   wanted = target.millionths()
   proof estimate_is_close(terms)
   proof mark_between(target.value(), total(values(terms)), 1_000_000, wanted + 1)

@@ -2,9 +2,15 @@
 // only the curves, and has no exceptions.
 import ./curves {
   can_produce, flow_against, head_at, last_point, needed_head, needs_at_least, pipes_head,
+  pump_flow, pump_head,
 }
-import ./fractions { BigFraction, Fraction, at_most, exact_sum, ratio, reaches, total }
+import ./fractions {
+  BigFraction, Fraction, Ratio, at_most, exact_sum, in_order, is_reading, ratio, reaches,
+  rounds_down_to, total, values,
+}
 import ./jobs { CubicMetersPerHour, Flow, Job, Pipes, Pump }
+
+part proofs/solver
 
 // What one pump does: the flow that it passes, and the head that it works against, in micrometers.
 pub data Duty { flow: Flow, head: Fraction }
@@ -14,6 +20,63 @@ pub data Crossing { flow: Flow, head: Fraction, duties: List<Duty> }
 
 // Flows are found to the nearest liter per hour below the true crossing.
 const resolution: Flow = 0.001
+
+// Pumps in series pass the same flow, and their heads add up.
+spec fn series_head(pumps: [Pump], flow: Int) -> Ratio {
+  total(pumps.map(pump => pump_head(pump.curve, flow)))
+}
+
+// Pumps in parallel work against the same head, and their flows add up.
+spec fn parallel_flow(pumps: [Pump], head: Ratio) -> Ratio {
+  total(pumps.map(pump => pump_flow(pump.curve, head)))
+}
+
+// The flow in series, and the head in parallel, at which the first of the datasheets ends.
+spec fn series_end(pumps: [Pump]) -> Int {
+  (pumps.map(pump => last_point(pump.curve).flow).min() else 0).units
+}
+
+spec fn parallel_end(pumps: [Pump]) -> Int {
+  (pumps.map(pump => last_point(pump.curve).head).max() else 0).units
+}
+
+spec fn delivers_in_series(pumps: [Pump], pipes: Pipes, flow: Int) -> Bool {
+  flow <= series_end(pumps) and at_most(pipes_head(pipes, ratio(flow)), series_head(pumps, flow))
+}
+
+spec fn delivers_in_parallel(pumps: [Pump], pipes: Pipes, flow: Int) -> Bool {
+  at_most(ratio(flow), parallel_flow(pumps, pipes_head(pipes, ratio(flow))))
+}
+
+// Says whether the pumps' curve is on or above the pipes' curve at this flow.
+spec fn delivers(job: Job, flow: Int) -> Bool {
+  if job.arrangement is :parallel {
+    delivers_in_parallel(job.pumps, job.pipes, flow)
+  } else {
+    delivers_in_series(job.pumps, job.pipes, flow)
+  }
+}
+
+// Says whether the pumps still have head to spare where the first of their datasheets ends.
+spec fn runs_past_end(job: Job) -> Bool {
+  if job.arrangement is :parallel {
+    head = ratio(parallel_end(job.pumps))
+    not at_most(head, pipes_head(job.pipes, parallel_flow(job.pumps, head)))
+  } else {
+    flow = series_end(job.pumps)
+    not at_most(series_head(job.pumps, flow), pipes_head(job.pipes, ratio(flow)))
+  }
+}
+
+// The one right answer for a job. It's the flow at which the pumps' curve goes below the pipes',
+// rounded down to the liter, or zero if it starts there. It's none if that's past a datasheet's
+// end.
+pub spec fn is_crossing(job: Job, answer: Flow?) -> Bool {
+  flow = answer else return runs_past_end(job)
+  not runs_past_end(job) and every tried: Int {
+    if tried > 0 { delivers(job, tried) == (tried <= flow.units) }
+  }
+}
 
 spec fn is_within_curves(pumps: [Pump], duties: [Duty]) -> Bool {
   duties.size == pumps.size and every i, duty in duties {
@@ -34,14 +97,32 @@ spec fn flows_add_up(pumps: [Pump], crossing: Crossing) -> Bool {
     }
 }
 
-spec fn heads_add_up(crossing: Crossing) -> Bool {
-  together = total(crossing.duties.map(duty => duty.head.value()))
-  (crossing.flow == 0 or at_most(crossing.head.value(), together))
-    and every duty in crossing.duties { duty.flow == crossing.flow }
+// No parallel pump is left doing less than it would at a liter more than the total.
+spec fn none_is_idle(pumps: [Pump], pipes: Pipes, crossing: Crossing) -> Bool {
+  next_head = pipes_head(pipes, ratio(crossing.flow.units + 1))
+  crossing.duties.size == pumps.size and every i, duty in crossing.duties {
+    not can_produce(pumps[i].curve, duty.flow.units + 1, next_head)
+  }
+}
+
+// Each pump in series makes the head that its curve gives.
+spec fn heads_add_up(pumps: [Pump], crossing: Crossing) -> Bool {
+  (crossing.flow == 0 or at_most(crossing.head.value(), series_head(pumps, crossing.flow.units)))
+    and crossing.duties.size == pumps.size
+    and every i, duty in crossing.duties {
+      duty.flow == crossing.flow and duty.head.value() == pump_head(pumps[i].curve, duty.flow.units)
+    }
 }
 
 // Returns none if the curves don't cross before a pump's datasheet ends.
 pub fn solve(job: Job) -> Crossing? {
+  claim never panics except ["deep recursion"]
+
+  claim terminates
+
+  // **The answer is where the curves cross, and there's none only if that's past a curve's end.**
+  claim is_crossing(job, result?.flow)
+
   // **No pump contributes flow against more head than it can produce at that flow.**
   claim if result is some(crossing) { is_within_curves(job.pumps, crossing.duties) }
 
@@ -56,86 +137,210 @@ pub fn solve(job: Job) -> Crossing? {
   claim if result is some(crossing) {
     crossing.head.value() == pipes_head(job.pipes, ratio(crossing.flow.units))
       and if job.arrangement is :parallel {
-        flows_add_up(job.pumps, crossing)
+        flows_add_up(job.pumps, crossing) and none_is_idle(job.pumps, job.pipes, crossing)
       } else {
-        heads_add_up(crossing)
+        heads_add_up(job.pumps, crossing)
       }
   }
 
+  proof never_above_shutoff(job.pumps)
+  proof less_is_delivered(job)
   match job.arrangement {
-    :single | :series => in_series(job.pumps, job.pipes)
-    :parallel => in_parallel(job.pumps, job.pipes)
+    :single | :series => in_series(job)
+    :parallel => in_parallel(job)
+  }
+}
+
+fn is_deliverable(job: Job, flow: Flow) -> Bool {
+  proved require job.arrangement is :parallel or flow.units <= series_end(job.pumps)
+  claim never panics except ["deep recursion"]
+  claim result == delivers(job, flow.units)
+
+  needed = needed_head(job.pipes, flow)
+  if job.arrangement is :parallel {
+    reaches(flows_against(job.pumps, needed), Fraction(flow.units))
+  } else {
+    reaches(heads_at(job.pumps, flow), needed)
   }
 }
 
 // Returns the greatest flow up to `limit` that's deliverable, or zero if none is. The pumps' curves
 // never rise and the pipes' never falls, so every flow below a deliverable one is deliverable too.
-fn bisect(limit: Flow, is_deliverable: pure fn(Flow) -> Bool) -> Flow {
+fn bisect(job: Job, limit: Flow) -> Flow {
+  proved require job.arrangement is :parallel or limit.units <= series_end(job.pumps)
+  claim never panics except ["deep recursion"]
   claim result <= limit
-  claim result == 0 or is_deliverable(result)
-  claim result == limit or not is_deliverable(result + resolution)
+  claim result == 0 or delivers(job, result.units)
+  claim result == limit or not delivers(job, result.units + 1)
 
   var low: Flow = 0, high = limit
   while low < high {
     // The crossing stays between the two ends.
-    invariant low == 0 or is_deliverable(low)
-    invariant high == limit or not is_deliverable(high + resolution)
+    invariant low == 0 or delivers(job, low.units)
+    invariant high == limit or not delivers(job, high.units + 1)
 
     middle = Flow.units((low.units + high.units + 1) / 2)
-    if is_deliverable(middle) { low = middle } else { high = middle - resolution }
+    if is_deliverable(job, middle) { low = middle } else { high = middle - resolution }
   }
 
   low
 }
 
 fn heads_at(pumps: [Pump], flow: Flow) -> List<Fraction> {
+  proved require every pump in pumps { flow <= last_point(pump.curve).flow }
+  claim never panics
+  claim every head in result { is_reading(head) }
+  claim values(result) == pumps.map(pump => pump_head(pump.curve, flow.units))
+
   pumps.map(pump => head_at(pump.curve, flow))
 }
 
-// Pumps in series pass the same flow, and their heads add up. Returns none if they still have head
-// to spare where one of their curves ends.
-fn in_series(pumps: [Pump], pipes: Pipes) -> Crossing? {
-  limit = pumps.map(pump => last_point(pump.curve).flow).min() else panic("a job has a pump")
-  flow = bisect(limit, tried => reaches(heads_at(pumps, tried), needed_head(pipes, tried)))
-  head = needed_head(pipes, flow)
-  heads = heads_at(pumps, flow)
+// Returns none if the pumps still have head to spare where one of their curves ends.
+fn in_series(job: Job) -> Crossing? {
+  proved require job.arrangement is not :parallel
+  claim never panics except ["deep recursion"]
+  claim (result is none) == runs_past_end(job)
+  claim if result is some(crossing) {
+    (crossing.flow == 0 or delivers(job, crossing.flow.units))
+      and not delivers(job, crossing.flow.units + 1)
+  }
+
+  claim if result is some(crossing) {
+    is_within_curves(job.pumps, crossing.duties)
+      and crossing.head.value() == pipes_head(job.pipes, ratio(crossing.flow.units))
+      and heads_add_up(job.pumps, crossing)
+  }
+
+  limit = job.pumps.map(pump => last_point(pump.curve).flow).min() else panic("a job has a pump")
+  prove limit.units == series_end(job.pumps)
+  flow = bisect(job, limit)
+  head = needed_head(job.pipes, flow)
+  heads = heads_at(job.pumps, flow)
+  prove values(heads) == job.pumps.map(pump => pump_head(pump.curve, flow.units))
   if flow == limit and not exact_sum(heads).is_at_most(BigFraction.of(head)) { return none }
+
+  prove if flow < limit { not delivers(job, limit.units) } by {
+    less_in_series(job.pumps, job.pipes, flow.units + 1, limit.units)
+  }
+
+  prove every i in 0..job.pumps.size {
+    can_produce(job.pumps[i].curve, flow.units, heads[i].value())
+  } by {
+    curves.pump_head_is_most(job.pumps[i].curve, flow.units, heads[i].value())
+  }
 
   Crossing { flow, head, duties: heads.map(own => Duty { flow, head: own }) }
 }
 
+spec fn capacity(pumps: [Pump]) -> Int { pumps.sum(pump => last_point(pump.curve).flow).units }
+
+// What a Job says of parallel pumps.
+spec fn is_station(pumps: [Pump]) -> Bool { pumps.size > 0 and capacity(pumps) <= 10_000_000_000 }
+
 fn flows_against(pumps: [Pump], head: Fraction) -> List<Fraction> {
+  require head.bottom <= curves.max_head_bottom
+  claim never panics
+  claim every flow in result { is_reading(flow) }
+  claim values(result) == pumps.map(pump => pump_flow(pump.curve, head.value()))
+
   pumps.map(pump => flow_against(pump.curve, head))
 }
 
 fn rounded_flows(pumps: [Pump], head: Fraction) -> List<Flow> {
+  require head.bottom <= curves.max_head_bottom
+  claim never panics
+  claim are_rounded_flows(pumps, head.value(), result)
+  claim result.sum().units <= capacity(pumps)
+
   pumps.map(pump => Flow.units(Int(flow_against(pump.curve, head).whole)))
 }
 
 // Says whether the pipes hold the head up to where the first of the pumps' curves ends.
 fn stays_on_curves(pumps: [Pump], pipes: Pipes) -> Bool {
+  proved require is_station(pumps)
+  claim never panics except ["deep recursion"]
+  spec end = ratio(parallel_end(pumps))
+  claim result == at_most(end, pipes_head(pipes, parallel_flow(pumps, end)))
+
   lowest = pumps.map(pump => last_point(pump.curve).head).max() else panic("a job has a pump")
-  needs_at_least(pipes, exact_sum(flows_against(pumps, Fraction(lowest.units))), lowest)
+  head = Fraction(lowest.units)
+  prove head.value() == end
+
+  // The pipes usually need that much even for the rounded flows, which are far quicker to add up.
+  rounded = rounded_flows(pumps, head)
+  proof rounding_is_small(pumps, end, rounded)
+  needed = needed_head(pipes, rounded.sum())
+  proof curves.pipes_head_rises(pipes, ratio(rounded.sum().units), parallel_flow(pumps, end))
+  proof in_order(end, needed.value(), pipes_head(pipes, parallel_flow(pumps, end)))
+  needed.whole >= head.whole or needs_at_least(pipes, exact_sum(flows_against(pumps, head)), lowest)
 }
 
-// Pumps in parallel work against the same head, and their flows add up. Returns none if that head
-// is below the end of any pump's curve.
-fn in_parallel(pumps: [Pump], pipes: Pipes) -> Crossing? {
-  if not stays_on_curves(pumps, pipes) { return none }
+// Returns none if the pumps' shared head would be below the end of any of their curves.
+fn in_parallel(job: Job) -> Crossing? {
+  proved require job.arrangement is :parallel
+  claim never panics except ["deep recursion"]
+  claim (result is none) == runs_past_end(job)
+  claim if result is some(crossing) {
+    (crossing.flow == 0 or delivers(job, crossing.flow.units))
+      and not delivers(job, crossing.flow.units + 1)
+  }
 
-  limit = Flow(pumps.sum(pump => last_point(pump.curve).flow))
-  flow = bisect(limit, tried => {
-    reaches(flows_against(pumps, needed_head(pipes, tried)), Fraction(tried.units))
-  })
+  claim if result is some(crossing) {
+    is_within_curves(job.pumps, crossing.duties)
+      and crossing.head.value() == pipes_head(job.pipes, ratio(crossing.flow.units))
+      and flows_add_up(job.pumps, crossing)
+      and none_is_idle(job.pumps, job.pipes, crossing)
+  }
+
+  if not stays_on_curves(job.pumps, job.pipes) { return none }
+
+  limit = Flow(job.pumps.sum(pump => last_point(pump.curve).flow))
+  flow = bisect(job, limit)
+  proof parallel_is_limited(job.pumps, job.pipes, flow.units + 1)
+  prove not delivers(job, flow.units + 1)
+
+  head = needed_head(job.pipes, flow)
+  shares = shares_of(job.pumps, job.pipes, flow)
+  duties = shares.map(share => Duty { flow: share, head })
+  prove duties.sum(duty => duty.flow.units) == shares.sum().units
+  Crossing { flow, head, duties }
+}
+
+// Returns each parallel pump's part of the flow at the crossing.
+fn shares_of(pumps: [Pump], pipes: Pipes, flow: Flow) -> List<Flow> {
+  proved require is_station(pumps)
+  proved require flow == 0 or delivers_in_parallel(pumps, pipes, flow.units)
+  proved require not delivers_in_parallel(pumps, pipes, flow.units + 1)
+  claim never panics
 
   // The true crossing is between these two heads.
-  head = needed_head(pipes, flow)
+  spec low_head = pipes_head(pipes, ratio(flow.units))
+  spec high_head = pipes_head(pipes, ratio(flow.units + 1))
+  claim result.size == pumps.size and 0 <= flow.units - result.sum().units < pumps.size
+  claim every i, share in result {
+    (share == 0 or can_produce(pumps[i].curve, share.units, low_head))
+      and (result.sum() == flow or not can_produce(pumps[i].curve, share.units + 1, low_head))
+      and not can_produce(pumps[i].curve, share.units + 1, high_head)
+  }
+
+  most = rounded_flows(pumps, needed_head(pipes, flow))
   least = rounded_flows(pumps, needed_head(pipes, flow + resolution))
-  most = rounded_flows(pumps, head)
+  proof curves.pipes_head_rises(pipes, ratio(flow.units), ratio(flow.units + 1))
+  proof rounded_flows_fall(pumps, low_head, high_head, most, least)
+  proof rounded_flows_are_most(pumps, low_head, most)
+  proof rounded_flows_are_most(pumps, high_head, least)
+  proof rounding_is_small(pumps, low_head, most)
+  proof rounding_is_small(pumps, high_head, least)
+  proof in_order(ratio(flow.units + 1), ratio(least.sum().units), parallel_flow(pumps, high_head))
+  proof in_order(
+    ratio(most.sum().units + pumps.size),
+    ratio(flow.units),
+    parallel_flow(pumps, low_head),
+  )
+  prove least.sum() <= flow and flow.units < most.sum().units + pumps.size
 
   // A pump is never rounded up to make the total, since that would put it above its curve.
-  shares = if most.sum() < flow { most } else { share_out(flow, least, most) }
-  Crossing { flow, head, duties: shares.map(share => Duty { flow: share, head }) }
+  if most.sum() < flow { most } else { share_out(flow, least, most) }
 }
 
 // Splits a flow among the pumps. Each gets its least, and the rest goes in proportion to how much
@@ -144,7 +349,8 @@ fn in_parallel(pumps: [Pump], pipes: Pipes) -> Crossing? {
 fn share_out(wanted: Flow, least: [Flow], most: [Flow]) -> List<Flow> {
   proved require least.size == most.size and every i in 0..least.size { least[i] <= most[i] }
   proved require least.sum() <= wanted <= most.sum()
-  claim result.size == most.size and every i, share in result { share <= most[i] }
+  claim never panics
+  claim result.size == most.size and every i, share in result { least[i] <= share <= most[i] }
   claim result.sum() == wanted
 
   rest: CubicMetersPerHour = wanted - least.sum()

@@ -2,6 +2,9 @@ import ./helpers { Grain, Sketch, job, pipes, pump, strong_pump, weak_pump, whol
 import ./model { model_flow }
 import ./jobs { Arrangement, Lift, Meters }
 
+fn series(pumps: List<Pump>, fed: Pipes) -> Crossing? { solve(job(:series, pumps, fed)) }
+fn parallel(pumps: List<Pump>, fed: Pipes) -> Crossing? { solve(job(:parallel, pumps, fed)) }
+
 // A crossing's flow and head, and then each pump's, if the heads are all whole micrometers.
 fn readings(found: Crossing?) -> List<(Flow, Meters)>? {
   crossing = try found
@@ -14,28 +17,28 @@ fn readings(found: Crossing?) -> List<(Flow, Meters)>? {
 }
 
 test "one pump runs where the curves cross" {
-  expect readings(in_series([strong_pump()], pipes(10, 10, 500))) == [(500, 20), (500, 20)]
+  expect readings(series([strong_pump()], pipes(10, 10, 500))) == [(500, 20), (500, 20)]
 
   // 40 - 0.04 q = 10 + 10 (q / 100)^2 at 100 sqrt(3.04) - 20, which is 154.35595...
-  expect in_series([strong_pump()], pipes(10, 10, 100))?.flow == 154.355
+  expect series([strong_pump()], pipes(10, 10, 100))?.flow == 154.355
 }
 
 test "pumps in series reach a lift that neither could alone" {
-  expect readings(in_series([strong_pump(), weak_pump()], pipes(48, 4, 100)))
+  expect readings(series([strong_pump(), weak_pump()], pipes(48, 4, 100)))
     == [(100, 52), (100, 36), (100, 16)]
 }
 
 test "nothing flows if the lift is as much as the pumps can make" {
-  expect in_series([strong_pump()], pipes(40, 0, 100))?.flow == 0
-  expect readings(in_series([strong_pump(), weak_pump()], pipes(61, 4, 100)))
+  expect series([strong_pump()], pipes(40, 0, 100))?.flow == 0
+  expect readings(series([strong_pump(), weak_pump()], pipes(61, 4, 100)))
     == [(0, 61), (0, 40), (0, 20)]
 }
 
 test "a crossing may be at the end of a curve, but not beyond it" {
   short = pump([(0, 40), (500, 20)])
-  expect in_series([short], pipes(10, 10, 500))?.flow == 500
-  expect in_series([short], pipes(10, 9.999, 500)) is none
-  expect in_series([strong_pump(), weak_pump()], pipes(10, 0, 100)) is none
+  expect series([short], pipes(10, 10, 500))?.flow == 500
+  expect series([short], pipes(10, 9.999, 500)) is none
+  expect series([strong_pump(), weak_pump()], pipes(10, 0, 100)) is none
 }
 
 test "pumps in parallel add their flows" {
@@ -44,45 +47,45 @@ test "pumps in parallel add their flows" {
 }
 
 test "a parallel pump that's overpowered gives nothing" {
-  expect readings(in_parallel([weak_pump(), strong_pump()], pipes(20, 4, 400)))
+  expect readings(parallel([weak_pump(), strong_pump()], pipes(20, 4, 400)))
     == [(400, 24), (0, 24), (400, 24)]
-  expect readings(in_parallel([weak_pump(), strong_pump()], pipes(41, 4, 400)))
+  expect readings(parallel([weak_pump(), strong_pump()], pipes(41, 4, 400)))
     == [(0, 41), (0, 41), (0, 41)]
 }
 
 test "pumps on a level stretch share what the others leave" {
   level = pump([(0, 20), (300, 20), (400, 0)])
-  expect readings(in_parallel([level, strong_pump(), level], pipes(10, 10, 700)))
+  expect readings(parallel([level, strong_pump(), level], pipes(10, 10, 700)))
     == [(700, 20), (100, 20), (500, 20), (100, 20)]
 }
 
 test "a parallel pump may run at the end of its curve, but not beyond it" {
   short = pump([(0, 40), (100, 20)])
-  expect in_parallel([short, strong_pump()], pipes(10, 10, 600))?.flow == 600
-  expect in_parallel([short, strong_pump()], pipes(10, 9.999, 600)) is none
+  expect parallel([short, strong_pump()], pipes(10, 10, 600))?.flow == 600
+  expect parallel([short, strong_pump()], pipes(10, 9.999, 600)) is none
 }
 
 test "a crossing at a round flow is found, though no pump's share of it is round" {
   // At 30 m they give 33 1/3 and 66 2/3. Rounding either up would put it above its curve.
   pumps = [pump([(0, 40), (100, 10)]), pump([(0, 40), (200, 10)])]
-  expect readings(in_parallel(pumps, pipes(20, 10, 100))) == [(100, 30), (33.333, 30), (66.666, 30)]
+  expect readings(parallel(pumps, pipes(20, 10, 100))) == [(100, 30), (33.333, 30), (66.666, 30)]
 
   // At 100 m3/h they make 26 2/3 m and 13 1/3 m.
   stacked = [pump([(0, 40), (300, 0)]), pump([(0, 20), (300, 0)])]
-  expect in_series(stacked, pipes(30, 10, 100))?.flow == 100
+  expect series(stacked, pipes(30, 10, 100))?.flow == 100
 }
 
 test "many parallel pumps may cross exactly on one's last point" {
   pumps = List.filled(6, pump([(0, 40), (100, 10)])) + [pump([(0, 40), (100, 30)])]
-  expect in_parallel(pumps, pipes(20, 10, 300))?.flow == 300
-  expect in_parallel(pumps, pipes(20, 9.999999, 300)) is none
+  expect parallel(pumps, pipes(20, 10, 300))?.flow == 300
+  expect parallel(pumps, pipes(20, 9.999999, 300)) is none
 }
 
 test "the total doesn't fall short as pumps are added" {
   count = each(3, 30, 3000)
   pumps = List.filled(count, pump([(0, 40), (100, 10)]))
   wanted = Flow(count / 3 * 100)
-  expect in_parallel(pumps, pipes(20, 10, wanted))?.flow == wanted
+  expect parallel(pumps, pipes(20, 10, wanted))?.flow == wanted
 }
 
 test "a crossing that's less than a liter past the end of a curve has no answer" {

@@ -60,3 +60,62 @@ pub proof fn mark_between(low: Ratio, high: Ratio, scale: Int, mark: Int) {
     at_most(low, high) and not at_most(high, low)
   }
 }
+
+pub proof fn in_order(a: Ratio, b: Ratio, c: Ratio) {
+  claim if at_most(a, b) and at_most(b, c) { at_most(a, c) }
+}
+
+proof fn plus_keeps_order(a: Ratio, b: Ratio, more_a: Ratio, more_b: Ratio) {
+  require at_most(a, more_a), at_most(b, more_b)
+  claim at_most(plus(a, b), plus(more_a, more_b))
+
+  mul_monotonic(a.top * more_a.bottom, more_a.top * a.bottom, b.bottom * more_b.bottom)
+  mul_monotonic(b.top * more_b.bottom, more_b.top * b.bottom, a.bottom * more_a.bottom)
+}
+
+pub proof fn total_keeps_order(less: [Ratio], more: [Ratio]) {
+  require less.size == more.size, every i in 0..less.size { at_most(less[i], more[i]) }
+  claim at_most(total(less), total(more))
+
+  if less.size > 0 {
+    end = less.size - 1
+    total_keeps_order(less[..end], more[..end])
+    plus_keeps_order(total(less[..end]), less[end], total(more[..end]), more[end])
+  }
+}
+
+pub proof fn total_of_wholes(wholes: [Int]) {
+  claim total(wholes.map(whole => ratio(whole))) == ratio(wholes.sum())
+
+  if wholes.size > 0 {
+    end = wholes.size - 1
+    total_of_wholes(wholes[..end])
+    prove wholes.map(whole => ratio(whole))[..end] == wholes[..end].map(whole => ratio(whole))
+  }
+}
+
+// Rounding each term down takes less than one off it.
+pub proof fn total_when_rounded(terms: [Ratio], wholes: [Int]) {
+  require terms.size == wholes.size, terms.size > 0
+  require every i in 0..terms.size { rounds_down_to(terms[i], wholes[i]) }
+  claim at_most(ratio(wholes.sum()), total(terms))
+  claim not at_most(ratio(wholes.sum() + terms.size), total(terms))
+
+  end = terms.size - 1
+  prove wholes.sum() == wholes[..end].sum() + wholes[end]
+  if end > 0 {
+    total_when_rounded(terms[..end], wholes[..end])
+    plus_keeps_order(
+      ratio(wholes[..end].sum()),
+      ratio(wholes[end]),
+      total(terms[..end]),
+      terms[end],
+    )
+    plus_stays_below(total(terms[..end]), terms[end], wholes[..end].sum() + end, wholes[end] + 1)
+  }
+}
+
+proof fn plus_stays_below(a: Ratio, b: Ratio, above_a: Int, above_b: Int) {
+  require not at_most(ratio(above_a), a), not at_most(ratio(above_b), b)
+  claim not at_most(ratio(above_a + above_b), plus(a, b))
+}

@@ -1,0 +1,120 @@
+part of solver
+
+proof fn never_above_shutoff(pumps: [Pump]) {
+  claim every pump in pumps {
+    every flow: Int, head: Fraction {
+      if can_produce(pump.curve, flow, head.value()) {
+        at_most(head.value(), ratio(pump.curve[0].head.units))
+      }
+    }
+  } by {
+    curves.shutoff_is_highest(pump.curve, flow, head.value())
+  }
+}
+
+// The pumps' curve never rises and the pipes' never falls, so they cross only once.
+proof fn less_is_delivered(job: Job) {
+  claim every less: Int, more: Int {
+    if 0 < less <= more and delivers(job, more) { delivers(job, less) }
+  } by {
+    less_in_series(job.pumps, job.pipes, less, more)
+    less_in_parallel(job.pumps, job.pipes, less, more)
+  }
+}
+
+proof fn less_in_series(pumps: [Pump], pipes: Pipes, less: Int, more: Int) {
+  require 0 <= less <= more
+  claim if delivers_in_series(pumps, pipes, more) { delivers_in_series(pumps, pipes, less) }
+
+  if more > series_end(pumps) { return }
+  low = pumps.map(pump => pump_head(pump.curve, more))
+  high = pumps.map(pump => pump_head(pump.curve, less))
+  prove every i in 0..pumps.size { at_most(low[i], high[i]) } by {
+    prove more <= last_point(pumps[i].curve).flow.units
+    curves.pump_head_falls(pumps[i].curve, less, more)
+  }
+
+  fractions.total_keeps_order(low, high)
+  curves.pipes_head_rises(pipes, ratio(less), ratio(more))
+  in_order(pipes_head(pipes, ratio(less)), pipes_head(pipes, ratio(more)), total(low))
+  in_order(pipes_head(pipes, ratio(less)), total(low), total(high))
+}
+
+proof fn less_in_parallel(pumps: [Pump], pipes: Pipes, less: Int, more: Int) {
+  require 0 <= less <= more
+  claim if delivers_in_parallel(pumps, pipes, more) { delivers_in_parallel(pumps, pipes, less) }
+
+  low_head = pipes_head(pipes, ratio(less))
+  high_head = pipes_head(pipes, ratio(more))
+  curves.pipes_head_rises(pipes, ratio(less), ratio(more))
+  least = pumps.map(pump => pump_flow(pump.curve, high_head))
+  most = pumps.map(pump => pump_flow(pump.curve, low_head))
+  prove every i in 0..pumps.size { at_most(least[i], most[i]) } by {
+    curves.pump_flow_falls(pumps[i].curve, low_head, high_head)
+  }
+
+  fractions.total_keeps_order(least, most)
+  in_order(ratio(less), ratio(more), total(least))
+  in_order(ratio(less), total(least), total(most))
+}
+
+proof fn parallel_is_limited(pumps: [Pump], pipes: Pipes, flow: Int) {
+  claim if delivers_in_parallel(pumps, pipes, flow) {
+    flow <= pumps.sum(pump => last_point(pump.curve).flow).units
+  }
+
+  head = pipes_head(pipes, ratio(flow))
+  flows = pumps.map(pump => pump_flow(pump.curve, head))
+  ends = pumps.map(pump => last_point(pump.curve).flow.units)
+  limits = ends.map(whole => ratio(whole))
+  prove every i in 0..pumps.size { at_most(flows[i], limits[i]) } by {
+    curves.pump_flow_is_on_curve(pumps[i].curve, head)
+  }
+
+  fractions.total_keeps_order(flows, limits)
+  fractions.total_of_wholes(ends)
+  in_order(ratio(flow), total(flows), ratio(ends.sum()))
+}
+
+spec fn are_rounded_flows(pumps: [Pump], head: Ratio, flows: [Flow]) -> Bool {
+  flows.size == pumps.size and every i in 0..pumps.size {
+    rounds_down_to(pump_flow(pumps[i].curve, head), flows[i].units)
+  }
+}
+
+proof fn rounding_is_small(pumps: [Pump], head: Ratio, flows: [Flow]) {
+  require pumps.size > 0, are_rounded_flows(pumps, head, flows)
+  claim at_most(ratio(flows.sum().units), parallel_flow(pumps, head))
+  claim not at_most(ratio(flows.sum().units + pumps.size), parallel_flow(pumps, head))
+
+  wholes = flows.map(flow => flow.units)
+  fractions.total_when_rounded(pumps.map(pump => pump_flow(pump.curve, head)), wholes)
+  prove wholes.sum() == flows.sum().units
+}
+
+proof fn rounded_flows_fall(pumps: [Pump], low: Ratio, high: Ratio, most: [Flow], least: [Flow]) {
+  require at_most(low, high),
+    are_rounded_flows(pumps, low, most),
+    are_rounded_flows(pumps, high, least)
+  claim every i in 0..pumps.size { least[i] <= most[i] } by {
+    curve = pumps[i].curve
+    curves.pump_flow_falls(curve, low, high)
+    in_order(ratio(least[i].units), pump_flow(curve, high), pump_flow(curve, low))
+    in_order(ratio(most[i].units + 1), ratio(least[i].units), pump_flow(curve, low))
+  }
+}
+
+proof fn rounded_flows_are_most(pumps: [Pump], head: Ratio, flows: [Flow]) {
+  require are_rounded_flows(pumps, head, flows)
+  claim every i in 0..pumps.size {
+    every flow: Int {
+      if flow > 0 {
+        can_produce(pumps[i].curve, flow, head) == (flow <= flows[i].units)
+      }
+    }
+  } by {
+    curves.pump_flow_is_most(pumps[i].curve, flow, head)
+    in_order(ratio(flow), ratio(flows[i].units), pump_flow(pumps[i].curve, head))
+    in_order(ratio(flows[i].units + 1), ratio(flow), pump_flow(pumps[i].curve, head))
+  }
+}
