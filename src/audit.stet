@@ -1,7 +1,7 @@
 // Sorts the exceptions into three groups, by what happened when the saved jobs were replayed.
 import ./exceptions { Exception }
 import ./jobs { CubicMetersPerHour, Flow, Job }
-import ./old_routine { OldRoutine }
+import ./old_routine { OldRoutine, is_confirmed }
 import ./solver
 import ./trials { Trial }
 
@@ -120,11 +120,17 @@ pub fn Audit.of(saved: [Job], tolerance: Tolerance) -> Audit {
   // No job is left out, and each is replayed with every exception switched on.
   claim result.tolerance == tolerance and result.trials.size == saved.size
   claim every i, trial in result.trials {
-    trial.job == saved[i] and trial.new_flow == solver.solve(saved[i])?.flow
+    trial.job == saved[i] and solver.is_crossing(saved[i], trial.new_flow)
   }
 
-  claim every trial in result.trials { OldRoutine.run(trial.job, _) returned trial.old_run }
-  claim before OldRoutine.run(_, switched_off) { switched_off.is_empty() }
+  claim every trial in result.trials {
+    any OldRoutine.run(job, off) returned run {
+      job == trial.job and off.is_empty() and run == trial.old_run
+    }
+  }
+
+  // Switching off all that a job isn't said to trigger leaves its answer as it was.
+  claim every trial in result.trials { is_confirmed(trial.job, trial.old_run) }
 
   Audit.of_trials(saved.map(job => Trial.of(job, [])), tolerance)
 }

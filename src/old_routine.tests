@@ -1,6 +1,8 @@
 // These tests call the real C code. Each crossing is worked out by hand.
-import ./helpers { Sketch, job, pipes, pump, strong_pump, weak_pump }
-import ./jobs { Celsius, Fluid, Pump, Years }
+import sim
+import tasks
+import ./helpers { Grain, Sketch, Step, job, pipes, pump, strong_pump, weak_pump }
+import ./jobs { Celsius, Fluid, Meters, Pump, Years }
 
 fn unpatched(tried: Job) -> CubicMetersPerHour? { OldRoutine.run(tried, Exception.all).flow }
 
@@ -114,25 +116,117 @@ test "kx200" {
 
 expect Exception.all.size == 12
 
-// The audit relies on both of these, when it takes what fired as what a job triggers.
-test "what's switched off never fires, and what doesn't fire changes nothing" (
+// A job with all that the exceptions look at.
+data Situation {
   sketch: Sketch,
-  switched_off: List<Exception>,
+  grain: Grain,
   fluid: Fluid,
   celsius: Celsius,
   age_years: Years,
-  has_known_names: Bool,
-) {
-  var tried = Job { ..sketch.job(), fluid, celsius }
-  tried.pipes.age_years = age_years
-  if has_known_names {
-    tried.site = "Mill Lane"
-    tried.pumps[0].model = "KX-200"
-  }
+  is_at_mill_lane: Bool,
+  kx200_at: Step?,
+}
 
+fn Situation.job(self) -> Job {
+  var tried = Job { ..@sketch.job(@grain), fluid: @fluid, celsius: @celsius }
+  tried.pipes.age_years = @age_years
+  if @is_at_mill_lane { tried.site = "Mill Lane" }
+  if @kx200_at is some(at) { tried.pumps[at % tried.pumps.size].model = "KX-200" }
+  tried
+}
+
+// The audit relies on both of these, when it takes what fired as what a job triggers.
+test "what's switched off never fires, and what doesn't fire changes nothing" (
+  situation: Situation,
+  switched_off: List<Exception>,
+) {
+  tried = situation.job()
   run = OldRoutine.run(tried, switched_off)
   expect not run.fired.any(exception => switched_off.has(exception))
 
   idle = Exception.all.filter(exception => not run.fired.has(exception))
   expect OldRoutine.run(tried, idle) == run
+  for exception in idle {
+    expect OldRoutine.run(tried, switched_off + [exception]) == run
+  }
+}
+
+// An exception that ignored its switch and never reported itself would pass the test above.
+test "with every exception off, nothing matters but the curves" (situation: Situation) {
+  expect unpatched(situation.job()) == unpatched(situation.sketch.job(situation.grain))
+}
+
+// Says whether an exception applies to a job when it's the only one that's on, going by its
+// summary. It's none if the job is too near the edge for floats, or if a stepping solver's answer
+// decides.
+fn should_fire(exception: Exception, tried: Job) -> Bool? {
+  is_parallel = tried.arrangement is :parallel
+  shutoffs = tried.pumps.map(one => one.curve[0].head)
+  ends = tried.pumps.map(one => one.curve[one.curve.size - 1].flow)
+  flow = unpatched(tried)
+  match exception {
+    :dead_head => {
+      top: Meters = if is_parallel { try shutoffs.max() } else { shutoffs.sum() }
+      if top == tried.pipes.lift and tried.arrangement is :series {
+        none
+      } else {
+        tried.pipes.lift >= top
+      }
+    }
+    :small_pump => not is_parallel and ends.any(end => end < 50)
+    :last_step => not is_parallel and flow is some(stepped) and stepped < 250
+    :check_valve => if is_parallel and shutoffs.min() != shutoffs.max() { none } else { false }
+    :flat_curve => {
+      // A curve starts flat if it loses less than 5 micrometers for each liter per hour.
+      excesses = tried.pumps.map(one => {
+        (one.curve[0].head - one.curve[1].head).units - 5 * one.curve[1].flow.units
+      })
+
+      least = try excesses.min()
+      if is_parallel and least == 0 { none } else { is_parallel and least < 0 }
+    }
+    :twin_pumps => is_parallel
+      and tried.pumps.size > 1
+      and tried.pumps.all(one => one.curve == tried.pumps[0].curve)
+    :end_of_curve => is_over(flow, if is_parallel { ends.sum() } else { try ends.min() })
+    :old_pipe => tried.pipes.age_years > 25
+    :cold_glycol => tried.fluid is :glycol and tried.celsius < 5
+    :mill_lane => tried.site == "Mill Lane"
+    :hot_water => if tried.fluid is :water and tried.celsius >= 80 {
+      flow.map(_ => true)
+    } else {
+      false
+    }
+    :kx200 => if tried.pumps.any(one => one.model == "KX-200") { is_over(flow, 120) } else { false }
+  }
+}
+
+fn is_over(flow: CubicMetersPerHour?, limit: CubicMetersPerHour) -> Bool? {
+  found = try flow
+  if found == limit { none } else { found > limit }
+}
+
+test "each exception fires just when its summary says" (situation: Situation) {
+  tried = situation.job()
+  for exception in Exception.all {
+    expected = should_fire(exception, tried) else continue
+    others = Exception.all.filter(other => other != exception)
+    expect (exception, OldRoutine.run(tried, others).fired.has(exception)) == (exception, expected)
+  }
+}
+
+test "the check valve counts only if it's still shut at the last step" {
+  // The weak pump's valve opens at 20 m.
+  pumps = [strong_pump(), weak_pump()]
+  expect fired_by(job(:parallel, pumps, pipes(20.15, 0, 100))) == [:check_valve]
+  expect fired_by(job(:parallel, pumps, pipes(19.95, 0, 100))).is_empty()
+}
+
+test "an exception that's applied and isn't reported stops the run" {
+  hot = Job { ..ordinary(), celsius: 90 }
+  expect checked_run(hot, []) == Run { flow: 460, fired: [:hot_water] }
+
+  sim.allow_panics(1)
+  OldRoutine.run.answer_next(Run { flow: 460, fired: [] })
+  expect tasks.isolated(() => checked_run(hot, [])) fails tasks.StopReport { .. }
 }
