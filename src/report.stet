@@ -7,9 +7,11 @@ import ./jobs { CubicMetersPerHour, Job, Meters }
 import ./solver
 import ./trials { Trial }
 
+fn indented(text: Str) -> Text { text.lines().map(line => "  {line}\n").join("") }
+
 // Lines up the columns, and indents the rows under their heading.
 fn indented_table(rows: [List<Text>], alignments: [unicode.Align]) -> Text {
-  unicode.format_table(rows, alignments).lines().map(line => "  {line}\n").join("")
+  indented(unicode.format_table(rows, alignments))
 }
 
 fn show_head(head: Fraction) -> Text { F64(Meters.units(Int(head.whole))).to_fixed(2) }
@@ -131,7 +133,9 @@ fn other_differences(findings: Audit) -> Text {
 
   if differing.is_empty() { return "" }
 
-  "\nThese jobs trigger no exception, but the new solver doesn't match them:\n\n{replay(differing)}"
+  // It's indented so that no job's name can pass for a heading or an exception.
+  "\nThese jobs trigger no exception, but the new solver doesn't match them:\n\n"
+    + indented(replay(differing))
 }
 
 pub fn audit_report(findings: Audit) -> Text {

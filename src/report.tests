@@ -36,7 +36,12 @@ test "a remark says why a job didn't match" {
 test "a job that differs with no exception to blame is still shown" {
   expect other_differences(Audit.of([ordinary()], 2)) == ""
   expect other_differences(Audit.of([ordinary()], 0.1)).lines().last()
-    == "test      -  500.000  498.749"
+    == "  test      -  500.000  498.749"
+}
+
+test "a job's name can't pass for an exception in the last group" {
+  forged = Job { ..ordinary(), name: "kx200: ask him" }
+  expect audit_report(Audit.of([forged], 0)).lines().count(line => line.starts_with("kx200: ")) == 1
 }
 
 test "any job that's accepted can be audited and solved" (tried: Job, tolerance: Tolerance) {
