@@ -16,7 +16,7 @@ spec fn is_within(found: Flow, expected: CubicMetersPerHour, tolerance: Toleranc
 
 // Both solvers have to answer, and the new answer has to be close to the old one, and to the one
 // that was saved with the job, if any was.
-spec fn is_match(trial: Trial, tolerance: Tolerance) -> Bool {
+pub spec fn is_match(trial: Trial, tolerance: Tolerance) -> Bool {
   trial.new_flow is some(new_flow)
     and trial.old_run.flow is some(old_flow)
     and is_within(new_flow, old_flow, tolerance)

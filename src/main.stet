@@ -36,6 +36,20 @@ fn read_jobs(file: cli.File) -> List<Job> {
 }
 
 fn run(command: Command) {
+  // All that `audit` prints is the report on the jobs that were read, at the tolerance that was
+  // stated.
+  claim if succeeds and command is :audit(_, options) {
+    any read_jobs(_) returned saved {
+      any Audit.of(audited, tolerance) returned findings {
+        audited == saved
+          and tolerance == options.tolerance
+          and any report.audit_report(reported) returned text {
+            reported == findings and io.printed() == text and report.reports(text, findings)
+          }
+      }
+    }
+  }
+
   output = match command {
     :audit(file, options) => report.audit_report(Audit.of(read_jobs(file), options.tolerance))
     :solve(file) => read_jobs(file).map(job => report.solution(job)).join("")

@@ -1,16 +1,41 @@
 // The text that each command prints.
 import unicode
-import ./audit { Audit, Percent, Tolerance, is_close, matches }
+import ./audit { Audit, Percent, Tolerance, is_close, is_match, matches }
 import ./exceptions { Exception }
 import ./fractions { Fraction }
 import ./jobs { CubicMetersPerHour, Job, Meters }
 import ./solver
 import ./trials { Trial }
 
-fn indented(text: Str) -> Text { text.lines().map(line => "  {line}\n").join("") }
+part proofs/report
+
+type Line = Text where not it.has('\n')
+
+// Of some lines, the ones that start at the margin.
+spec fn outline(lines: [[u8]]) -> [[u8]] { lines.filter(line => line.size > 0 and line[0] != ' ') }
+
+fn text_of(lines: [Line]) -> Text {
+  claim result.parts('\n') == lines + [""]
+
+  var text = ""
+  for at, line in lines {
+    invariant text.parts('\n') == lines[..at] + [""]
+
+    proof one_more_line(text, line)
+    text.add("{line}\n")
+  }
+
+  text
+}
+
+fn indented(text: Str) -> List<Line> {
+  claim outline(result).is_empty()
+
+  text.lines().map(line => Line("  {line}"))
+}
 
 // Lines up the columns, and indents the rows under their heading.
-fn indented_table(rows: [List<Text>], alignments: [unicode.Align]) -> Text {
+fn indented_table(rows: [List<Text>], alignments: [unicode.Align]) -> List<Line> {
   indented(unicode.format_table(rows, alignments))
 }
 
@@ -57,7 +82,7 @@ pub fn solution(job: Job) -> Text {
   }
 
   "{job.name}: {crossing.flow} m3/h at {show_head(crossing.head)} m\n"
-    + indented_table(rows, [:left, :left, :right, :right])
+    + text_of(indented_table(rows, [:left, :left, :right, :right]))
 }
 
 // Shows how far the new flow is from the old. It's rounded away from zero, so that a job that
@@ -95,55 +120,145 @@ fn remark(
 }
 
 // Shows each job that triggers the exception, and what happens when it's switched off.
-fn evidence(findings: Audit, exception: Exception) -> Text {
-  triggering = findings.trials.filter(trial => trial.triggers(exception))
-  if triggering.is_empty() { return "" }
+fn evidence(findings: Audit, exception: Exception) -> List<Line> {
+  claim outline(result).is_empty()
 
-  var rows: List<List<Text>> = [["job", "saved", "old", "without it", "new", "gap"]]
-  for trial in triggering {
-    without = trial.flow_without(exception)
-    rows.push([
-      trial.job.name,
-      show_flow(trial.job.saved_flow),
-      show_flow(trial.old_run.flow),
-      show_flow(without),
-      show_flow(trial.new_flow),
-      show_gap(trial),
-      remark(trial, exception, without, findings.tolerance),
-    ])
-  }
+  rows = evidence_rows(findings, exception)
+  if rows.is_empty() { return [] }
 
-  indented_table(rows, [:left, :right, :right, :right, :right, :right])
+  titles: List<Text> = ["job", "saved", "old", "without it", "new", "gap"]
+  indented_table([titles] + rows, [:left, :right, :right, :right, :right, :right])
 }
 
-fn group(findings: Audit, title: Str, members: [Exception]) -> Text {
-  var text = "\n== {title} ({members.size}) ==\n"
-  for exception in members {
-    text.add("\n{exception.label()}: {exception.summary}\n{evidence(findings, exception)}")
+fn evidence_rows(findings: Audit, exception: Exception) -> List<List<Text>> {
+  // There's a row for each job that triggers it, in order, and for no other.
+  spec triggering = findings.trials.filter(trial => trial.old_run.fired.has(exception))
+  claim result.size == triggering.size
+  claim every i, row in result { shows(row, triggering[i], findings.tolerance) }
+
+  findings.trials.filter(trial => trial.triggers(exception)).map(trial => {
+    evidence_row(trial, exception, trial.flow_without(exception), findings.tolerance)
+  })
+}
+
+spec fn shows_flow(cell: [u8], flow: CubicMetersPerHour?) -> Bool {
+  if flow is some(known) { cell == known.text() } else { cell == "-" }
+}
+
+// The row has the job's own flows in their columns, and says "matches" just if it does.
+spec fn shows(row: [Text], trial: Trial, tolerance: Tolerance) -> Bool {
+  row.size == 7
+    and row[0] == trial.job.name
+    and shows_flow(row[1], trial.job.saved_flow)
+    and shows_flow(row[2], trial.old_run.flow)
+    and shows_flow(row[4], trial.new_flow)
+    and (row[6] == "matches") == is_match(trial, tolerance)
+}
+
+fn evidence_row(
+  trial: Trial,
+  exception: Exception,
+  without: CubicMetersPerHour?,
+  tolerance: Tolerance,
+) -> List<Text> {
+  claim shows(result, trial, tolerance) and shows_flow(result[3], without)
+
+  [
+    trial.job.name,
+    show_flow(trial.job.saved_flow),
+    show_flow(trial.old_run.flow),
+    show_flow(without),
+    show_flow(trial.new_flow),
+    show_gap(trial),
+    remark(trial, exception, without, tolerance),
+  ]
+}
+
+fn entry(exception: Exception) -> Line { Line("{exception.label()}: {exception.summary}") }
+
+// A group's heading, and a line for each exception in it.
+spec fn listing(title: Str, members: [Exception]) -> [[u8]] {
+  heading: [u8] = "== " + title + " (" + signed_decimal(members.size) + ") =="
+  [heading] + members.map(exception => entry(exception).bytes)
+}
+
+fn group(findings: Audit, title: Line, members: [Exception]) -> List<Line> {
+  claim outline(result) == listing(title, members)
+
+  var lines: List<Line> = ["", Line("== {title} ({members.size}) ==")]
+  for at, exception in members {
+    invariant outline(lines) == listing(title, members)[..at + 1]
+
+    proof entry_is_at_margin(exception)
+    lines += ["", entry(exception)]
+    lines += evidence(findings, exception)
   }
 
-  text
+  lines
 }
+
+const others_heading: Line =
+  "These jobs trigger no exception, but the new solver doesn't match them:"
 
 // These jobs don't bear on any exception, but their answers would change with the solver.
-fn other_differences(findings: Audit) -> Text {
+fn other_differences(findings: Audit) -> List<Line> {
+  claim outline(result) == if has_other_differences(findings) { [others_heading] } else { [] }
+
   differing = findings.trials.filter(trial => {
     trial.old_run.fired.is_empty() and not matches(trial, findings.tolerance)
   })
 
-  if differing.is_empty() { return "" }
+  if differing.is_empty() { return [] }
 
   // It's indented so that no job's name can pass for a heading or an exception.
-  "\nThese jobs trigger no exception, but the new solver doesn't match them:\n\n"
-    + indented(replay(differing))
+  heading: List<Line> = ["", others_heading, ""]
+  rows = indented(replay(differing))
+  prove has_other_differences(findings) by { prove findings.trials.has(differing[0]) }
+  prove outline(heading) == [others_heading]
+  proof outline_of_both(heading, rows)
+  heading + rows
+}
+
+spec fn has_other_differences(findings: Audit) -> Bool {
+  any trial in findings.trials {
+    trial.old_run.fired.is_empty() and not is_match(trial, findings.tolerance)
+  }
+}
+
+fn introduction(findings: Audit) -> Line {
+  job_count = findings.trials.size.with_noun("saved job", "saved jobs")
+  tolerance = findings.tolerance.text().without_trailing_zeros()
+  Line("Replayed {job_count}, with a tolerance of {tolerance}%. Flows are in m3/h.")
+}
+
+// After its first line, the text has these lines at the margin, and no others.
+pub spec fn reports(text: [u8], findings: Audit) -> Bool {
+  outline(text.parts('\n')[1..])
+    == listing("Unused", findings.unused)
+      + listing("Made unnecessary", findings.unnecessary)
+      + listing("Still needing his explanation", findings.unexplained)
+      + if has_other_differences(findings) { [others_heading] } else { [] }
 }
 
 pub fn audit_report(findings: Audit) -> Text {
-  job_count = findings.trials.size.with_noun("saved job", "saved jobs")
-  tolerance = findings.tolerance.text().without_trailing_zeros()
-  "Replayed {job_count}, with a tolerance of {tolerance}%. Flows are in m3/h.\n"
-    + group(findings, "Unused", findings.unused)
-    + group(findings, "Made unnecessary", findings.unnecessary)
-    + group(findings, "Still needing his explanation", findings.unexplained)
-    + other_differences(findings)
+  // **Each exception is printed under its own group's heading, and nowhere else.**
+  claim reports(result, findings)
+
+  unused = group(findings, "Unused", findings.unused)
+  unnecessary = group(findings, "Made unnecessary", findings.unnecessary)
+  unexplained = group(findings, "Still needing his explanation", findings.unexplained)
+  others = other_differences(findings)
+  proof outline_of_both(unused, unnecessary)
+  proof outline_of_both(unused + unnecessary, unexplained)
+  proof outline_of_both(unused + unnecessary + unexplained, others)
+  under(introduction(findings), unused + unnecessary + unexplained + others)
+}
+
+fn under(first_line: Line, body: [Line]) -> Text {
+  claim outline(result.parts('\n')[1..]) == outline(body)
+
+  text = text_of([first_line] + body)
+  prove text.parts('\n')[1..] == body + [""]
+  proof outline_of_both(body, [""])
+  text
 }

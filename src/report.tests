@@ -34,9 +34,8 @@ test "a remark says why a job didn't match" {
 }
 
 test "a job that differs with no exception to blame is still shown" {
-  expect other_differences(Audit.of([ordinary()], 2)) == ""
-  expect other_differences(Audit.of([ordinary()], 0.1)).lines().last()
-    == "  test      -  500.000  498.749"
+  expect other_differences(Audit.of([ordinary()], 2)).is_empty()
+  expect other_differences(Audit.of([ordinary()], 0.1)).last() == "  test      -  500.000  498.749"
 }
 
 test "a job's name can't pass for an exception in the last group" {
