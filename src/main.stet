@@ -50,6 +50,13 @@ fn run(command: Command) {
     }
   }
 
+  // All that `solve` prints is each job's solution, in order.
+  claim if succeeds and command is :solve(_) {
+    any read_jobs(_) returned saved {
+      io.printed() == saved.map(job => report.solution(job)).join("")
+    }
+  }
+
   output = match command {
     :audit(file, options) => report.audit_report(Audit.of(read_jobs(file), options.tolerance))
     :solve(file) => read_jobs(file).map(job => report.solution(job)).join("")

@@ -67,22 +67,33 @@ pub fn replay(replayed: [Trial]) -> Text {
 
 // Shows where a job's curves cross, and what each pump does there.
 pub fn solution(job: Job) -> Text {
+  claim if solver.solve(job) is some(crossing) {
+    result.starts_with("{job.name}: {crossing.flow} m3/h at ")
+  } else {
+    result.starts_with("{job.name}: no answer")
+  }
+
   crossing = solver.solve(job)
     else return "{job.name}: no answer, since a pump would run past the end of its curve\n"
 
-  var rows = List<List<Text>>()
-  for i, duty in crossing.duties {
-    rows.push([
-      "pump {i + 1}",
-      job.pumps[i].model,
-      "{duty.flow} m3/h",
-      "{show_head(duty.head)} m",
-      if duty.flow == 0 { "no flow" } else { "" },
-    ])
+  "{job.name}: {crossing.flow} m3/h at {show_head(crossing.head)} m\n"
+    + text_of(indented_table(duty_rows(job, crossing.duties), [:left, :left, :right, :right]))
+}
+
+fn duty_rows(job: Job, duties: [solver.Duty]) -> List<List<Text>> {
+  // Each pump is shown with its own flow.
+  claim result.size == duties.size
+  claim every i, row in result {
+    row.size == 5 and row[0] == "pump {i + 1}" and row[2] == "{duties[i].flow} m3/h"
   }
 
-  "{job.name}: {crossing.flow} m3/h at {show_head(crossing.head)} m\n"
-    + text_of(indented_table(rows, [:left, :left, :right, :right]))
+  List.filled_by(duties.size, i => [
+    "pump {i + 1}",
+    job.pumps[i].model,
+    "{duties[i].flow} m3/h",
+    "{show_head(duties[i].head)} m",
+    if duties[i].flow == 0 { "no flow" } else { "" },
+  ])
 }
 
 // Shows how far the new flow is from the old. It's rounded away from zero, so that a job that
