@@ -1,6 +1,6 @@
 // Short ways to write jobs in tests, and to generate them.
 import ./fractions { Fraction }
-import ./jobs { Arrangement, Flow, Head, Job, Lift, Pipes, Point, Pump }
+import ./jobs { Arrangement, Celsius, Flow, Fluid, Head, Job, Lift, Pipes, Point, Pump, Years }
 
 pub fn pump(points: List<(Flow, Head)>) -> Pump {
   Pump { curve: points.map(((flow, head)) => Point { flow, head }) }
@@ -74,4 +74,23 @@ pub fn Sketch.job(self, grain: Grain = :round) -> Job {
       Flow.units((@at_flow + 1) * grain.flow),
     ),
   }
+}
+
+// A job with all that the exceptions look at.
+pub data Situation {
+  sketch: Sketch,
+  grain: Grain,
+  fluid: Fluid,
+  celsius: Celsius,
+  age_years: Years,
+  is_at_mill_lane: Bool,
+  kx200_at: Step?,
+}
+
+pub fn Situation.job(self) -> Job {
+  var tried = Job { ..@sketch.job(@grain), fluid: @fluid, celsius: @celsius }
+  tried.pipes.age_years = @age_years
+  if @is_at_mill_lane { tried.site = "Mill Lane" }
+  if @kx200_at is some(at) { tried.pumps[at % tried.pumps.size].model = "KX-200" }
+  tried
 }

@@ -39,6 +39,13 @@ test "a number that's out of range is refused" {
   ) == "the pumps' flows can't add up to more than 10000000"
 }
 
+test "nothing in a file is rounded or dropped" {
+  expect refusal(`"head": 40`, `"head": 40.0000001`) == "must have at most 6 digits after the point"
+  expect refusal(`"name"`, `"celsius": 79.96, "name"`)
+    == "must have at most 1 digits after the point"
+  expect refusal(`"name"`, `"celsius": 90, "celsius": 20, "name"`) == "appears twice"
+}
+
 test "a misspelled field or an unprintable name is refused" {
   expect parse(valid.replace(`"name"`, `"celcius": 90, "name"`)) fails json.Error { .. }
   expect refusal("test", `Mill Lane\u0000 2`) == "can't have control characters"

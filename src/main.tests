@@ -1,6 +1,11 @@
 // These tests run the real main on a simulated machine.
+import json
 import tasks
 import server/scenarios { CommandResult, run_command, start_command }
+import ./helpers { Situation }
+import ./jobs { CubicMetersPerHour, Flow }
+import ./model { model_flow }
+import ./old_routine { OldRoutine }
 
 // The strong pump loses 1 m of head for each 25 m3/h, and so does the weak one, from half as high.
 const saved_jobs = """
@@ -75,6 +80,88 @@ test "audit sorts all twelve exceptions, and shows the jobs behind each" with sc
         """,
     )
   )
+}
+
+// A job, and how many percent its saved flow is from the true one, if it has one.
+data Filed { situation: Situation, error: Percentage? }
+type Percentage = Int where -4 <= it <= 4
+type Cabinet = List<Filed> where it.size <= 5
+
+fn Filed.job(self, name: Str) -> Job {
+  var filed = Job { ..@situation.job(), name }
+  if @error is some(percent) and model_flow(filed) is some(flow) {
+    filed.saved_flow = Flow.of(CubicMetersPerHour.units(flow.units * (100 + percent) / 100))
+  }
+
+  filed
+}
+
+fn agrees(filed: Job, tolerance: Tolerance) -> Bool {
+  (some(new_flow), some(old_flow)) =
+    (model_flow(filed), OldRoutine.run(filed, []).flow) else return false
+  [old_flow, filed.saved_flow else new_flow].all(wanted => {
+    i128(new_flow.units - wanted.units).abs() * 10_000 <= i128(wanted.units).abs() * tolerance.units
+  })
+}
+
+fn cell(flow: CubicMetersPerHour?) -> Text {
+  if flow is some(known) { known.text() } else { "-" }
+}
+
+// What the report says of one exception. A row has a job's name and flows, and whether it matches.
+data Verdict { label: Text, group: Text, rows: List<(List<Text>, Bool)> }
+
+fn expected_verdict(exception: Exception, saved: [Job], tolerance: Tolerance) -> Verdict {
+  rows = saved.filter(one => OldRoutine.run(one, []).fired.has(exception)).map(one => {
+    flows: List<CubicMetersPerHour?> = [
+      one.saved_flow,
+      OldRoutine.run(one, []).flow,
+      OldRoutine.run(one, [exception]).flow,
+      model_flow(one),
+    ]
+
+    name: List<Text> = [one.name]
+    (name + flows.map(cell), agrees(one, tolerance))
+  })
+
+  group = if rows.is_empty() { "Unused" } else if rows.all(row => row.1) { "Made" } else { "Still" }
+  Verdict { label: exception.name.replace("_", "-"), group, rows }
+}
+
+// Reads the report as a person does, taking each line to belong to the headings above it.
+fn read_verdicts(printed: Str) -> List<Verdict> {
+  var verdicts = List<Verdict>(), group = ""
+  for line in printed.cut_text("These jobs trigger no").0.lines()[1..] {
+    words = line.words().map(word => Text(word))
+    if line.starts_with("== ") {
+      group = words[1]
+    } else if line.starts_with("  site-") {
+      verdicts[verdicts.size - 1].rows.push((copy words[..5], words[6] == "matches"))
+    } else if not line.is_empty() and not line.starts_with("  job ") {
+      verdicts.push(Verdict { label: line.cut(':').0, group, rows: [] })
+    }
+  }
+
+  verdicts
+}
+
+test "the printed audit of a generated file is the model's" (cabinet: Cabinet, tolerance: Tolerance)
+    with scenarios {
+  saved = List.filled_by(cabinet.size, i => cabinet[i].job("site-{i}"))
+  source = json.encode(saved)
+  scenarios.run(main, autostart: false, files: [("jobs", source)], () => {
+    printed = run_command("audit jobs --tolerance {tolerance}").stdout
+    expect read_verdicts(printed).sorted_by(verdict => verdict.label[..])
+      == Exception.all
+        .map(one => expected_verdict(one, saved, tolerance))
+        .sorted_by(verdict => verdict.label[..])
+
+    others = printed.cut_text("These jobs trigger no").1 else ""
+    for one in saved {
+      is_other = OldRoutine.run(one, []).fired.is_empty() and not agrees(one, tolerance)
+      expect others.contains(one.name) == is_other
+    }
+  })
 }
 
 test "audit goes by the tolerance that's stated" with scenarios {

@@ -1,8 +1,8 @@
 // These tests call the real C code. Each crossing is worked out by hand.
 import sim
 import tasks
-import ./helpers { Grain, Sketch, Step, job, pipes, pump, strong_pump, weak_pump }
-import ./jobs { Celsius, Fluid, Meters, Pump, Years }
+import ./helpers { Situation, job, pipes, pump, strong_pump, weak_pump }
+import ./jobs { Meters, Pump }
 
 fn unpatched(tried: Job) -> CubicMetersPerHour? { OldRoutine.run(tried, Exception.all).flow }
 
@@ -115,25 +115,6 @@ test "kx200" {
 }
 
 expect Exception.all.size == 12
-
-// A job with all that the exceptions look at.
-data Situation {
-  sketch: Sketch,
-  grain: Grain,
-  fluid: Fluid,
-  celsius: Celsius,
-  age_years: Years,
-  is_at_mill_lane: Bool,
-  kx200_at: Step?,
-}
-
-fn Situation.job(self) -> Job {
-  var tried = Job { ..@sketch.job(@grain), fluid: @fluid, celsius: @celsius }
-  tried.pipes.age_years = @age_years
-  if @is_at_mill_lane { tried.site = "Mill Lane" }
-  if @kx200_at is some(at) { tried.pumps[at % tried.pumps.size].model = "KX-200" }
-  tried
-}
 
 // The audit relies on both of these, when it takes what fired as what a job triggers.
 test "what's switched off never fires, and what doesn't fire changes nothing" (

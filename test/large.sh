@@ -1,5 +1,5 @@
 #!/bin/sh
-# Runs the built program, $PROGRAM, on thirty years of jobs, and on one enormous station.
+# Runs the built program, $PROGRAM, on thirty years of jobs, and on two enormous stations.
 set -e
 
 # The jobs are single, parallel and series by turns.
@@ -40,3 +40,21 @@ awk 'BEGIN {
 "$PROGRAM" solve huge.json > out
 test "$(head -n 1 out)" = 'huge: 5000000.000 m3/h at 5000.00 m'
 "$PROGRAM" replay huge.json | grep -q '^huge  *-  5000000.000  5000000.000  twin-pumps$'
+
+# 60,000 pumps with different slopes, whose flows have to be added exactly to settle the answer.
+# At 1 m below their top, each pair gives 1/k and (k - 1)/k m3/h, and so the total is 30,000.
+awk 'function pump(flow, drop) {
+  return sprintf("{\"curve\": [{\"flow\": 0, \"head\": 10000}, {\"flow\": %d, \"head\": %d}]}", \
+    flow, 10000 - drop)
+}
+BEGIN {
+  printf "[{\"name\": \"wide\", \"arrangement\": \"parallel\", \"pumps\": ["
+  for (i = 0; i < 30000; i++) {
+    k = 2 + i % 499
+    printf "%s%s,%s\n", i ? "," : "", pump(1, k), pump(k - 1, k)
+  }
+  print "], \"pipes\": {\"lift\": 9998, \"loss\": 1, \"at_flow\": 30000}}]"
+}' > wide.json
+
+"$PROGRAM" solve wide.json > out
+test "$(head -n 1 out)" = 'wide: 30000.000 m3/h at 9999.00 m'
