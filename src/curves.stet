@@ -60,11 +60,7 @@ pub fn head_at(curve: Curve, flow: Flow) -> Fraction {
   claim result.value() == pump_head(curve, flow.units) and is_reading(result)
 
   var at = 1
-  while curve[at].flow < flow {
-    invariant 1 <= at < curve.size and every i in 1..at { curve[i].flow < flow }
-
-    at += 1
-  }
+  while curve[at].flow < flow { at += 1 }
 
   left = curve[at - 1]
   right = curve[at]

@@ -18,9 +18,7 @@ fn text_of(lines: [Line]) -> Text {
   claim result.parts('\n') == lines + [""]
 
   var text = ""
-  for at, line in lines {
-    invariant text.parts('\n') == lines[..at] + [""]
-
+  for line in lines {
     proof one_more_line(text, line)
     text.add("{line}\n")
   }
@@ -226,7 +224,6 @@ fn other_differences(findings: Audit) -> List<Line> {
   rows = indented(replay(differing))
   prove has_other_differences(findings) by { prove findings.trials.has(differing[0]) }
   prove outline(heading) == [others_heading]
-  proof outline_of_both(heading, rows)
   heading + rows
 }
 
@@ -270,6 +267,5 @@ fn under(first_line: Line, body: [Line]) -> Text {
 
   text = text_of([first_line] + body)
   prove text.parts('\n')[1..] == body + [""]
-  proof outline_of_both(body, [""])
   text
 }

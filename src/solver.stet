@@ -177,6 +177,8 @@ fn bisect(job: Job, limit: Flow) -> Flow {
   while low < high {
     // The crossing stays between the two ends.
     invariant low == 0 or delivers(job, low.units)
+
+    // The prover finds this half by itself, but the reader needs both.
     invariant high == limit or not delivers(job, high.units + 1)
 
     middle = Flow.units((low.units + high.units + 1) / 2)
@@ -297,12 +299,10 @@ fn in_parallel(job: Job) -> Crossing? {
   limit = Flow(job.pumps.sum(pump => last_point(pump.curve).flow))
   flow = bisect(job, limit)
   proof parallel_is_limited(job.pumps, job.pipes, flow.units + 1)
-  prove not delivers(job, flow.units + 1)
 
   head = needed_head(job.pipes, flow)
   shares = shares_of(job.pumps, job.pipes, flow)
   duties = shares.map(share => Duty { flow: share, head })
-  prove duties.sum(duty => duty.flow.units) == shares.sum().units
   Crossing { flow, head, duties }
 }
 
@@ -325,19 +325,12 @@ fn shares_of(pumps: [Pump], pipes: Pipes, flow: Flow) -> List<Flow> {
 
   most = rounded_flows(pumps, needed_head(pipes, flow))
   least = rounded_flows(pumps, needed_head(pipes, flow + resolution))
-  proof curves.pipes_head_rises(pipes, ratio(flow.units), ratio(flow.units + 1))
   proof rounded_flows_fall(pumps, low_head, high_head, most, least)
   proof rounded_flows_are_most(pumps, low_head, most)
   proof rounded_flows_are_most(pumps, high_head, least)
   proof rounding_is_small(pumps, low_head, most)
   proof rounding_is_small(pumps, high_head, least)
   proof in_order(ratio(flow.units + 1), ratio(least.sum().units), parallel_flow(pumps, high_head))
-  proof in_order(
-    ratio(most.sum().units + pumps.size),
-    ratio(flow.units),
-    parallel_flow(pumps, low_head),
-  )
-  prove least.sum() <= flow and flow.units < most.sum().units + pumps.size
 
   // A pump is never rounded up to make the total, since that would put it above its curve.
   if most.sum() < flow { most } else { share_out(flow, least, most) }

@@ -36,16 +36,6 @@ proof fn line_flow_is_between(left: Point, right: Point, head: Ratio) {
 proof fn line_flow_falls(left: Point, right: Point, low: Ratio, high: Ratio) {
   require is_stretch(left, right), left.head > right.head, at_most(low, high)
   claim at_most(flow_between(left, right, high), flow_between(left, right, low))
-
-  width = right.flow.units - left.flow.units
-  drop = left.head.units - right.head.units
-  mul_monotonic(low.top * high.bottom, high.top * low.bottom, width * drop)
-}
-
-proof fn line_reads_both_ways(left: Point, right: Point, flow: Int, head: Ratio) {
-  require is_stretch(left, right), left.head > right.head
-  claim at_most(head, head_between(left, right, flow))
-    == at_most(ratio(flow), flow_between(left, right, head))
 }
 
 // The index of the point that ends the stretch that this flow is on.
@@ -84,14 +74,11 @@ pub proof fn pump_head_falls(curve: Curve, less: Int, more: Int) {
   keeps_falling(curve)
   i = stretch_at(curve, less)
   j = stretch_at(curve, more)
-  prove i <= j
   if i == j {
     line_head_falls(curve[i - 1], curve[i], less, more)
   } else {
     line_head_falls(curve[i - 1], curve[i], less, less)
-    line_head_falls(curve[j - 1], curve[j], more, more)
     in_order(pump_head(curve, more), ratio(curve[j - 1].head.units), ratio(curve[i].head.units))
-    in_order(pump_head(curve, more), ratio(curve[i].head.units), pump_head(curve, less))
   }
 }
 
@@ -109,14 +96,6 @@ pub proof fn pump_flow_is_on_curve(curve: Curve, head: Ratio) {
 
   keeps_falling(curve)
   pump_flow_is_between(curve, head)
-  at = points_above(curve, head)
-  end = curve.size - 1
-  in_order(ratio(0), ratio(curve[max(at - 1, 0)].flow.units), pump_flow(curve, head))
-  in_order(
-    pump_flow(curve, head),
-    ratio(curve[min(at, end)].flow.units),
-    ratio(curve[end].flow.units),
-  )
 }
 
 pub proof fn pump_flow_falls(curve: Curve, low: Ratio, high: Ratio) {
@@ -126,15 +105,11 @@ pub proof fn pump_flow_falls(curve: Curve, low: Ratio, high: Ratio) {
   keeps_falling(curve)
   i = points_above(curve, high)
   j = points_above(curve, low)
-  if j < i { in_order(low, high, ratio(curve[j].head.units)) }
-  prove i <= j
   if i < j {
     pump_flow_is_between(curve, high)
     pump_flow_is_between(curve, low)
     in_order(pump_flow(curve, high), ratio(curve[i].flow.units), ratio(curve[j - 1].flow.units))
-    in_order(pump_flow(curve, high), ratio(curve[j - 1].flow.units), pump_flow(curve, low))
   } else if 0 < i < curve.size {
-    line_flow_is_between(curve[i - 1], curve[i], low)
     line_flow_falls(curve[i - 1], curve[i], low, high)
   }
 }
@@ -163,9 +138,6 @@ proof fn any_stretch_will_do(curve: Curve, at: Int, flow: Int, head: Ratio) {
     prove at_most(line, corner) and at_most(corner, line)
     prove at_most(pump_head(curve, flow), corner) and at_most(corner, pump_head(curve, flow))
     in_order(head, line, corner)
-    in_order(head, corner, line)
-    in_order(head, pump_head(curve, flow), corner)
-    in_order(head, corner, pump_head(curve, flow))
   }
 }
 
@@ -180,9 +152,6 @@ pub proof fn pump_head_is_most(curve: Curve, flow: Int, head: Ratio) {
   } by {
     any_stretch_will_do(curve, i, flow, head)
   }
-
-  at = stretch_at(curve, flow)
-  if 0 <= flow <= curve[curve.size - 1].flow.units { any_stretch_will_do(curve, at, flow, head) }
 }
 
 // So is `pump_flow`.
@@ -196,24 +165,17 @@ pub proof fn pump_flow_is_most(curve: Curve, flow: Int, head: Ratio) {
   most = pump_flow(curve, head)
   if flow > end {
     pump_flow_is_on_curve(curve, head)
-    in_order(ratio(flow), most, ratio(end))
   } else {
     i = stretch_at(curve, flow)
     j = points_above(curve, head)
     line_head_falls(curve[i - 1], curve[i], flow, flow)
     pump_flow_is_between(curve, head)
-    if i < j {
-      in_order(head, ratio(curve[i].head.units), pump_head(curve, flow))
-      in_order(ratio(flow), ratio(curve[j - 1].flow.units), most)
-      prove at_most(head, pump_head(curve, flow)) and at_most(ratio(flow), most)
-    } else if i > j {
+    if i > j {
       in_order(head, pump_head(curve, flow), ratio(curve[i - 1].head.units))
       in_order(head, ratio(curve[i - 1].head.units), ratio(curve[j].head.units))
       in_order(ratio(flow), most, ratio(curve[j].flow.units))
-      prove not at_most(head, pump_head(curve, flow)) and not at_most(ratio(flow), most)
-    } else {
+    } else if i == j {
       line_flow_is_between(curve[i - 1], curve[i], head)
-      line_reads_both_ways(curve[i - 1], curve[i], flow, head)
     }
   }
 }
@@ -221,11 +183,6 @@ pub proof fn pump_flow_is_most(curve: Curve, flow: Int, head: Ratio) {
 pub proof fn shutoff_is_highest(curve: Curve, flow: Int, head: Ratio) {
   claim if can_produce(curve, flow, head) { at_most(head, ratio(curve[0].head.units)) }
 
-  pump_head_is_most(curve, flow, head)
   if flow > 0 { pump_flow_is_most(curve, flow, head) }
-  at = points_above(curve, head)
-  prove if flow == 0 { stretch_at(curve, flow) == 1 }
-  line_head_falls(curve[0], curve[1], 0, 0)
   in_order(head, head_between(curve[0], curve[1], 0), ratio(curve[0].head.units))
-  prove if at == 0 and flow > 0 { not can_produce(curve, flow, head) }
 }

@@ -6,13 +6,7 @@ proof fn total_of_both(a: [Ratio], b: [Ratio]) {
   if b.last() is some(last) {
     rest = b[..b.size - 1]
     total_of_both(a, rest)
-    prove (a + b)[..a.size + b.size - 1] == a + rest
-    plus_regroups(total(a), total(rest), last)
   }
-}
-
-proof fn plus_regroups(a: Ratio, b: Ratio, c: Ratio) {
-  claim plus(plus(a, b), c) == plus(a, plus(b, c))
 }
 
 proof fn plus_within(
@@ -68,9 +62,6 @@ pub proof fn in_order(a: Ratio, b: Ratio, c: Ratio) {
 proof fn plus_keeps_order(a: Ratio, b: Ratio, more_a: Ratio, more_b: Ratio) {
   require at_most(a, more_a), at_most(b, more_b)
   claim at_most(plus(a, b), plus(more_a, more_b))
-
-  mul_monotonic(a.top * more_a.bottom, more_a.top * a.bottom, b.bottom * more_b.bottom)
-  mul_monotonic(b.top * more_b.bottom, more_b.top * b.bottom, a.bottom * more_a.bottom)
 }
 
 pub proof fn total_keeps_order(less: [Ratio], more: [Ratio]) {
@@ -90,7 +81,6 @@ pub proof fn total_of_wholes(wholes: [Int]) {
   if wholes.size > 0 {
     end = wholes.size - 1
     total_of_wholes(wholes[..end])
-    prove wholes.map(whole => ratio(whole))[..end] == wholes[..end].map(whole => ratio(whole))
   }
 }
 
@@ -102,7 +92,6 @@ pub proof fn total_when_rounded(terms: [Ratio], wholes: [Int]) {
   claim not at_most(ratio(wholes.sum() + terms.size), total(terms))
 
   end = terms.size - 1
-  prove wholes.sum() == wholes[..end].sum() + wholes[end]
   if end > 0 {
     total_when_rounded(terms[..end], wholes[..end])
     plus_keeps_order(

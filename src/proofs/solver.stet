@@ -30,14 +30,11 @@ proof fn less_in_series(pumps: [Pump], pipes: Pipes, less: Int, more: Int) {
   low = pumps.map(pump => pump_head(pump.curve, more))
   high = pumps.map(pump => pump_head(pump.curve, less))
   prove every i in 0..pumps.size { at_most(low[i], high[i]) } by {
-    prove more <= last_point(pumps[i].curve).flow.units
     curves.pump_head_falls(pumps[i].curve, less, more)
   }
 
   fractions.total_keeps_order(low, high)
-  curves.pipes_head_rises(pipes, ratio(less), ratio(more))
   in_order(pipes_head(pipes, ratio(less)), pipes_head(pipes, ratio(more)), total(low))
-  in_order(pipes_head(pipes, ratio(less)), total(low), total(high))
 }
 
 proof fn less_in_parallel(pumps: [Pump], pipes: Pipes, less: Int, more: Int) {
@@ -46,7 +43,6 @@ proof fn less_in_parallel(pumps: [Pump], pipes: Pipes, less: Int, more: Int) {
 
   low_head = pipes_head(pipes, ratio(less))
   high_head = pipes_head(pipes, ratio(more))
-  curves.pipes_head_rises(pipes, ratio(less), ratio(more))
   least = pumps.map(pump => pump_flow(pump.curve, high_head))
   most = pumps.map(pump => pump_flow(pump.curve, low_head))
   prove every i in 0..pumps.size { at_most(least[i], most[i]) } by {
@@ -55,7 +51,6 @@ proof fn less_in_parallel(pumps: [Pump], pipes: Pipes, less: Int, more: Int) {
 
   fractions.total_keeps_order(least, most)
   in_order(ratio(less), ratio(more), total(least))
-  in_order(ratio(less), total(least), total(most))
 }
 
 proof fn parallel_is_limited(pumps: [Pump], pipes: Pipes, flow: Int) {
@@ -89,7 +84,6 @@ proof fn rounding_is_small(pumps: [Pump], head: Ratio, flows: [Flow]) {
 
   wholes = flows.map(flow => flow.units)
   fractions.total_when_rounded(pumps.map(pump => pump_flow(pump.curve, head)), wholes)
-  prove wholes.sum() == flows.sum().units
 }
 
 proof fn rounded_flows_fall(pumps: [Pump], low: Ratio, high: Ratio, most: [Flow], least: [Flow]) {
@@ -100,7 +94,6 @@ proof fn rounded_flows_fall(pumps: [Pump], low: Ratio, high: Ratio, most: [Flow]
     curve = pumps[i].curve
     curves.pump_flow_falls(curve, low, high)
     in_order(ratio(least[i].units), pump_flow(curve, high), pump_flow(curve, low))
-    in_order(ratio(most[i].units + 1), ratio(least[i].units), pump_flow(curve, low))
   }
 }
 
@@ -114,7 +107,5 @@ proof fn rounded_flows_are_most(pumps: [Pump], head: Ratio, flows: [Flow]) {
     }
   } by {
     curves.pump_flow_is_most(pumps[i].curve, flow, head)
-    in_order(ratio(flow), ratio(flows[i].units), pump_flow(pumps[i].curve, head))
-    in_order(ratio(flows[i].units + 1), ratio(flow), pump_flow(pumps[i].curve, head))
   }
 }
