@@ -196,6 +196,25 @@ test "each exception fires just when its summary says" (situation: Situation) {
   }
 }
 
+// Generated jobs seldom land on these edges.
+test "an exception about size starts just where its summary says" {
+  lifted = pipes(19.9, 0, 100)
+  expect fired_by(job(:single, [pump([(0, 40), (49.999, 0)])], lifted)).has(:small_pump)
+  expect not fired_by(job(:single, [pump([(0, 40), (50, 0)])], lifted)).has(:small_pump)
+
+  expect fired_by(job(:parallel, [pump([(0, 40), (200.001, 39)])], lifted)).has(:flat_curve)
+  expect not fired_by(job(:parallel, [pump([(0, 40), (200, 39)])], lifted)).has(:flat_curve)
+
+  // These cross at 242.5 and 247.5, which take 49 steps and 50.
+  expect fired_by(job(:single, [strong_pump()], pipes(30.3, 0, 100))) == [:last_step]
+  expect fired_by(job(:single, [strong_pump()], pipes(30.1, 0, 100))).is_empty()
+
+  // These cross at 120.025 and 119.975.
+  kx200 = Pump { ..strong_pump(), model: "KX-200" }
+  expect fired_by(job(:single, [kx200], pipes(35.199, 0, 100))).has(:kx200)
+  expect not fired_by(job(:single, [kx200], pipes(35.201, 0, 100))).has(:kx200)
+}
+
 test "the check valve counts only if it's still shut at the last step" {
   // The weak pump's valve opens at 20 m.
   pumps = [strong_pump(), weak_pump()]
