@@ -52,7 +52,12 @@ pub spec fn pipes_head(pipes: Pipes, flow: Ratio) -> Ratio {
   Ratio { top: pipes.lift.units * scale + pipes.loss.units * flow.top * flow.top, bottom: scale }
 }
 
-pub fn last_point(curve: Curve) -> Point { curve[curve.size - 1] }
+pub fn last_point(curve: Curve) -> Point {
+  // The solver's claims call this too, so they wouldn't notice a slip here.
+  claim curve.has(result) and every point in curve { point.flow <= result.flow }
+
+  curve[curve.size - 1]
+}
 
 pub fn head_at(curve: Curve, flow: Flow) -> Fraction {
   require flow <= last_point(curve).flow

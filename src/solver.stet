@@ -117,7 +117,6 @@ spec fn heads_add_up(pumps: [Pump], crossing: Crossing) -> Bool {
 // Returns none if the curves don't cross before a pump's datasheet ends.
 pub fn solve(job: Job) -> Crossing? {
   claim never panics except ["deep recursion"]
-
   claim terminates
 
   // **The answer is where the curves cross, and there's none only if that's past a curve's end.**
