@@ -98,7 +98,13 @@ pub fn flow_against(curve: Curve, head: Fraction) -> Fraction {
     == left.flow.units * drop + (left.head.units - head.whole) * width
   prove gain.whole * (drop * head.bottom) + gain.rest * head.bottom - head.rest * width
     == flow_between(left, curve[at], head.value()).top
-  Fraction(Int(gain.whole), gain.rest * head.bottom - head.rest * width, drop * head.bottom)
+  flow = Fraction(Int(gain.whole), gain.rest * head.bottom - head.rest * width, drop * head.bottom)
+
+  // Without these steps, the upper limit takes a long search.
+  prove gain.rest * head.bottom < drop * head.bottom and head.rest * width >= 0
+  prove flow.whole <= gain.whole <= curve[at].flow.units
+  prove curve[at].flow <= last_point(curve).flow
+  flow
 }
 
 // The pipes can need far more head than a Head holds, at a flow that no pump could push through.

@@ -44,6 +44,7 @@ pub spec fn is_reading(term: Fraction) -> Bool { 0 <= term.whole <= 10_000_000_0
 pub fn Fraction.new(start: Int, top: i128 = 0, bottom: i128 = 1) -> Fraction {
   require -max_product <= top <= max_product, 0 < bottom <= max_product
   claim result.value() == Ratio { top: start * bottom + top, bottom }
+  claim if top < bottom { result.whole <= start }
 
   quotient = top.floor_div(bottom)
   Fraction { whole: start + quotient, rest: top - quotient * bottom, bottom }
