@@ -71,6 +71,8 @@ pub fn solution(job: Job) -> Text {
     result.starts_with("{job.name}: no answer")
   }
 
+  claim before duty_rows(_, duties) { solver.solve(job)?.duties == duties }
+
   crossing = solver.solve(job)
     else return "{job.name}: no answer, since a pump would run past the end of its curve\n"
 
