@@ -93,7 +93,12 @@ pub fn flow_against(curve: Curve, head: Fraction) -> Fraction {
   left = curve[at - 1]
   width = (curve[at].flow - left.flow).units
   drop = (left.head - curve[at].head).units
+
+  // Without these steps, showing that the gain fits takes a long search.
+  prove 0 <= left.head.units - head.whole <= drop
+  prove 0 <= (left.head.units - head.whole) * width <= drop * width
   gain = Fraction(left.flow.units, (left.head.units - head.whole) * width, drop)
+  prove 0 <= gain.whole <= curve[at].flow.units
   prove gain.whole * drop + gain.rest
     == left.flow.units * drop + (left.head.units - head.whole) * width
   prove gain.whole * (drop * head.bottom) + gain.rest * head.bottom - head.rest * width
