@@ -16,6 +16,10 @@ fn readings(found: Crossing?) -> List<(Flow, Meters)>? {
   all
 }
 
+fn own_flows(pumps: List<Pump>, fed: Pipes) -> List<Flow>? {
+  (try parallel(pumps, fed)).duties.map(duty => duty.flow)
+}
+
 test "one pump runs where the curves cross" {
   expect readings(series([strong_pump()], pipes(10, 10, 500))) == [(500, 20), (500, 20)]
 
@@ -57,6 +61,24 @@ test "pumps on a level stretch share what the others leave" {
   level = pump([(0, 20), (300, 20), (400, 0)])
   expect readings(parallel([level, strong_pump(), level], pipes(10, 10, 700)))
     == [(700, 20), (100, 20), (500, 20), (100, 20)]
+}
+
+test "a pump is overpowered by the head at the crossing, though the flow is rounded down" {
+  // They cross at 10.54 liters and 40 m. At 10 liters, the pipes would need only 37 m.
+  dosing = [pump([(0, 40), (0.02, 40), (0.03, 0)]), pump([(0, 38), (0.02, 38), (0.03, 0)])]
+  expect own_flows(dosing, pipes(10, 27, 0.01)) == [0.01, 0]
+
+  mains = [pump([(0, 40), (100, 40), (200, 0)]), pump([(0, 39.999), (100, 39.999), (200, 0)])]
+  expect own_flows(mains, pipes(0, 39.997, 20)) == [20, 0]
+
+  // They cross 0.8 micrometers above what the second pump can make.
+  close = [pump([(0, 40.000001), (100, 40), (200, 0)]), mains[0]]
+  expect own_flows(close, pipes(0, 39.997, 20)) == [20, 0]
+}
+
+test "level stretches share by their widths, whatever comes after them" {
+  pumps = [pump([(0, 40), (100, 40), (1100, 39.999)]), pump([(0, 40), (300, 40), (400, 0)])]
+  expect own_flows(pumps, pipes(0, 39.997, 20)) == [5, 15]
 }
 
 test "a parallel pump may run at the end of its curve, but not beyond it" {
