@@ -77,12 +77,13 @@ fn series_corners(pumps: [Pump]) -> List<Corner> {
   added_up(lines).map(((flow, head, _)) => Corner { flow: number(flow), head })
 }
 
-fn parallel_corners(pumps: [Pump]) -> List<Corner> {
-  // Each curve is carried straight up from its first point, as a shut check valve does.
-  lines = pumps.map(one => {
-    [(1_000_000_000_000, 0)] + one.curve.map(point => (point.head.units, point.flow.units))
-  })
+// A curve's heads and flows, carried straight up from its first point, as a shut check valve does.
+fn with_check_valve(one: Pump) -> List<(Int, Int)> {
+  [(1_000_000_000_000, 0)] + one.curve.map(point => (point.head.units, point.flow.units))
+}
 
+fn parallel_corners(pumps: [Pump]) -> List<Corner> {
+  lines = pumps.map(with_check_valve)
   added_up(lines).reversed().flat_map(((head, least, most)) => {
     [Corner { flow: least, head: number(head) }, Corner { flow: most, head: number(head) }]
   })
@@ -107,15 +108,22 @@ fn root(a: Number, b: Number, c: Number) -> Int {
   reduced(radical.sub(whole_b), whole_a.mul_int(2)).floor()
 }
 
+fn friction(pipes: Pipes) -> Number {
+  at_flow = number(pipes.at_flow.units)
+  number(pipes.loss.units).over(at_flow.times(at_flow))
+}
+
+// For each corner, 1 if it's above the pipes' curve, 0 if it's on it, and -1 if it's below.
+fn spares_at(corners: [Corner], pipes: Pipes) -> List<Int> {
+  corners.map(corner => {
+    lost = friction(pipes).times(corner.flow).times(corner.flow)
+    corner.head.minus(number(pipes.lift.units)).minus(lost).top.sign()
+  })
+}
+
 pub fn model_flow(tried: Job) -> Flow? {
   corners = corners_of(tried)
-  lift = number(tried.pipes.lift.units)
-  at_flow = number(tried.pipes.at_flow.units)
-  friction = number(tried.pipes.loss.units).over(at_flow.times(at_flow))
-  spares = corners.map(corner => {
-    corner.head.minus(lift).minus(friction.times(corner.flow).times(corner.flow)).top.sign()
-  })
-
+  spares = spares_at(corners, tried.pipes)
   end = corners.size - 1
   at = spares.find(-1) else {
     return if spares[end] > 0 { none } else { Flow.units(corners[end].flow.floor()) }
@@ -127,7 +135,38 @@ pub fn model_flow(tried: Job) -> Flow? {
 
   left = corners[at - 1]
   slope = left.head.minus(corners[at].head).over(corners[at].flow.minus(left.flow))
-  Flow.units(root(friction, slope, left.head.plus(slope.times(left.flow)).minus(lift)))
+  lift = number(tried.pipes.lift.units)
+  Flow.units(root(friction(tried.pipes), slope, left.head.plus(slope.times(left.flow)).minus(lift)))
+}
+
+// A parallel pump's part of the flow, rounded down, and whether it gives any at the exact crossing.
+pub data Share { liters: Int, is_running: Bool }
+
+// Between two corners, every pump covers the same fraction of the way from one to the other.
+pub fn model_shares(tried: Job) -> List<Share>? {
+  flow = number((try model_flow(tried)).units)
+  corners = parallel_corners(tried.pumps)
+  at = spares_at(corners, tried.pipes).find(-1) else corners.size
+  left = corners[at - 1]
+  right = corners[min(at, corners.size - 1)]
+  width = right.flow.minus(left.flow)
+  beyond = flow.minus(left.flow)
+  covered = if beyond.top.sign() > 0 { beyond.over(width) } else { number(0) }
+  tried.pumps.map(one => {
+    from = own_flow(one, corners, at - 1)
+    to = own_flow(one, corners, min(at, corners.size - 1))
+    Share {
+      liters: from.plus(to.minus(from).times(covered)).floor(),
+      is_running: not to.top.is_zero(),
+    }
+  })
+}
+
+// Parallel corners come in pairs, which have the least and the most flow at one head.
+fn own_flow(one: Pump, corners: [Corner], at: Int) -> Number {
+  (least, most) = span_at(with_check_valve(one), corners[at].head.floor())
+    else panic("every curve reaches a corner")
+  if at % 2 == 0 { least } else { most }
 }
 
 // Pipes with this job's friction loss, whose curves pass through the last two corners of its

@@ -78,6 +78,36 @@ pub spec fn is_crossing(job: Job, answer: Flow?) -> Bool {
   }
 }
 
+// Says whether parallel pumps face at least this head at the exact crossing. They do if the pipes
+// need that much to carry what the pumps would give against it.
+spec fn faces(pumps: [Pump], pipes: Pipes, head: Ratio) -> Bool {
+  at_most(head, pipes_head(pipes, parallel_flow(pumps, head)))
+}
+
+spec fn none_is_overpowered(pumps: [Pump], pipes: Pipes, shares: [Flow]) -> Bool {
+  shares.size == pumps.size and every head: Ratio {
+    every i, share in shares {
+      if share > 0 and faces(pumps, pipes, head) {
+        at_most(head, ratio(pumps[i].curve[0].head.units))
+      }
+    }
+  }
+}
+
+// Each share is between its pump's flows at the whole micrometers on either side of the exact
+// crossing, or less than a liter outside them.
+spec fn are_true_shares(pumps: [Pump], pipes: Pipes, shares: [Flow]) -> Bool {
+  shares.size == pumps.size and every head: Int {
+    every i, share in shares {
+      if faces(pumps, pipes, ratio(head)) {
+        not at_most(pump_flow(pumps[i].curve, ratio(head)), ratio(share.units - 1))
+      } else {
+        not at_most(ratio(share.units + 1), pump_flow(pumps[i].curve, ratio(head)))
+      }
+    }
+  }
+}
+
 spec fn is_within_curves(pumps: [Pump], duties: [Duty]) -> Bool {
   duties.size == pumps.size and every i, duty in duties {
     duty.flow == 0 or can_produce(pumps[i].curve, duty.flow.units, duty.head.value())
@@ -130,6 +160,14 @@ pub fn solve(job: Job) -> Crossing? {
     every i, duty in crossing.duties {
       duty.flow == 0 or at_most(duty.head.value(), ratio(job.pumps[i].curve[0].head.units))
     }
+  }
+
+  // The pipes need less head once the flow is rounded down, but that opens no check valve, and
+  // moves no flow from one parallel pump to another.
+  claim if result is some(crossing) and job.arrangement is :parallel {
+    shares = crossing.duties.map(duty => duty.flow)
+    none_is_overpowered(job.pumps, job.pipes, shares)
+      and are_true_shares(job.pumps, job.pipes, shares)
   }
 
   // Those duties are the real ones: together, they push the whole flow through the pipes.

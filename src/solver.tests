@@ -144,3 +144,23 @@ test "the solver gives the model's flow for pipes that pass by a corner" (
     expect solve(tried)?.flow == model_flow(tried)
   }
 }
+
+// Rounding each pump's flow, and then making them add up, can move a liter for each pump.
+test "parallel pumps get the model's shares, and nothing if they're overpowered" (
+  sketch: Sketch,
+  grain: Grain,
+) {
+  var tried = Sketch { ..sketch, arrangement: :parallel }.job(grain)
+
+  // In these pipes, a liter makes a great difference to the head.
+  narrow = Pipes { ..tried.pipes, at_flow: Flow.units(sketch.at_flow + 1) }
+  for fed in [tried.pipes, narrow] + model.pipes_by_corners(tried) {
+    tried.pipes = fed
+    wanted = model.model_shares(tried) else continue
+    found = own_flows(tried.pumps, fed) else panic("the model has an answer")
+    for i, share in wanted {
+      expect share.is_running or found[i] == 0
+      expect (found[i].units - share.liters).abs() <= wanted.size
+    }
+  }
+}
