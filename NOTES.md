@@ -9,7 +9,7 @@
 ## Rules that must always hold
 1. An exception is called unnecessary only if the new solver matches every saved job that triggers it, within the stated tolerance.
 2. Each exception lands in exactly one group.
-3. A pump never contributes flow against more pressure than it can produce.
+3. A pump never contributes flow against more pressure than it can produce. Whether a parallel pump is overpowered goes by the head at the exact crossing, before anything is rounded.
 4. An exception is called unused only if no saved job triggers it.
 5. The new solver's answer is where the pumps' curve meets the pipes' curve, or zero if the pumps can't reach the lift. If they don't meet before a datasheet ends, it says so, and that never counts as a match.
 6. An exception that's switched off never fires.

@@ -46,6 +46,14 @@ pub spec fn pump_flow(curve: Curve, head: Ratio) -> Ratio {
   if at == 0 { ratio(0) } else { flow_between(curve[at - 1], curve[at], head) }
 }
 
+// The flow at which a pump first comes down to a head. It's `pump_flow`, unless the curve is level
+// there.
+pub spec fn first_flow(curve: Curve, head: Int) -> Ratio {
+  at = curve.find_where(point => point.head.units <= head)
+    else return ratio(curve[curve.size - 1].flow.units)
+  if at == 0 { ratio(0) } else { flow_between(curve[at - 1], curve[at], ratio(head)) }
+}
+
 // The head that the pipes need, which is lift + loss * (flow / at_flow)^2.
 pub spec fn pipes_head(pipes: Pipes, flow: Ratio) -> Ratio {
   scale = pipes.at_flow.units * pipes.at_flow.units * flow.bottom * flow.bottom
@@ -83,7 +91,7 @@ pub fn flow_against(curve: Curve, head: Fraction) -> Fraction {
   claim 0 <= result.whole <= last_point(curve).flow.units
 
   proof pump_flow_is_on_curve(curve, head.value())
-  ceiling = head.whole + if head.rest > 0 { 1 } else { 0 }
+  ceiling = head.ceiling()
   at = curve.find_where(point => point.head.units < ceiling)
     else return Fraction(last_point(curve).flow.units)
   prove at == points_above(curve, head.value())
@@ -112,6 +120,20 @@ pub fn flow_against(curve: Curve, head: Fraction) -> Fraction {
   flow
 }
 
+pub fn first_flow_against(curve: Curve, head: Head) -> Fraction {
+  claim never panics
+  claim result.value() == first_flow(curve, head.units) and is_reading(result)
+
+  at = curve.find_where(point => point.head.units <= head.units)
+    else return Fraction(last_point(curve).flow.units)
+  if at == 0 { return Fraction(0) }
+
+  left = curve[at - 1]
+  right = curve[at]
+  gain = i128((left.head - head).units) * (right.flow - left.flow).units
+  Fraction(left.flow.units, gain, (left.head - right.head).units)
+}
+
 // The pipes can need far more head than a Head holds, at a flow that no pump could push through.
 pub fn needed_head(pipes: Pipes, flow: CubicMetersPerHour) -> Fraction {
   require 0 <= flow <= 10_000_000.001  // The solver looks one liter past its answer.
@@ -123,11 +145,13 @@ pub fn needed_head(pipes: Pipes, flow: CubicMetersPerHour) -> Fraction {
   Fraction(pipes.lift.units, scaled_loss, i128(pipes.at_flow.units) * pipes.at_flow.units)
 }
 
-// Says whether the pipes need this much head or more, at a flow that's a sum of readings.
-pub fn needs_at_least(pipes: Pipes, flow: BigFraction, head: Head) -> Bool {
-  claim result == at_most(ratio(head.units), pipes_head(pipes, flow.value()))
+// Compares what the pipes need with a head, at a flow that's a sum of readings. The result is
+// positive if they need more, and negative if they need less.
+pub fn compare_need(pipes: Pipes, flow: BigFraction, head: Head) -> Int {
+  claim (result >= 0) == at_most(ratio(head.units), pipes_head(pipes, flow.value()))
+  claim (result <= 0) == at_most(pipes_head(pipes, flow.value()), ratio(head.units))
 
   scale = flow.bottom.mul_int(pipes.at_flow.units)
   friction = flow.top.mul(flow.top).mul_int(pipes.loss.units)
-  friction.compare(scale.mul(scale).mul_int(head.units - pipes.lift.units)) >= 0
+  friction.compare(scale.mul(scale).mul_int(head.units - pipes.lift.units))
 }

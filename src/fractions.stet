@@ -50,6 +50,16 @@ pub fn Fraction.new(start: Int, top: i128 = 0, bottom: i128 = 1) -> Fraction {
   Fraction { whole: start + quotient, rest: top - quotient * bottom, bottom }
 }
 
+pub fn Fraction.ceiling(self) -> i128 {
+  @whole + if @rest > 0 { 1 } else { 0 }
+}
+
+pub fn Fraction.exceeds(self, whole: Int) -> Bool {
+  claim result == not at_most(@value(), ratio(whole))
+
+  @ceiling() > whole
+}
+
 // Counts the fraction in millionths, rounded down.
 fn Fraction.millionths(self) -> i128 {
   claim result * @bottom <= @value().top * 1_000_000 < (result + 1) * @bottom

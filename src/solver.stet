@@ -1,16 +1,16 @@
 // The new solver, which finds where the pumps' combined curve crosses the pipes' curve. It knows
 // only the curves, and has no exceptions.
 import ./curves {
-  can_produce, flow_against, head_at, last_point, needed_head, needs_at_least, pipes_head,
-  pump_flow, pump_head,
+  can_produce, compare_need, first_flow, first_flow_against, flow_against, head_at, last_point,
+  needed_head, pipes_head, pump_flow, pump_head,
 }
 import ./fractions {
-  BigFraction, Fraction, Ratio, at_most, exact_sum, in_order, is_reading, ratio, reaches,
-  rounds_down_to, total, values,
+  BigFraction, Fraction, Ratio, at_most, each_at_most, exact_sum, in_order, is_reading, ratio,
+  reaches, rounds_down_to, total, values,
 }
-import ./jobs { CubicMetersPerHour, Flow, Job, Pipes, Pump }
+import ./jobs { CubicMetersPerHour, Flow, Head, Job, Pipes, Pump }
 
-part proofs/solver
+part shares, proofs/solver, proofs/shares
 
 // What one pump does: the flow that it passes, and the head that it works against, in micrometers.
 pub data Duty { flow: Flow, head: Fraction }
@@ -114,17 +114,25 @@ spec fn is_within_curves(pumps: [Pump], duties: [Duty]) -> Bool {
   }
 }
 
-// Each pump's flow is rounded down, so they can fall short of the total, by less than a liter for
-// each pump. They only do so if none of them could give a liter more.
-spec fn flows_add_up(pumps: [Pump], crossing: Crossing) -> Bool {
+// Each pump's flow is rounded, so they can fall short of the total, by less than a liter for each
+// pump. They only do so if every pump either has its whole flow, or couldn't give a liter more.
+spec fn flows_add_up(pumps: [Pump], pipes: Pipes, crossing: Crossing) -> Bool {
   missing = crossing.flow.units - crossing.duties.sum(duty => duty.flow.units)
   crossing.duties.size == pumps.size
     and 0 <= missing < pumps.size
     and every i, duty in crossing.duties {
       duty.head == crossing.head
         and (missing == 0
+          or is_whole_share(pumps, pipes, pumps[i], duty.flow.units)
           or not can_produce(pumps[i].curve, duty.flow.units + 1, duty.head.value()))
     }
+}
+
+// The pump would give no more than this against any head above the exact crossing's.
+spec fn is_whole_share(pumps: [Pump], pipes: Pipes, pump: Pump, share: Int) -> Bool {
+  every head: Ratio {
+    faces(pumps, pipes, head) or at_most(pump_flow(pump.curve, head), ratio(share))
+  }
 }
 
 // No parallel pump is left doing less than it would at a liter more than the total.
@@ -174,7 +182,8 @@ pub fn solve(job: Job) -> Crossing? {
   claim if result is some(crossing) {
     crossing.head.value() == pipes_head(job.pipes, ratio(crossing.flow.units))
       and if job.arrangement is :parallel {
-        flows_add_up(job.pumps, crossing) and none_is_idle(job.pumps, job.pipes, crossing)
+        flows_add_up(job.pumps, job.pipes, crossing)
+          and none_is_idle(job.pumps, job.pipes, crossing)
       } else {
         heads_add_up(job.pumps, crossing)
       }
@@ -294,24 +303,33 @@ fn rounded_flows(pumps: [Pump], head: Fraction) -> List<Flow> {
   pumps.map(pump => Flow.units(Int(flow_against(pump.curve, head).whole)))
 }
 
+fn is_faced(pumps: [Pump], pipes: Pipes, tried: Head) -> Bool {
+  proved require is_station(pumps)
+  claim never panics except ["deep recursion"]
+  spec exact = ratio(tried.units)
+  claim result == faces(pumps, pipes, exact)
+
+  head = Fraction(tried.units)
+  prove head.value() == exact
+
+  // The pipes often need that much even for the rounded flows, which are far quicker to add up.
+  rounded = rounded_flows(pumps, head)
+  proof rounding_is_small(pumps, exact, rounded)
+  needed = needed_head(pipes, rounded.sum())
+  proof curves.pipes_head_rises(pipes, ratio(rounded.sum().units), parallel_flow(pumps, exact))
+  proof in_order(exact, needed.value(), pipes_head(pipes, parallel_flow(pumps, exact)))
+  needed.whole >= head.whole
+    or compare_need(pipes, exact_sum(flows_against(pumps, head)), tried) >= 0
+}
+
 // Says whether the pipes hold the head up to where the first of the pumps' curves ends.
 fn stays_on_curves(pumps: [Pump], pipes: Pipes) -> Bool {
   proved require is_station(pumps)
   claim never panics except ["deep recursion"]
-  spec end = ratio(parallel_end(pumps))
-  claim result == at_most(end, pipes_head(pipes, parallel_flow(pumps, end)))
+  claim result == faces(pumps, pipes, ratio(parallel_end(pumps)))
 
   lowest = pumps.map(pump => last_point(pump.curve).head).max() else panic("a job has a pump")
-  head = Fraction(lowest.units)
-  prove head.value() == end
-
-  // The pipes usually need that much even for the rounded flows, which are far quicker to add up.
-  rounded = rounded_flows(pumps, head)
-  proof rounding_is_small(pumps, end, rounded)
-  needed = needed_head(pipes, rounded.sum())
-  proof curves.pipes_head_rises(pipes, ratio(rounded.sum().units), parallel_flow(pumps, end))
-  proof in_order(end, needed.value(), pipes_head(pipes, parallel_flow(pumps, end)))
-  needed.whole >= head.whole or needs_at_least(pipes, exact_sum(flows_against(pumps, head)), lowest)
+  is_faced(pumps, pipes, lowest)
 }
 
 // Returns none if the pumps' shared head would be below the end of any of their curves.
@@ -327,8 +345,14 @@ fn in_parallel(job: Job) -> Crossing? {
   claim if result is some(crossing) {
     is_within_curves(job.pumps, crossing.duties)
       and crossing.head.value() == pipes_head(job.pipes, ratio(crossing.flow.units))
-      and flows_add_up(job.pumps, crossing)
+      and flows_add_up(job.pumps, job.pipes, crossing)
       and none_is_idle(job.pumps, job.pipes, crossing)
+  }
+
+  claim if result is some(crossing) {
+    flows = crossing.duties.map(duty => duty.flow)
+    none_is_overpowered(job.pumps, job.pipes, flows)
+      and are_true_shares(job.pumps, job.pipes, flows)
   }
 
   if not stays_on_curves(job.pumps, job.pipes) { return none }
@@ -340,53 +364,6 @@ fn in_parallel(job: Job) -> Crossing? {
   head = needed_head(job.pipes, flow)
   shares = shares_of(job.pumps, job.pipes, flow)
   duties = shares.map(share => Duty { flow: share, head })
+  prove duties.map(duty => duty.flow) == shares
   Crossing { flow, head, duties }
-}
-
-// Returns each parallel pump's part of the flow at the crossing.
-fn shares_of(pumps: [Pump], pipes: Pipes, flow: Flow) -> List<Flow> {
-  proved require is_station(pumps)
-  proved require flow == 0 or delivers_in_parallel(pumps, pipes, flow.units)
-  proved require not delivers_in_parallel(pumps, pipes, flow.units + 1)
-  claim never panics
-
-  // The true crossing is between these two heads.
-  spec low_head = pipes_head(pipes, ratio(flow.units))
-  spec high_head = pipes_head(pipes, ratio(flow.units + 1))
-  claim result.size == pumps.size and 0 <= flow.units - result.sum().units < pumps.size
-  claim every i, share in result {
-    (share == 0 or can_produce(pumps[i].curve, share.units, low_head))
-      and (result.sum() == flow or not can_produce(pumps[i].curve, share.units + 1, low_head))
-      and not can_produce(pumps[i].curve, share.units + 1, high_head)
-  }
-
-  most = rounded_flows(pumps, needed_head(pipes, flow))
-  least = rounded_flows(pumps, needed_head(pipes, flow + resolution))
-  proof rounded_flows_fall(pumps, low_head, high_head, most, least)
-  proof rounded_flows_are_most(pumps, low_head, most)
-  proof rounded_flows_are_most(pumps, high_head, least)
-  proof rounding_is_small(pumps, low_head, most)
-  proof rounding_is_small(pumps, high_head, least)
-  proof in_order(ratio(flow.units + 1), ratio(least.sum().units), parallel_flow(pumps, high_head))
-
-  // A pump is never rounded up to make the total, since that would put it above its curve.
-  if most.sum() < flow { most } else { share_out(flow, least, most) }
-}
-
-// Splits a flow among the pumps. Each gets its least, and the rest goes in proportion to how much
-// more each could give. The two are far apart where a curve is level, since the head then doesn't
-// settle that pump's flow.
-fn share_out(wanted: Flow, least: [Flow], most: [Flow]) -> List<Flow> {
-  proved require least.size == most.size and every i in 0..least.size { least[i] <= most[i] }
-  proved require least.sum() <= wanted <= most.sum()
-  claim never panics
-  claim result.size == most.size and every i, share in result { least[i] <= share <= most[i] }
-  claim result.sum() == wanted
-
-  rest: CubicMetersPerHour = wanted - least.sum()
-  if rest == 0 { return copy least }
-
-  rooms = List.filled_by(least.size, i => (most[i] - least[i]).units)
-  extras = rest.split_by_weights(rooms) else panic("together, the pumps can give it")
-  List.filled_by(least.size, i => Flow(least[i] + extras[i]))
 }

@@ -76,6 +76,13 @@ test "a pump is overpowered by the head at the crossing, though the flow is roun
   expect own_flows(close, pipes(0, 39.997, 20)) == [20, 0]
 }
 
+test "an overpowered pump doesn't make up a liter that the others lost to rounding" {
+  // They cross at 29.99 m, where the first two give 33.4 and 66.7 liters.
+  overpowered = pump([(0, 29.98), (1, 29.98), (2, 0)])
+  pumps = [pump([(0, 40), (0.1, 10)]), pump([(0, 40), (0.2, 10)]), overpowered]
+  expect own_flows(pumps, pipes(20, 9.97, 0.1)) == [0.033, 0.066, 0]
+}
+
 test "level stretches share by their widths, whatever comes after them" {
   pumps = [pump([(0, 40), (100, 40), (1100, 39.999)]), pump([(0, 40), (300, 40), (400, 0)])]
   expect own_flows(pumps, pipes(0, 39.997, 20)) == [5, 15]

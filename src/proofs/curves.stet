@@ -114,6 +114,38 @@ pub proof fn pump_flow_falls(curve: Curve, low: Ratio, high: Ratio) {
   }
 }
 
+// A pump gives at least its first flow against that head or less, and no more against any other.
+pub proof fn first_flow_is_between(curve: Curve, head: Int, other: Ratio) {
+  spec first = first_flow(curve, head)
+  claim if at_most(other, ratio(head)) {
+    at_most(first, pump_flow(curve, other))
+  } else {
+    at_most(pump_flow(curve, other), first)
+  }
+
+  keeps_falling(curve)
+  i = curve.find_where(point => point.head.units <= head) else curve.size
+  j = points_above(curve, other)
+  start = ratio(curve[max(i - 1, 0)].flow.units)
+  end = ratio(curve[min(i, curve.size - 1)].flow.units)
+  prove at_most(start, first) and at_most(first, end)
+  prove if at_most(other, ratio(head)) { i <= j } else { j <= i }
+  pump_flow_is_between(curve, other)
+  if i < j {
+    in_order(end, ratio(curve[j - 1].flow.units), pump_flow(curve, other))
+    in_order(first, end, pump_flow(curve, other))
+  } else if j < i {
+    in_order(pump_flow(curve, other), ratio(curve[j].flow.units), start)
+    in_order(pump_flow(curve, other), start, first)
+  } else if 0 < i < curve.size {
+    if at_most(other, ratio(head)) {
+      line_flow_falls(curve[i - 1], curve[i], other, ratio(head))
+    } else {
+      line_flow_falls(curve[i - 1], curve[i], ratio(head), other)
+    }
+  }
+}
+
 pub proof fn pipes_head_rises(pipes: Pipes, less: Ratio, more: Ratio) {
   require less.top >= 0, at_most(less, more)
   claim at_most(pipes_head(pipes, less), pipes_head(pipes, more))

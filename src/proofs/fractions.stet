@@ -64,8 +64,12 @@ proof fn plus_keeps_order(a: Ratio, b: Ratio, more_a: Ratio, more_b: Ratio) {
   claim at_most(plus(a, b), plus(more_a, more_b))
 }
 
+pub spec fn each_at_most(less: [Ratio], more: [Ratio]) -> Bool {
+  less.size == more.size and every i in 0..less.size { at_most(less[i], more[i]) }
+}
+
 pub proof fn total_keeps_order(less: [Ratio], more: [Ratio]) {
-  require less.size == more.size, every i in 0..less.size { at_most(less[i], more[i]) }
+  require each_at_most(less, more)
   claim at_most(total(less), total(more))
 
   if less.size > 0 {
@@ -73,6 +77,13 @@ pub proof fn total_keeps_order(less: [Ratio], more: [Ratio]) {
     total_keeps_order(less[..end], more[..end])
     plus_keeps_order(total(less[..end]), less[end], total(more[..end]), more[end])
   }
+}
+
+pub proof fn total_keeps_sign(terms: [Ratio]) {
+  claim if every term in terms { term.top >= 0 } { total(terms).top >= 0 }
+  claim if every term in terms { term.top == 0 } { total(terms).top == 0 }
+
+  if terms.size > 0 { total_keeps_sign(terms[..terms.size - 1]) }
 }
 
 pub proof fn total_of_wholes(wholes: [Int]) {

@@ -37,20 +37,32 @@ proof fn less_in_series(pumps: [Pump], pipes: Pipes, less: Int, more: Int) {
   in_order(pipes_head(pipes, ratio(less)), pipes_head(pipes, ratio(more)), total(low))
 }
 
+spec fn pump_flows(pumps: [Pump], head: Ratio) -> [Ratio] {
+  pumps.map(pump => pump_flow(pump.curve, head))
+}
+
+proof fn flows_fall(pumps: [Pump], low: Ratio, high: Ratio) {
+  require at_most(low, high)
+  claim each_at_most(pump_flows(pumps, high), pump_flows(pumps, low))
+  claim at_most(parallel_flow(pumps, high), parallel_flow(pumps, low))
+
+  least = pump_flows(pumps, high)
+  most = pump_flows(pumps, low)
+  prove every i in 0..pumps.size { at_most(least[i], most[i]) } by {
+    curves.pump_flow_falls(pumps[i].curve, low, high)
+  }
+
+  fractions.total_keeps_order(least, most)
+}
+
 proof fn less_in_parallel(pumps: [Pump], pipes: Pipes, less: Int, more: Int) {
   require 0 <= less <= more
   claim if delivers_in_parallel(pumps, pipes, more) { delivers_in_parallel(pumps, pipes, less) }
 
   low_head = pipes_head(pipes, ratio(less))
   high_head = pipes_head(pipes, ratio(more))
-  least = pumps.map(pump => pump_flow(pump.curve, high_head))
-  most = pumps.map(pump => pump_flow(pump.curve, low_head))
-  prove every i in 0..pumps.size { at_most(least[i], most[i]) } by {
-    curves.pump_flow_falls(pumps[i].curve, low_head, high_head)
-  }
-
-  fractions.total_keeps_order(least, most)
-  in_order(ratio(less), ratio(more), total(least))
+  flows_fall(pumps, low_head, high_head)
+  in_order(ratio(less), ratio(more), parallel_flow(pumps, high_head))
 }
 
 proof fn parallel_is_limited(pumps: [Pump], pipes: Pipes, flow: Int) {
@@ -84,17 +96,6 @@ proof fn rounding_is_small(pumps: [Pump], head: Ratio, flows: [Flow]) {
 
   wholes = flows.map(flow => flow.units)
   fractions.total_when_rounded(pumps.map(pump => pump_flow(pump.curve, head)), wholes)
-}
-
-proof fn rounded_flows_fall(pumps: [Pump], low: Ratio, high: Ratio, most: [Flow], least: [Flow]) {
-  require at_most(low, high),
-    are_rounded_flows(pumps, low, most),
-    are_rounded_flows(pumps, high, least)
-  claim every i in 0..pumps.size { least[i] <= most[i] } by {
-    curve = pumps[i].curve
-    curves.pump_flow_falls(curve, low, high)
-    in_order(ratio(least[i].units), pump_flow(curve, high), pump_flow(curve, low))
-  }
 }
 
 proof fn rounded_flows_are_most(pumps: [Pump], head: Ratio, flows: [Flow]) {
