@@ -20,7 +20,6 @@ fn shared_head(pumps: [Pump], pipes: Pipes, flow: Flow) -> Head {
   proof head_is_in_range(pumps, pipes)
   proof less_is_faced(pumps, pipes, ratio(high.units + 1), ratio(low.units))
   while low < high {
-    invariant low <= high
     invariant faces(pumps, pipes, ratio(low.units))
     invariant not faces(pumps, pipes, ratio(high.units + 1))
 

@@ -131,6 +131,8 @@ pub proof fn first_flow_is_between(curve: Curve, head: Int, other: Ratio) {
   prove at_most(start, first) and at_most(first, end)
   prove if at_most(other, ratio(head)) { i <= j } else { j <= i }
   pump_flow_is_between(curve, other)
+
+  // Either a point of the curve is between the two flows, or they're on the same stretch.
   if i < j {
     in_order(end, ratio(curve[j - 1].flow.units), pump_flow(curve, other))
     in_order(first, end, pump_flow(curve, other))

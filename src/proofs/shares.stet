@@ -49,9 +49,7 @@ proof fn nothing_runs_backward(pumps: [Pump], head: Ratio) {
   claim parallel_flow(pumps, head).top >= 0
 
   flows = pump_flows(pumps, head)
-  prove every i in 0..pumps.size { flows[i].top >= 0 } by {
-    curves.pump_flow_is_on_curve(pumps[i].curve, head)
-  }
+  prove every i in 0..pumps.size { flows[i].top >= 0 }
 
   fractions.total_keeps_sign(flows)
 }
@@ -66,7 +64,6 @@ proof fn less_is_faced(pumps: [Pump], pipes: Pipes, low: Ratio, high: Ratio) {
   nothing_runs_backward(pumps, high)
   curves.pipes_head_rises(pipes, least, most)
   in_order(high, pipes_head(pipes, least), pipes_head(pipes, most))
-  in_order(low, high, pipes_head(pipes, most))
 }
 
 proof fn head_is_in_range(pumps: [Pump], pipes: Pipes) {
@@ -77,7 +74,6 @@ proof fn head_is_in_range(pumps: [Pump], pipes: Pipes) {
   flows = pump_flows(pumps, ratio(max_head + 1))
   prove every i in 0..pumps.size { flows[i].top == 0 }
   fractions.total_keeps_sign(flows)
-  prove total(flows).top == 0
 }
 
 // The pumps face the head that the pipes need at the rounded flow.
@@ -107,7 +103,6 @@ proof fn head_is_bracketed(pumps: [Pump], pipes: Pipes, flow: Int, head: Ratio) 
     nothing_runs_backward(pumps, head)
     in_order(given, parallel_flow(pumps, high), ratio(flow + 1))
     curves.pipes_head_rises(pipes, given, ratio(flow + 1))
-    in_order(head, pipes_head(pipes, given), high)
   }
 }
 
@@ -185,7 +180,6 @@ proof fn no_more_is_faced(pumps: [Pump], pipes: Pipes, head: Int, other: Ratio) 
   nothing_runs_backward(pumps, other)
   curves.pipes_head_rises(pipes, given, first)
   in_order(other, pipes_head(pipes, given), pipes_head(pipes, first))
-  in_order(other, pipes_head(pipes, first), ratio(head))
 }
 
 proof fn upper_at_head(pumps: [Pump], pipes: Pipes, flow: Int, head: Int) {
@@ -204,16 +198,9 @@ proof fn upper_at_head(pumps: [Pump], pipes: Pipes, flow: Int, head: Int) {
     curves.pipes_head_rises(pipes, total(ends), ratio(flow))
     in_order(ratio(head), pipes_head(pipes, total(ends)), low)
     flows_fall(pumps, ratio(head), low)
-    in_order(ratio(flow), parallel_flow(pumps, low), total(ends))
   }
 
-  prove at_most(ratio(flow), total(ends))
   faced_flows_cover(pumps, pipes, ratio(head))
-  prove every other: Ratio {
-    if faces(pumps, pipes, other) { at_most(other, ratio(head)) }
-  } by {
-    no_more_is_faced(pumps, pipes, head, other)
-  }
 
   only_strong_pumps_run(pumps, pipes, head, ends)
 }
@@ -248,7 +235,6 @@ proof fn lower_at_head(pumps: [Pump], pipes: Pipes, flow: Int, head: Int) {
     first_flows_are_more(pumps, head, ratio(head + 1))
     if at_most(ratio(flow + 1), total(lower)) {
       curves.pipes_head_rises(pipes, ratio(flow + 1), total(lower))
-      in_order(high, pipes_head(pipes, total(lower)), ratio(head))
     }
   }
 }
@@ -262,7 +248,6 @@ proof fn first_flows_are_enough(pumps: [Pump], pipes: Pipes, flow: Int, head: In
 
   first_flows_are_more(pumps, head, ratio(head + 1))
   nothing_runs_backward(pumps, ratio(head + 1))
-  in_order(ratio(0), parallel_flow(pumps, ratio(head + 1)), first)
   if not at_most(ratio(flow), first) {
     curves.pipes_head_rises(pipes, first, ratio(flow))
     in_order(pipes_head(pipes, first), pipes_head(pipes, ratio(flow)), ratio(head))
@@ -296,7 +281,6 @@ proof fn upper_above_head(pumps: [Pump], pipes: Pipes, flow: Int, head: Int) {
     prove every other: Ratio {
       if not faces(pumps, pipes, other) { each_at_most(pump_flows(pumps, other), upper) }
     } by {
-      less_is_faced(pumps, pipes, other, ratio(head))
       first_flows_are_more(pumps, head, other)
     }
   } else {
@@ -334,7 +318,6 @@ proof fn lower_above_head(pumps: [Pump], pipes: Pipes, flow: Int, head: Int, top
   flows_fall(pumps, top, high)
   flows_fall(pumps, top, next)
   if at_most(ratio(flow + 1), total(lower)) {
-    curves.pipes_head_rises(pipes, ratio(flow + 1), total(lower))
     in_order(next, high, pipes_head(pipes, total(lower)))
   }
 }
@@ -368,9 +351,7 @@ proof fn near_shares_are_true(
   } by {
     curve = pumps[i].curve
     less_is_faced(pumps, pipes, ratio(head + 1), ratio(other))
-    curves.pump_flow_falls(curve, ratio(other), ratio(head))
     in_order(upper[i], pump_flow(curve, ratio(head)), pump_flow(curve, ratio(other)))
-    in_order(upper[i], pump_flow(curve, ratio(other)), ratio(shares[i].units - 1))
   }
 
   prove every other: Int {
@@ -383,7 +364,6 @@ proof fn near_shares_are_true(
     curve = pumps[i].curve
     less_is_faced(pumps, pipes, ratio(other), ratio(head))
     curves.pump_flow_falls(curve, ratio(head + 1), ratio(other))
-    in_order(pump_flow(curve, ratio(other)), pump_flow(curve, ratio(head + 1)), lower[i])
     in_order(ratio(shares[i].units + 1), pump_flow(curve, ratio(other)), lower[i])
   }
 }
@@ -424,7 +404,6 @@ proof fn ceilings_are_whole_shares(pumps: [Pump], pipes: Pipes, upper: [Fraction
       }
     }
   } by {
-    prove each_at_most(pump_flows(pumps, head), values(upper))
     prove at_most(pump_flows(pumps, head)[i], values(upper)[i])
     in_order(pump_flow(pumps[i].curve, head), upper[i].value(), ratio(upper[i].ceiling()))
   }
@@ -436,9 +415,7 @@ spec fn are_floors(exact: [Ratio], flows: [Flow]) -> Bool {
 
 proof fn floors_keep_order(less: [Ratio], more: [Ratio], least: [Flow], most: [Flow]) {
   require each_at_most(less, more), are_floors(less, least), are_floors(more, most)
-  claim every i in 0..least.size { least[i] <= most[i] } by {
-    in_order(ratio(least[i].units), less[i], more[i])
-  }
+  claim every i in 0..least.size { least[i] <= most[i] }
 }
 
 proof fn floors_are_close(exact: [Ratio], flows: [Flow]) {
