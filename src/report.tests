@@ -19,6 +19,11 @@ test "there's no gap from nothing" {
   expect show_gap(trial(none, 1)) == "-" and show_gap(trial(1, none)) == "-"
 }
 
+test "a head is shown to the nearest centimeter" {
+  expect show_head(Fraction(1_005_000, 1, 2)) == "1.01"
+  expect show_head(Fraction(-5000, 1, 2)) == "0.00" and show_head(Fraction(-1000)) == "0.00"
+}
+
 test "a remark says why a job didn't match" {
   expect remark(trial(none, 100), :last_step, 100, 2) == "the old routine gave up"
   expect remark(trial(90, 100), :last_step, 100, 2) == "differs because of it"
