@@ -37,7 +37,12 @@ fn indented_table(rows: [List<Text>], alignments: [unicode.Align]) -> List<Line>
   indented(unicode.format_table(rows, alignments))
 }
 
-fn show_head(head: Fraction) -> Text { F64(Meters.units(Int(head.whole))).to_fixed(2) }
+type ShownMeters = Decimal(2)
+
+fn show_head(head: Fraction) -> Text {
+  centimeters = (Int(head.whole) + 5000).floor_div(10_000)
+  ShownMeters.units(centimeters).text()
+}
 
 fn show_flow(flow: CubicMetersPerHour?) -> Text { flow.map(known => "{known}") else "-" }
 
