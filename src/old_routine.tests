@@ -2,8 +2,9 @@
 import sim
 import tasks
 import ./helpers { Situation, job, pipes, pump, strong_pump, weak_pump }
-import ./jobs { Meters, Pump }
+import ./jobs { Arrangement, Meters, Pipes, Pump }
 
+fn patched(tried: Job) -> CubicMetersPerHour? { OldRoutine.run(tried, []).flow }
 fn unpatched(tried: Job) -> CubicMetersPerHour? { OldRoutine.run(tried, Exception.all).flow }
 
 test "one pump is stepped to the next 5 m3/h past the crossing" {
@@ -112,6 +113,34 @@ test "hot_water" {
 test "kx200" {
   tried = Job { ..ordinary(), pumps: [Pump { ..strong_pump(), model: "KX-200" }] }
   check_exception(:kx200, tried, on: 120, off: 500)
+}
+
+test "an exception that changes the pipes or the flow does so in every arrangement" {
+  arrangement = each(Arrangement.all)
+  var plain = job(arrangement, [strong_pump()], pipes(10.13, 10, 500))
+  if arrangement is not :single { plain.pumps.push(pump([(0, 39), (900, 0)])) }
+
+  aged = Job { ..plain, pipes: Pipes { ..plain.pipes, age_years: 65 } }
+  expect patched(aged) == unpatched(Job { ..plain, pipes: pipes(10.13, 16, 500) })
+  expect patched(Job { ..plain, fluid: :glycol, celsius: 0 })
+    == unpatched(Job { ..plain, pipes: pipes(10.13, 13.5, 500) })
+  expect patched(Job { ..plain, site: "Mill Lane" })
+    == unpatched(Job { ..plain, pipes: pipes(11.93, 10, 500) })
+
+  // The two answers are rounded to the liter separately.
+  cold = unpatched(plain) else panic("the curves cross")
+  hot = patched(Job { ..plain, celsius: 90 }) else panic("the curves cross")
+  expect (hot.units * 100 - cold.units * 92).abs() < 100
+
+  expect patched(Job { ..plain, pipes: pipes(80, 10, 500) }) == 0
+  expect patched(Job { ..plain, pipes: pipes(-20, 0, 500) }) == match arrangement {
+    :single => 1000
+    :parallel => 1900
+    :series => 900
+  }
+
+  plain.pumps[plain.pumps.size - 1].model = "KX-200"
+  expect patched(plain) == 120
 }
 
 expect Exception.all.size == 12
