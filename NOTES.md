@@ -5,6 +5,8 @@
 - **What is the stated tolerance?** The spec gives no figure. It's a percentage of the old answer, 2% unless the user states another, and the report prints it.
 - **Does the rule about pressure bind the old routine?** It's taken to bind only the new solver. The old routine is the thing under test: it steps past the crossing, and some of its exceptions exist because it broke this rule.
 - **Do parallel pumps' flows have to add up to the total?** Not always, since they can't both do that and stay within their curves. Flows of 33 1/3 and 66 2/3 are shown as 33.333 and 66.666, under a total of 100.000. The rule about pressure is taken to come first.
+- **Should a job trigger an exception that its summary fits, if his code doesn't apply it?** It doesn't, since the C routine is what's being audited. His floats decide exact ties, so series pumps of 1.1 m and 2.2 m under a lift of 3.3 m don't trigger dead-head. A job that he gives up on never reaches end-of-curve, hot-water or kx200. Either can leave an exception called unused, or unnecessary on the strength of other jobs. The alternative is to mend his routine, which changes the old answers.
+- **Which head should `solve` print?** It prints what the pipes need at the rounded-down flow, for the job and for each parallel pump. For flows of a few liters an hour, that can be well below the head at the exact crossing, such as 37 m for 40 m. The alternative is to print the exact one, which wouldn't fit the flow beside it.
 
 ## Rules that must always hold
 1. An exception is called unnecessary only if the new solver matches every saved job that triggers it, within the stated tolerance.
@@ -17,7 +19,7 @@
 ## Other rules
 - A job triggers an exception if the old routine applies it when all twelve are switched on, even if it hardly changes the flow. The check valve counts only if it's still shut at the last step.
 - A job that doesn't match keeps every exception that it triggers, even one that isn't the cause. The report then points to the others that fired.
-- A gap that's exactly the tolerance matches. Only zero matches zero. A job that the old routine gives up on, after 100,000 steps, doesn't match.
+- A gap that's exactly the tolerance matches. Only zero matches zero. A job that the old routine gives up on doesn't match. It gives up after 100,000 steps, or if it steps below the level end of a parallel pump's curve.
 - The audit also lists any job that triggers nothing and still doesn't match.
 - The new solver never extends a curve past its last point. If any pump would run beyond it, by however little, the job has no answer.
 - A parallel pump that's overpowered gives no flow, as if it had a check valve. A series pump works against only its own share of the head.

@@ -50,7 +50,7 @@ struct pf_job {
 };
 
 struct pf_result {
-  int solved; /* 0 if it ran out of steps, and then flow means nothing. */
+  int solved; /* 0 if it ran out of steps or found no finite flow, and then flow means nothing. */
   double flow;
   unsigned fired; /* The exceptions that were applied. */
 };

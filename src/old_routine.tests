@@ -244,6 +244,19 @@ test "an exception about size starts just where its summary says" {
   expect not fired_by(job(:single, [kx200], pipes(35.201, 0, 100))).has(:kx200)
 }
 
+// These are left as he wrote them. See the open questions in NOTES.md.
+test "at an exact tie, his floats decide what fires" {
+  stacked = [pump([(0, 1.1), (100, 0)]), pump([(0, 2.2), (100, 0)])]
+  expect not fired_by(job(:series, stacked, pipes(3.3, 1, 10))).has(:dead_head)
+  expect fired_by(job(:single, [pump([(0, 40), (5.1, 20)])], pipes(20, 0, 10))).has(:end_of_curve)
+}
+
+test "the routine gives up below a parallel curve's level end, before it adjusts the flow" {
+  level_end = pump([(0, 40), (100, 20), (200, 20)])
+  hot = Job { ..job(:parallel, [level_end], pipes(1, 1, 200)), celsius: 90 }
+  expect OldRoutine.run(hot, []) == Run { flow: none, fired: [] }
+}
+
 test "the check valve counts only if it's still shut at the last step" {
   // The weak pump's valve opens at 20 m.
   pumps = [strong_pump(), weak_pump()]
