@@ -297,7 +297,7 @@ fn flows_against(pumps: [Pump], head: Fraction) -> List<Fraction> {
 fn rounded_flows(pumps: [Pump], head: Fraction) -> List<Flow> {
   require head.bottom <= curves.max_head_bottom
   claim never panics
-  claim are_rounded_flows(pumps, head.value(), result)
+  claim are_floors(pump_flows(pumps, head.value()), result)
   claim result.sum().units <= capacity(pumps)
 
   pumps.map(pump => Flow.units(Int(flow_against(pump.curve, head).whole)))
@@ -314,7 +314,7 @@ fn is_faced(pumps: [Pump], pipes: Pipes, tried: Head) -> Bool {
 
   // The pipes often need that much even for the rounded flows, which are far quicker to add up.
   rounded = rounded_flows(pumps, head)
-  proof rounding_is_small(pumps, exact, rounded)
+  proof floors_are_close(pump_flows(pumps, exact), rounded)
   needed = needed_head(pipes, rounded.sum())
   proof curves.pipes_head_rises(pipes, ratio(rounded.sum().units), parallel_flow(pumps, exact))
   proof in_order(exact, needed.value(), pipes_head(pipes, parallel_flow(pumps, exact)))

@@ -409,19 +409,7 @@ proof fn ceilings_are_whole_shares(pumps: [Pump], pipes: Pipes, upper: [Fraction
   }
 }
 
-spec fn are_floors(exact: [Ratio], flows: [Flow]) -> Bool {
-  exact.size == flows.size and every i in 0..exact.size { rounds_down_to(exact[i], flows[i].units) }
-}
-
 proof fn floors_keep_order(less: [Ratio], more: [Ratio], least: [Flow], most: [Flow]) {
   require each_at_most(less, more), are_floors(less, least), are_floors(more, most)
   claim every i in 0..least.size { least[i] <= most[i] }
-}
-
-proof fn floors_are_close(exact: [Ratio], flows: [Flow]) {
-  require exact.size > 0, are_floors(exact, flows)
-  claim at_most(ratio(flows.sum().units), total(exact))
-  claim not at_most(ratio(flows.sum().units + flows.size), total(exact))
-
-  fractions.total_when_rounded(exact, flows.map(flow => flow.units))
 }

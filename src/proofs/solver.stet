@@ -83,23 +83,20 @@ proof fn parallel_is_limited(pumps: [Pump], pipes: Pipes, flow: Int) {
   in_order(ratio(flow), total(flows), ratio(ends.sum()))
 }
 
-spec fn are_rounded_flows(pumps: [Pump], head: Ratio, flows: [Flow]) -> Bool {
-  flows.size == pumps.size and every i in 0..pumps.size {
-    rounds_down_to(pump_flow(pumps[i].curve, head), flows[i].units)
-  }
+spec fn are_floors(exact: [Ratio], flows: [Flow]) -> Bool {
+  exact.size == flows.size and every i in 0..exact.size { rounds_down_to(exact[i], flows[i].units) }
 }
 
-proof fn rounding_is_small(pumps: [Pump], head: Ratio, flows: [Flow]) {
-  require pumps.size > 0, are_rounded_flows(pumps, head, flows)
-  claim at_most(ratio(flows.sum().units), parallel_flow(pumps, head))
-  claim not at_most(ratio(flows.sum().units + pumps.size), parallel_flow(pumps, head))
+proof fn floors_are_close(exact: [Ratio], flows: [Flow]) {
+  require exact.size > 0, are_floors(exact, flows)
+  claim at_most(ratio(flows.sum().units), total(exact))
+  claim not at_most(ratio(flows.sum().units + flows.size), total(exact))
 
-  wholes = flows.map(flow => flow.units)
-  fractions.total_when_rounded(pumps.map(pump => pump_flow(pump.curve, head)), wholes)
+  fractions.total_when_rounded(exact, flows.map(flow => flow.units))
 }
 
 proof fn rounded_flows_are_most(pumps: [Pump], head: Ratio, flows: [Flow]) {
-  require are_rounded_flows(pumps, head, flows)
+  require are_floors(pump_flows(pumps, head), flows)
   claim every i in 0..pumps.size {
     every flow: Int {
       if flow > 0 {
