@@ -1,22 +1,24 @@
 # Notes
 
 ## Open questions
-- **What does it mean to match a saved job?** It could be the old routine's answer when the job is replayed, or a flow that was saved with the job. The new solver has to match both, where a flow was saved, so neither reading lets an exception go too early.
-- **What is the stated tolerance?** The spec gives no figure. It's a percentage of the old answer, 2% unless the user states another, and the report prints it.
-- **Does the rule about pressure bind the old routine?** It's taken to bind only the new solver. The old routine is the thing under test: it steps past the crossing, and some of its exceptions exist because it broke this rule.
-- **Do parallel pumps' flows have to add up to the total?** Not always, since they can't both do that and stay within their curves. Flows of 33 1/3 and 66 2/3 are shown as 33.333 and 66.666, under a total of 100.000. The rule about pressure is taken to come first. But a pump that's running may be rounded up by 0.001 m3/h, if it can give that much at the head that the pipes need for the rounded total. Never rounding up would be stricter, and the flows would then often miss the total.
-- **Should a job trigger an exception that its summary fits, if his code doesn't apply it?** It doesn't, since the C routine is what's being audited. His floats decide exact ties, so series pumps of 1.1 m and 2.2 m under a lift of 3.3 m don't trigger dead-head. A job that he gives up on never reaches end-of-curve, hot-water or kx200. Either can leave an exception called unused, or unnecessary on the strength of other jobs. The alternative is to mend his routine, which changes the old answers.
-- **Which head should `solve` print?** It prints what the pipes need at the rounded-down flow, for the job and for each parallel pump. For flows of a few liters an hour, that can be well below the head at the exact crossing, such as 37 m for 40 m. The alternative is to print the exact one, which wouldn't fit the flow beside it.
+- **Is a job with no answer corrected by a `cut_flow` whose conditions hold?** It's taken to be, since a correction applies where its conditions hold, and only `max_flow` is said to depend on the flow. The job is then in that exception's table, and keeps it from being called explained. The alternative is to leave it out, as there's no flow to cut.
 
 ## Rules that must always hold
-1. An exception is called unnecessary only if the new solver matches every saved job that triggers it, within the stated tolerance.
+1. An exception is called unnecessary only if the new solver, with any corrections, matches every saved job that triggers it, within the stated tolerance. One that has a correction is never called unnecessary.
 2. Each exception lands in exactly one group.
-3. A pump never contributes flow against more pressure than it can produce. Whether a parallel pump is overpowered goes by the head at the exact crossing, before anything is rounded.
+3. However a job is corrected, a pump never contributes flow against more pressure than it can produce. Whether a parallel pump is overpowered goes by the head at the exact crossing, before anything is rounded. This binds only the new solver, since the old routine is the thing under test.
 4. An exception is called unused only if no saved job triggers it.
-5. The new solver's answer is where the pumps' curve meets the pipes' curve, or zero if the pumps can't reach the lift. If they don't meet before a datasheet ends, it says so, and that never counts as a match.
+5. The new solver's answer is where the pumps' curve meets the corrected pipes' curve, or zero if the pumps can't reach the lift. Only a `cut_flow` or a `max_flow` changes that, and never upward. If the curves don't meet before a datasheet ends, it says so, and that never counts as a match.
 6. An exception that's switched off never fires.
+7. An exception is called explained only if the corrected solver matches every job that triggers it or is corrected for it. A job that's corrected for an exception that it doesn't trigger never matches.
+8. Explanations never change the old routine's flows or triggers, and `--off` switches off no correction.
+9. Without `--explained`, nothing is corrected, and the audit has only three groups.
 
 ## Other rules
+- To match a job, the new solver has to match the old routine's answer, and the saved flow too if there is one. The tolerance is a percentage of each. It's 2% unless the user states another, and the report prints it.
+- A job triggers only what the C routine applies, even if an exception's summary fits it. His floats decide exact ties, so series pumps of 1.1 m and 2.2 m under a lift of 3.3 m don't trigger dead-head. A job that he gives up on never reaches end-of-curve, hot-water or kx200.
+- Parallel pumps' flows needn't add up to the total. Flows of 33 1/3 and 66 2/3 are shown as 33.333 and 66.666, under a total of 100.000. A pump that's running may be rounded up by 0.001 m3/h, if it can give that much at the head that the pipes need for the rounded total.
+- `solve` prints the head that the pipes need at the crossing's rounded-down flow, for the job and for each parallel pump. For flows of a few liters an hour, that can be well below the head at the exact crossing, such as 37 m for 40 m.
 - A job triggers an exception if the old routine applies it when all twelve are switched on, even if it hardly changes the flow. The check valve counts only if it's still shut at the last step.
 - A job that doesn't match keeps every exception that it triggers, even one that isn't the cause. The report then points to the others that fired.
 - A gap that's exactly the tolerance matches. Only zero matches zero. A job that the old routine gives up on doesn't match. It gives up after 100,000 steps, or if it steps below the level end of a parallel pump's curve.
@@ -27,3 +29,9 @@
 - Sites and models are compared exactly as they're spelled.
 - One bad job refuses the whole file, since leaving it out could make an exception look unused or unnecessary. A job is bad if it has an unknown field, a name with control characters, or a curve with a hump, which could cross the pipes' curve twice.
 - Flows have up to 3 decimal places and go up to 10,000,000 m3/h, which also limits the total for parallel pumps. Heads have up to 6 places and go up to 10,000 m, and a lift may be as far below zero. Temperatures have 1 place, from -273 to 1000 C, and ages are whole years up to 1000. The tolerance has up to 2 places, from 0 to 100.
+- A job is corrected for an exception if one of that exception's corrections applies to it, even one that changes nothing, such as a cut of 0%. Every `max_flow` that's below the flow after the cuts applies, though only the least sets the answer.
+- The order of the entries changes nothing but the order of the `why` lines. Only the final lift and loss have to be within a job's limits, and an `add_lift` may be negative.
+- Behind a cut or a cap, each pump's flow is the one that would have been printed without it, shrunk in the job's ratio and rounded down. None is rounded up to make the total.
+- An exception that no job triggers stays unused, and one whose table has a job that doesn't match still needs his explanation. Any other is explained if it has a correction, even one that applies to no job.
+- The remark `corrected for NAMES, which it doesn't trigger` names only the exceptions that the job doesn't trigger.
+- One bad entry refuses the whole run. A `null` is bad, since a condition that was dropped would correct more jobs than he meant.
