@@ -1,11 +1,10 @@
 // Sorts the exceptions into three groups, by what happened when the saved jobs were replayed.
 import ./exceptions { Exception }
-import ./jobs { CubicMetersPerHour, Flow, Job }
+import ./jobs { CubicMetersPerHour, Flow, Job, Percent }
 import ./old_routine { OldRoutine, is_confirmed }
 import ./solver
 import ./trials { Trial }
 
-pub type Percent = Decimal(2)
 pub type Tolerance = Percent where 0 <= it <= 100
 
 // The tolerance is a share of the expected flow, so only zero is close to zero.

@@ -1,5 +1,6 @@
 // The exceptions that the engineer added to his routine by hand. The code for each is in
 // legacy/pumpflow.c, and the summaries here say what that code does.
+import json { Json }
 
 pub table Exception | summary: Str {
   dead_head         | "Answers zero if the lift is at least the pumps' head at zero flow."
@@ -15,6 +16,8 @@ pub table Exception | summary: Str {
   hot_water         | "Takes 8% off the flow for water at 80 C or more."
   kx200             | "Holds the flow at 120 m3/h if any pump's model is KX-200."
 }
+
+pub Exception is Json { casing = :kebab }
 
 // The name as it's written on the command line, such as dead-head.
 pub fn Exception.label(self) -> Text { @name.replace("_", "-") }

@@ -6,6 +6,7 @@ import json { Json }
 
 pub type CubicMetersPerHour = Decimal(3)
 pub type Meters = Decimal(6)
+pub type Percent = Decimal(2)
 
 pub type Flow = CubicMetersPerHour where 0 <= it <= 10_000_000
 pub type Head = Meters where 0 <= it <= 10_000

@@ -1,9 +1,9 @@
 // The text that each command prints.
 import unicode
-import ./audit { Audit, Percent, Tolerance, is_close, is_match, matches }
+import ./audit { Audit, Tolerance, is_close, is_match, matches }
 import ./exceptions { Exception }
 import ./fractions { Fraction }
-import ./jobs { CubicMetersPerHour, Job, Meters }
+import ./jobs { CubicMetersPerHour, Job, Meters, Percent }
 import ./solver
 import ./trials { Trial }
 
