@@ -24,6 +24,15 @@ pub spec fn total(terms: [Ratio]) -> Ratio {
   plus(total(terms[..terms.size - 1]), last)
 }
 
+pub spec fn times(a: Ratio, b: Ratio) -> Ratio {
+  Ratio { top: a.top * b.top, bottom: a.bottom * b.bottom }
+}
+
+pub spec fn product(factors: [Ratio]) -> Ratio {
+  last = factors.last() else return ratio(1)
+  times(product(factors[..factors.size - 1]), last)
+}
+
 // A flow and a head each have up to 10^10 units, and a reading multiplies three of them.
 const max_product: i128 = 2_000_000_000_000_000_000_000_000_000_000
 
@@ -92,7 +101,7 @@ pub fn reaches(terms: [Fraction], target: Fraction) -> Bool {
   BigFraction.of(target).is_at_most(exact_sum(terms))
 }
 
-// A sum of Fractions, whose bottom grows with each term. It's far slower than a Fraction.
+// A sum or a product of Fractions, whose bottom grows with each one. It's far slower than they are.
 pub type BigFraction { pub readonly top: big.Integer, pub readonly bottom: big.Integer }
   claim @bottom.value() > 0
 
@@ -127,4 +136,27 @@ pub fn exact_sum(terms: [Fraction]) -> BigFraction {
   proof total_of_both(values(terms[..half]), values(terms[half..]))
   prove values(terms[..half]) + values(terms[half..]) == values(terms)
   BigFraction { top: a.top.mul(b.bottom).add(b.top.mul(a.bottom)), bottom: a.bottom.mul(b.bottom) }
+}
+
+// It multiplies by halves, as `exact_sum` adds.
+fn exact_product(factors: [Fraction]) -> BigFraction {
+  claim result.value() == product(values(factors))
+  decreases factors.size
+
+  if factors.size <= 1 { return BigFraction.of(factors.first() else Fraction(1)) }
+
+  half = factors.size / 2
+  a = exact_product(factors[..half])
+  b = exact_product(factors[half..])
+  BigFraction { top: a.top.mul(b.top), bottom: a.bottom.mul(b.bottom) }
+}
+
+// Multiplies an amount by all the factors, and rounds once. It's none if that's beyond an Int.
+pub fn scaled(amount: Int, factors: [Fraction], rounding: Round) -> Int? {
+  if factors.is_empty() { return amount }
+
+  factor = exact_product(factors)
+  rounded = factor.top.mul_int(amount).div_rounded(factor.bottom, rounding)
+    else panic("a fraction's bottom isn't zero")
+  rounded.to_int()
 }

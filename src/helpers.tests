@@ -1,4 +1,6 @@
 // Short ways to write jobs in tests, and to generate them.
+import ./exceptions { Exception }
+import ./explanations { Explanation }
 import ./fractions { Fraction }
 import ./jobs { Arrangement, Celsius, Flow, Fluid, Head, Job, Lift, Pipes, Point, Pump, Years }
 
@@ -11,6 +13,9 @@ pub fn pipes(lift: Lift, loss: Head, at_flow: Flow) -> Pipes { Pipes { lift, los
 pub fn job(arrangement: Arrangement, pumps: List<Pump>, pipes: Pipes) -> Job {
   Job { name: "test", arrangement, pumps, pipes }
 }
+
+// An entry that only records a reason, and holds for every job.
+pub fn reason(exception: Exception) -> Explanation { Explanation { exception, why: "He said so." } }
 
 // The number of units in a fraction that's whole, or none if it isn't.
 pub fn whole_units(exact: Fraction) -> Int? {
