@@ -1,5 +1,5 @@
-import ./explanations { Conditions, Increase }
-import ./helpers { job, pipes, reason, strong_pump }
+import ./explanations { Conditions, Cut, Increase }
+import ./helpers { job, pipes, pump, reason, strong_pump, weak_pump }
 import ./jobs { Years }
 
 fn aged(age_years: Years, lift: Lift, loss: Head) -> Job {
@@ -62,4 +62,74 @@ test "an entry whose conditions don't hold leaves the pipes alone" {
   entry = each(more_lift(1), more_loss(1), yearly_loss(1, 0))
   elsewhere = Explanation { ..entry, when: Conditions { ..entry.when, site: "Mill Lane" } }
   expect corrected_pipes(aged(30, 10, 5), [elsewhere]) == aged(30, 10, 5).pipes
+}
+
+fn cut(percent: Cut) -> Explanation { Explanation { ..reason(:hot_water), cut_flow: percent } }
+
+fn cap(flow: Flow, exception: Exception = :kx200) -> Explanation {
+  Explanation { ..reason(exception), max_flow: flow }
+}
+
+// The job's flow and then each pump's, and what it's corrected for.
+fn outcome(tried: Job, entries: [Explanation]) -> (List<Flow>, List<Exception>) {
+  answer = solve(tried, entries)
+  crossing = answer.crossing else return ([], answer.corrected_for)
+  ([crossing.flow] + crossing.duties.map(duty => duty.flow), answer.corrected_for)
+}
+
+// Its curves cross at 500 m3/h.
+fn ordinary() -> Job { aged(0, 10, 10) }
+
+test "the crossing is found in the corrected pipes" {
+  expect outcome(aged(0, 8, 5), [more_lift(2), more_loss(100)])
+    == ([500, 500], [:cold_glycol, :mill_lane])
+}
+
+test "a reason corrects nothing, but a correction of zero counts" {
+  expect outcome(ordinary(), [reason(:old_pipe)]) == ([500, 500], [])
+  expect outcome(ordinary(), [cut(0), more_lift(0), cut(0)])
+    == ([500, 500], [:mill_lane, :hot_water])
+}
+
+test "the cuts multiply, and are rounded down only once" {
+  expect outcome(ordinary(), [cut(8), cut(10)]).0 == [414, 414]
+  expect outcome(ordinary(), [cut(100)]).0 == [0, 0]
+
+  // They cross at 0.01 m3/h, and rounding after each cut would leave 0.007.
+  expect outcome(aged(0, 39.9996, 0), List.filled(3, cut(1))).0 == [0.009, 0.009]
+}
+
+test "a cap applies only to a flow that's above it after the cuts" {
+  expect outcome(ordinary(), [cap(500)]) == ([500, 500], [])
+  expect outcome(ordinary(), [cap(499.999)]) == ([499.999, 499.999], [:kx200])
+  expect outcome(ordinary(), [cap(460), cut(8)]) == ([460, 460], [:hot_water])
+  expect outcome(ordinary(), [cap(400), cut(8)]) == ([400, 400], [:hot_water, :kx200])
+}
+
+test "every cap below the flow applies, and the least is the answer" {
+  caps = [cap(120), cap(300, :small_pump), cap(600, :dead_head)]
+  expect outcome(ordinary(), each(caps.sorted_by(one => one.max_flow else 0), caps.reversed()))
+    == ([120, 120], [:small_pump, :kx200])
+}
+
+test "no answer stays no answer, which is corrected by all but a cap" {
+  expect outcome(aged(0, -5, 0), [cap(0), cut(100), more_lift(1)]) == ([], [:mill_lane, :hot_water])
+}
+
+test "a job with no flow can be cut and capped" {
+  expect outcome(aged(0, 41, 0), [cap(0), cut(50)]) == ([0, 0], [:hot_water])
+}
+
+test "each pump's flow shrinks as the job's does, and an overpowered one stays shut" {
+  pair = job(:parallel, [strong_pump(), weak_pump()], pipes(6, 4, 1000))
+  expect outcome(pair, [cap(100.001)]).0 == [100.001, 75, 25]
+
+  // At 400 m3/h the weak pump is overpowered. At 100, the pipes would need only 9 m.
+  overpowered = job(:parallel, [weak_pump(), strong_pump()], pipes(8, 16, 400))
+  expect outcome(overpowered, [cap(100)]).0 == [100, 0, 100]
+}
+
+test "the largest flow can be throttled" {
+  giant = job(:single, [pump([(0, 10_000), (10_000_000, 0)])], pipes(0, 0, 1))
+  expect outcome(giant, [cap(9_999_999.999)]).0 == [9_999_999.999, 9_999_999.999]
 }
