@@ -1,6 +1,7 @@
 import ./explanations { Conditions, Cut, Increase }
-import ./helpers { job, pipes, pump, reason, strong_pump, weak_pump }
+import ./helpers { Remarks, Situation, job, pipes, pump, reason, strong_pump, weak_pump }
 import ./jobs { Years }
+import ./model { model_corrected }
 
 fn aged(age_years: Years, lift: Lift, loss: Head) -> Job {
   job(:single, [strong_pump()], Pipes { ..pipes(lift, loss, 500), age_years })
@@ -132,4 +133,28 @@ test "each pump's flow shrinks as the job's does, and an overpowered one stays s
 test "the largest flow can be throttled" {
   giant = job(:single, [pump([(0, 10_000), (10_000_000, 0)])], pipes(0, 0, 1))
   expect outcome(giant, [cap(9_999_999.999)]).0 == [9_999_999.999, 9_999_999.999]
+}
+
+test "the corrected answer is the model's, in whatever order the entries come" (
+  situation: Situation,
+  remarks: Remarks,
+) {
+  tried = situation.job()
+  entries = remarks.map(remark => remark.explanation(situation.grain))
+  wanted = model_corrected(tried, entries) else {
+    expect solve(tried, entries) fails BeyondLimits { .. }
+    return
+  }
+
+  answer = solve(tried, entries)
+  expect answer.crossing?.flow == wanted.flow and answer.corrected_for == wanted.corrected_for
+  expect solve(tried, entries.reversed()) == answer
+
+  open = solver.solve(Job { ..tried, pipes: wanted.pipes }) else return
+  held = answer.crossing else panic("the model has an answer")
+  expect held.head == open.head and held.duties.size == open.duties.size
+  for i, duty in held.duties {
+    share = open.duties[i].flow.mul_div(held.flow.units, max(open.flow.units, 1), :down)
+    expect duty.flow == share and duty.head == open.duties[i].head
+  }
 }

@@ -1,6 +1,6 @@
 // Short ways to write jobs in tests, and to generate them.
 import ./exceptions { Exception }
-import ./explanations { Explanation }
+import ./explanations { Conditions, Cut, Explanation, Increase }
 import ./fractions { Fraction }
 import ./jobs { Arrangement, Celsius, Flow, Fluid, Head, Job, Lift, Pipes, Point, Pump, Years }
 
@@ -98,4 +98,46 @@ pub fn Situation.job(self) -> Job {
   if @is_at_mill_lane { tried.site = "Mill Lane" }
   if @kx200_at is some(at) { tried.pumps[at % tried.pumps.size].model = "KX-200" }
   tried
+}
+
+// An explanation that often fits a Situation. Most of its conditions are usually left out.
+pub data Remark { exception: Exception, kind: Kind, amount: Step, conditions: List<Condition> }
+pub type Kind = reason | add_lift | add_loss | add_loss_per_year | cut_flow | max_flow
+pub type Remarks = List<Remark> where it.size <= 6
+
+pub type Condition =
+  | at_mill_lane
+  | fluid(Fluid)
+  | has_kx200
+  | older_than(Years)
+  | celsius_below(Celsius)
+  | celsius_from(Celsius)
+
+// Its lift or cap is on the scale of a job with this grain.
+pub fn Remark.explanation(self, grain: Grain) -> Explanation {
+  var entry = Explanation { exception: @exception, why: "Reason {@amount}." }
+  for condition in @conditions.first_items(@conditions.size % 3) {
+    match condition {
+      :at_mill_lane => entry.when.site = "Mill Lane"
+      :fluid(fluid) => entry.when.fluid = fluid
+      :has_kx200 => entry.when.model = "KX-200"
+      :older_than(years) => entry.when.older_than = years
+      :celsius_below(limit) => entry.when.celsius_below = limit
+      :celsius_from(limit) => entry.when.celsius_from = limit
+    }
+  }
+
+  match @kind {
+    :reason => {}
+    :add_lift => entry.add_lift = Lift.units((@amount - 5) * grain.head)
+    :add_loss => entry.add_loss = Increase.units(@amount * @amount * 247)
+    :add_loss_per_year => {
+      entry.when = Conditions { ..entry.when, older_than: entry.when.older_than else 25 }
+      entry.add_loss_per_year = Increase.units(@amount * 7)
+    }
+    :cut_flow => entry.cut_flow = Cut.units(@amount * @amount * 25)
+    :max_flow => entry.max_flow = Flow.units(@amount * grain.flow)
+  }
+
+  entry
 }

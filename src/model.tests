@@ -2,6 +2,8 @@
 // through its corners, and solves a quadratic on the stretch that the pipes' curve crosses. Its
 // arithmetic is exact, in liters per hour and micrometers.
 import big { Integer }
+import ./exceptions { Exception }
+import ./explanations { Explanation }
 import ./jobs { Flow, Head, Job, Lift, Pipes, Pump }
 
 // A fraction in lowest terms, whose bottom is positive.
@@ -179,4 +181,65 @@ pub fn pipes_by_corners(tried: Job) -> List<Pipes> {
       some(Pipes { lift, loss, at_flow: Flow.units(max(corner.flow.floor(), 1)) })
     })
   })
+}
+
+// The rest is a model of the corrections, which takes their five steps in turn.
+pub data Corrected { pipes: Pipes, flow: Flow?, corrected_for: List<Exception> }
+
+fn is_about(entry: Explanation, tried: Job) -> Bool {
+  when = entry.when
+  (when.site else tried.site) == tried.site
+    and (when.fluid else tried.fluid) == tried.fluid
+    and (when.model is none or tried.pumps.any(one => when.model == one.model))
+    and tried.pipes.age_years > (when.older_than.map(years => Int(years)) else -1)
+    and tried.celsius.units < (when.celsius_below?.units else 99_999)
+    and tried.celsius.units >= (when.celsius_from?.units else -99_999)
+}
+
+fn Number.plus_percent(self, hundredths: Int) -> Number {
+  @plus(@times(number(hundredths)).over(number(10_000)))
+}
+
+// Returns none if the corrected lift or loss is beyond a job's limits.
+pub fn model_corrected(tried: Job, entries: [Explanation]) -> Corrected? {
+  var lift = tried.pipes.lift.units, loss = number(tried.pipes.loss.units), left = number(1)
+  var applied = List<Exception>()
+  for entry in entries.filter(one => is_about(one, tried)) {
+    years = tried.pipes.age_years - (entry.when.older_than else 0)
+    if entry.add_lift is some(meters) {
+      lift += meters.units
+    } else if entry.add_loss is some(percent) {
+      loss = loss.plus_percent(percent.units)
+    } else if entry.add_loss_per_year is some(percent) {
+      loss = loss.plus_percent(percent.units * years)
+    } else if entry.cut_flow is some(percent) {
+      left = left.plus_percent(-percent.units)
+    } else {
+      continue
+    }
+
+    applied.push(entry.exception)
+  }
+
+  limit = 10_000_000_000
+  if lift.abs() > limit or loss.minus(number(limit)).top.sign() > 0 { return none }
+
+  rounded_up = -number(0).minus(loss).floor()
+  pipes = Pipes { ..tried.pipes, lift: Lift.units(lift), loss: Head.units(rounded_up) }
+  var answers = List<Flow>()
+  if model_flow(Job { ..tried, pipes }) is some(crossing) {
+    answers.push(Flow.units(left.times(number(crossing.units)).floor()))
+    for entry in entries.filter(one => is_about(one, tried)) {
+      if entry.max_flow is some(cap) and answers[0] > cap {
+        answers.push(cap)
+        applied.push(entry.exception)
+      }
+    }
+  }
+
+  Corrected {
+    pipes,
+    flow: answers.min(),
+    corrected_for: Exception.all.filter(one => applied.has(one)),
+  }
 }
