@@ -13,6 +13,10 @@ pub data Answer { crossing: Crossing?, corrected_for: List<Exception> }
 pub data BeyondLimits { job_name: Text, quantity: Quantity }
 pub type Quantity = lift | loss
 
+pub fn BeyondLimits.message(self) -> Text {
+  "{@job_name}: the corrected {@quantity} is beyond a job's limits"
+}
+
 // 100%, in a Percent's units.
 const whole = 10_000
 

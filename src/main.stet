@@ -3,7 +3,9 @@ import cli
 import io
 import system
 import ./audit { Audit, Tolerance }
+import ./corrections { BeyondLimits }
 import ./exceptions { Exception }
+import ./explanations { Explanation }
 import ./jobs { Job }
 import ./report
 import ./trials { Trial }
@@ -11,12 +13,16 @@ import ./trials { Trial }
 // Finds which of the old pump routine's exceptions still carry knowledge worth keeping.
 type Command =
   | audit(jobs: cli.File, AuditOptions)    // sort the exceptions by replaying the saved jobs
-  | solve(jobs: cli.File)                  // find each job's flow with the new solver
+  | solve(jobs: cli.File, SolveOptions)    // find each job's flow with the new solver
   | replay(jobs: cli.File, ReplayOptions)  // run each job through the old routine too
   | exceptions                             // list the old routine's exceptions
 
 data AuditOptions {
   tolerance: Tolerance = 2,  // how far the new flow may be from the old
+}
+
+data SolveOptions {
+  explained: cli.File?,  // apply the corrections in his explanations
 }
 
 data ReplayOptions {
@@ -25,6 +31,7 @@ data ReplayOptions {
 
 Command is cli.Cli
 AuditOptions is cli.Cli { tolerance as "--tolerance PERCENT" }
+SolveOptions is cli.Cli { explained as "--explained FILE" }
 ReplayOptions is cli.Cli { off as "--off NAME" }
 
 // The ways that a run can fail. Each one holds the message for the user.
@@ -33,6 +40,13 @@ type Failure = bad_input(Text) | write_failed(Text)
 fn read_jobs(file: cli.File) -> List<Job> {
   source = io.read(file.path()) catch e { fail Failure.bad_input("{e}") }
   jobs.parse(source) catch e { fail Failure.bad_input("{file}: {e}") }
+}
+
+// Returns none if no file was named.
+fn read_explanations(named: cli.File?) -> List<Explanation>? {
+  file = try named
+  source = io.read(file.path()) catch e { fail Failure.bad_input("{e}") }
+  explanations.parse(source) catch e { fail Failure.bad_input("{file}: {e}") }
 }
 
 fn run(command: Command) {
@@ -51,15 +65,21 @@ fn run(command: Command) {
   }
 
   // All that `solve` prints is each job's solution, in order.
-  claim if succeeds and command is :solve(_) {
+  claim if succeeds and command is :solve(_, _) {
     any read_jobs(_) returned saved {
-      io.printed() == saved.map(job => report.solution(job)).join("")
+      any read_explanations(_) returned entries {
+        io.printed() == saved.map(job => report.solution(job, entries else [])).join("")
+      }
     }
   }
 
   output = match command {
     :audit(file, options) => report.audit_report(Audit.of(read_jobs(file), options.tolerance))
-    :solve(file) => read_jobs(file).map(job => report.solution(job)).join("")
+    :solve(file, options) => {
+      saved = read_jobs(file)
+      entries = read_explanations(options.explained) else []
+      saved.map(job => report.solution(job, entries)).join("")
+    }
     :replay(file, options) => report.replay(read_jobs(file).map(job => Trial.of(job, options.off)))
     :exceptions => report.exception_list()
   }
@@ -78,8 +98,9 @@ fn main() -> u8 {
   command = cli.read<Command>("pumps") catch e { return cli.report(e) }
   run(command) catch failure {
     return match failure {
-      :bad_input(message) => report_error(2, message)
-      :write_failed(message) => report_error(3, message)
+      Failure(:bad_input(message)) => report_error(2, message)
+      Failure(:write_failed(message)) => report_error(3, message)
+      BeyondLimits(beyond) => report_error(2, beyond.message())
     }
   }
 

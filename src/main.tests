@@ -2,10 +2,11 @@
 import json
 import tasks
 import server/scenarios { CommandResult, run_command, start_command }
-import ./helpers { Situation }
+import ./helpers { Situation, pipes }
 import ./jobs { CubicMetersPerHour, Flow }
 import ./model { model_flow }
 import ./old_routine { OldRoutine }
+import ./samples { cold_glycol, hot_water, kx200, linear, mill_lane, motor_trips, old_pipe, single }
 
 // The strong pump loses 1 m of head for each 25 m3/h, and so does the weak one, from half as high.
 const saved_jobs = """
@@ -246,7 +247,7 @@ test "damaged input is refused or solved, and doesn't hang" (position: u16, new_
   if new_byte is some(byte) { input[index] = byte } else { input.truncate(index) }
   _ = tasks.isolated(limits: tasks.Limits { cpu: :total(1s), memory: 1 << 28 }, () => {
     parsed = jobs.parse(input) catch _ { return 0 }
-    parsed.sum(job => report.solution(job).size)
+    parsed.sum(job => report.solution(job, []).size)
   })
 }
 
@@ -255,5 +256,147 @@ test "a reader that goes away ends the tool with 141" with scenarios {
     process = start_command("solve jobs")
     process.close_output()
     expect process.wait_for_exit(1m) == 141
+  })
+}
+
+// Saves the jobs in the file `jobs`, and the entries in `why`.
+fn with_explanations(saved: [Job], entries: [Str], scene: fn()) {
+  source = json.encode(saved)
+  why = "[{entries.join(", ")}]"
+  scenarios.run(main, autostart: false, files: [("jobs", source), ("why", why)], scene)
+}
+
+test "solve applies each kind of correction, just where its conditions hold" with scenarios {
+  saved = [
+    single("Aged 25", linear(), 20, 10, 200, age_years: 25),
+    single("Aged 65", linear(), 20, 6.25, 200, age_years: 65),
+    Job { ..single("Glycol at 5", linear(), 20, 10, 200), fluid: :glycol, celsius: 5 },
+    Job { ..single("Glycol at 4.9", linear(), 16.5, 10, 200), fluid: :glycol, celsius: 4.9 },
+    Job { ..single("Mill Lane", linear(), 18.2, 10, 200), site: "Mill Lane" },
+    Job { ..single("Mill Lane too high", linear(), 49, 10, 200), site: "Mill Lane" },
+    Job { ..single("Water at 79.9", linear(), 20, 10, 200), celsius: 79.9 },
+    Job { ..single("Water at 80", linear(), 20, 10, 200), celsius: 80 },
+    single("KX at 120", kx200(), 18, 10, 120),
+    single("KX at 150", kx200(), 15, 10, 150),
+  ]
+
+  with_explanations(saved, [old_pipe, cold_glycol, mill_lane, hot_water, motor_trips], () => {
+    expect_output(
+      "solve jobs --explained why",
+      """
+        Aged 25: 200.000 m3/h at 30.00 m
+          pump 1  L  200.000 m3/h  30.00 m
+        Aged 65: 200.000 m3/h at 30.00 m
+          pump 1  L  200.000 m3/h  30.00 m
+          corrected for old-pipe
+        Glycol at 5: 200.000 m3/h at 30.00 m
+          pump 1  L  200.000 m3/h  30.00 m
+        Glycol at 4.9: 200.000 m3/h at 30.00 m
+          pump 1  L  200.000 m3/h  30.00 m
+          corrected for cold-glycol
+        Mill Lane: 200.000 m3/h at 30.00 m
+          pump 1  L  200.000 m3/h  30.00 m
+          corrected for mill-lane
+        Mill Lane too high: 0.000 m3/h at 50.80 m
+          pump 1  L  0.000 m3/h  50.00 m  no flow
+          corrected for mill-lane
+        Water at 79.9: 200.000 m3/h at 30.00 m
+          pump 1  L  200.000 m3/h  30.00 m
+        Water at 80: 184.000 m3/h at 30.00 m
+          pump 1  L  184.000 m3/h  30.00 m
+          corrected for hot-water
+        KX at 120: 120.000 m3/h at 28.00 m
+          pump 1  KX-200  120.000 m3/h  28.00 m
+        KX at 150: 120.000 m3/h at 25.00 m
+          pump 1  KX-200  120.000 m3/h  25.00 m
+          corrected for kx200
+        """,
+    )
+  })
+}
+
+test "solve combines corrections, and names each once, in the usual order" with scenarios {
+  station = [linear(), kx200(), samples.standby()]
+  saved = [
+    Job { ..single("Old cold loop", linear(), 8.4, 10, 200, 65), fluid: :glycol, celsius: -10 },
+    Job { ..single("Near boiling", linear(), 20, 10, 200), celsius: 95 },
+    Job { ..single("Cut below the cap", kx200(), 17.5, 10, 125), celsius: 85 },
+    Job {
+      name: "Hot station",
+      arrangement: :parallel,
+      pumps: station,
+      pipes: pipes(20, 10, 300),
+      celsius: 85,
+    },
+    Job {
+      name: "Booster",
+      arrangement: :series,
+      pumps: [linear(), kx200()],
+      pipes: pipes(40, 20, 150),
+    },
+    single("Runs out", kx200(), 0, 1, 200, age_years: 45),
+  ]
+
+  boiling = `{"exception": "hot-water", "why": "Worse near boiling.", `
+    + `"when": {"celsius_from": 95}, "cut_flow": 10}`
+  with_explanations(saved, [motor_trips, hot_water, boiling, cold_glycol, old_pipe], () => {
+    expect_output(
+      "solve jobs --explained why",
+      """
+        Old cold loop: 200.000 m3/h at 30.00 m
+          pump 1  L  200.000 m3/h  30.00 m
+          corrected for old-pipe, cold-glycol
+        Near boiling: 165.600 m3/h at 30.00 m
+          pump 1  L  165.600 m3/h  30.00 m
+          corrected for hot-water
+        Cut below the cap: 115.000 m3/h at 27.50 m
+          pump 1  KX-200  115.000 m3/h  27.50 m
+          corrected for hot-water
+        Hot station: 120.000 m3/h at 30.00 m
+          pump 1  L        80.000 m3/h  30.00 m
+          pump 2  KX-200   40.000 m3/h  30.00 m
+          pump 3  Standby   0.000 m3/h  30.00 m  no flow
+          corrected for hot-water, kx200
+        Booster: 120.000 m3/h at 60.00 m
+          pump 1  L       120.000 m3/h  35.00 m
+          pump 2  KX-200  120.000 m3/h  25.00 m
+          corrected for kx200
+        Runs out: no answer, since a pump would run past the end of its curve
+          corrected for old-pipe
+        """,
+    )
+  })
+}
+
+fn expect_refusal(arguments: Str, message: Str) {
+  expect run_command(arguments) == CommandResult { exit_code: 2, stderr: "pumps: {message}\n" }
+}
+
+const explained_commands: List<Text> = ["solve"]
+
+test "explanations that are missing or wrong refuse the run" with scenarios {
+  command = each(explained_commands)
+  two_corrections = hot_water.replace(`"cut_flow": 8`, `"cut_flow": 8, "max_flow": 300`)
+  with_explanations([samples.town_main()], [old_pipe, two_corrections], () => {
+    expect_refusal("{command} jobs --explained x", `"x": no such file or folder`)
+    expect_refusal(
+      "{command} jobs --explained why",
+      `why: "[1]": can't have more than one correction`,
+    )
+  })
+}
+
+test "a lift or a loss that's corrected beyond its limits refuses the run" with scenarios {
+  (beyond, message) = each(
+    (
+      Job { ..single("Deep shaft", linear(), 9999, 10, 200), site: "Mill Lane" },
+      "Deep shaft: the corrected lift",
+    ),
+    (single("Long main", linear(), 10, 9999, 200, age_years: 26), "Long main: the corrected loss"),
+  )
+
+  command = each(explained_commands)
+  with_explanations([samples.town_main(), beyond], [mill_lane, old_pipe], () => {
+    expect_refusal("{command} jobs --explained why", "{message} is beyond a job's limits")
   })
 }

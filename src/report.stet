@@ -1,7 +1,9 @@
 // The text that each command prints.
 import unicode
 import ./audit { Audit, Tolerance, is_close, is_match, matches }
+import ./corrections
 import ./exceptions { Exception }
+import ./explanations { Explanation }
 import ./fractions { Fraction }
 import ./jobs { CubicMetersPerHour, Job, Meters, Percent }
 import ./solver
@@ -68,18 +70,31 @@ pub fn replay(replayed: [Trial]) -> Text {
   unicode.format_table(rows, [:left, :right, :right, :right])
 }
 
-// Shows where a job's curves cross, and what each pump does there.
-pub fn solution(job: Job) -> Text {
-  claim if solver.solve(job) is some(crossing) {
+// Shows a job's answer, and what it's corrected for.
+pub fn solution(job: Job, entries: [Explanation]) -> Text {
+  claim if succeeds {
+    answer = corrections.solve(job, entries)
+    result.starts_with(operating_point(job, answer.crossing))
+  }
+
+  answer = corrections.solve(job, entries)
+  text = operating_point(job, answer.crossing)
+  if answer.corrected_for.is_empty() { return text }
+  text + "  corrected for {show_labels(answer.corrected_for)}\n"
+}
+
+// Shows the job's flow and head, and what each pump does there.
+fn operating_point(job: Job, found: solver.Crossing?) -> Text {
+  claim if found is some(crossing) {
     result.starts_with("{job.name}: {crossing.flow} m3/h at ")
   } else {
     result.starts_with("{job.name}: no answer")
   }
 
-  claim before duty_rows(_, duties) { solver.solve(job)?.duties == duties }
+  claim before duty_rows(_, duties) { found?.duties == duties }
 
-  crossing = solver.solve(job)
-    else return "{job.name}: no answer, since a pump would run past the end of its curve\n"
+  crossing =
+    found else return "{job.name}: no answer, since a pump would run past the end of its curve\n"
 
   "{job.name}: {crossing.flow} m3/h at {show_head(crossing.head)} m\n"
     + text_of(indented_table(duty_rows(job, crossing.duties), [:left, :left, :right, :right]))

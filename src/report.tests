@@ -42,7 +42,7 @@ test "solve prints the job's flow and head, and then each pump's own" (
   tried = sketch.job(grain)
   crossing = solver.solve(tried) else return
   wanted = [solver.Duty { flow: crossing.flow, head: crossing.head }] + crossing.duties
-  printed = solution(tried)
+  printed = solution(tried, [])
   expect printed.lines().size == wanted.size
   for i, line in printed.lines() {
     words = line.words().list()
@@ -77,5 +77,5 @@ test "a job's name can't pass for an exception in the last group" {
 
 test "any job that's accepted can be audited and solved" (tried: Job, tolerance: Tolerance) {
   expect audit_report(Audit.of([tried], tolerance)).starts_with("Replayed 1 saved job,")
-  expect solution(tried).starts_with(tried.name)
+  expect solution(tried, []).starts_with(tried.name)
 }
