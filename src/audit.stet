@@ -117,19 +117,25 @@ fn Audit.of_trials(take replayed: List<Trial>, tolerance: Tolerance) -> Audit {
 
 pub fn Audit.of(saved: [Job], tolerance: Tolerance) -> Audit {
   // No job is left out, and each is replayed with every exception switched on.
-  claim result.tolerance == tolerance and result.trials.size == saved.size
-  claim every i, trial in result.trials {
-    trial.job == saved[i] and solver.is_crossing(saved[i], trial.new_flow)
+  claim succeeds and result.tolerance == tolerance and result.trials.size == saved.size
+  claim if succeeds {
+    every i, trial in result.trials {
+      trial.job == saved[i] and solver.is_crossing(saved[i], trial.new_flow)
+    }
   }
 
-  claim every trial in result.trials {
-    any OldRoutine.run(job, off) returned run {
-      job == trial.job and off.is_empty() and run == trial.old_run
+  claim if succeeds {
+    every trial in result.trials {
+      any OldRoutine.run(job, off) returned run {
+        job == trial.job and off.is_empty() and run == trial.old_run
+      }
     }
   }
 
   // Switching off all that a job isn't said to trigger leaves its answer as it was.
-  claim every trial in result.trials { is_confirmed(trial.job, trial.old_run) }
+  claim if succeeds {
+    every trial in result.trials { is_confirmed(trial.job, trial.old_run) }
+  }
 
-  Audit.of_trials(saved.map(job => Trial.of(job, [])), tolerance)
+  Audit.of_trials(saved.map(job => Trial.of(job, [], [])), tolerance)
 }

@@ -27,12 +27,13 @@ data SolveOptions {
 
 data ReplayOptions {
   off: List<Exception>,  // switch off this exception
+  explained: cli.File?,  // apply the corrections in his explanations
 }
 
 Command is cli.Cli
 AuditOptions is cli.Cli { tolerance as "--tolerance PERCENT" }
 SolveOptions is cli.Cli { explained as "--explained FILE" }
-ReplayOptions is cli.Cli { off as "--off NAME" }
+ReplayOptions is cli.Cli { off as "--off NAME", explained as "--explained FILE" }
 
 // The ways that a run can fail. Each one holds the message for the user.
 type Failure = bad_input(Text) | write_failed(Text)
@@ -80,7 +81,11 @@ fn run(command: Command) {
       entries = read_explanations(options.explained) else []
       saved.map(job => report.solution(job, entries)).join("")
     }
-    :replay(file, options) => report.replay(read_jobs(file).map(job => Trial.of(job, options.off)))
+    :replay(file, options) => {
+      saved = read_jobs(file)
+      entries = read_explanations(options.explained) else []
+      report.replay(saved.map(job => Trial.of(job, options.off, entries)))
+    }
     :exceptions => report.exception_list()
   }
 

@@ -6,7 +6,10 @@ import ./helpers { Situation, pipes }
 import ./jobs { CubicMetersPerHour, Flow }
 import ./model { model_flow }
 import ./old_routine { OldRoutine }
-import ./samples { cold_glycol, hot_water, kx200, linear, mill_lane, motor_trips, old_pipe, single }
+import ./samples {
+  cold_glycol, hot_water, kx200, laundry, linear, mill_lane, motor_trips, old_pipe, single,
+  town_main, victorian_main,
+}
 
 // The strong pump loses 1 m of head for each 25 m3/h, and so does the weak one, from half as high.
 const saved_jobs = """
@@ -368,16 +371,32 @@ test "solve combines corrections, and names each once, in the usual order" with 
   })
 }
 
+test "replay shows the corrected flow, even for an exception that's switched off" with scenarios {
+  saved = [town_main(), laundry(), victorian_main(), single("Car wash", kx200(), 15, 10, 150)]
+  with_explanations(saved, [old_pipe, cold_glycol, mill_lane, hot_water, motor_trips], () => {
+    expect_output(
+      "replay jobs --explained why --off hot-water",
+      """
+        job               saved      old      new  fired
+        Town main       430.000  430.000  426.208
+        Laundry               -  420.000  384.029
+        Victorian main        -  330.000  326.611  old-pipe
+        Car wash              -  120.000  120.000  last-step, kx200
+        """,
+    )
+  })
+}
+
 fn expect_refusal(arguments: Str, message: Str) {
   expect run_command(arguments) == CommandResult { exit_code: 2, stderr: "pumps: {message}\n" }
 }
 
-const explained_commands: List<Text> = ["solve"]
+const explained_commands: List<Text> = ["solve", "replay"]
 
 test "explanations that are missing or wrong refuse the run" with scenarios {
   command = each(explained_commands)
   two_corrections = hot_water.replace(`"cut_flow": 8`, `"cut_flow": 8, "max_flow": 300`)
-  with_explanations([samples.town_main()], [old_pipe, two_corrections], () => {
+  with_explanations([town_main()], [old_pipe, two_corrections], () => {
     expect_refusal("{command} jobs --explained x", `"x": no such file or folder`)
     expect_refusal(
       "{command} jobs --explained why",
@@ -396,7 +415,7 @@ test "a lift or a loss that's corrected beyond its limits refuses the run" with 
   )
 
   command = each(explained_commands)
-  with_explanations([samples.town_main(), beyond], [mill_lane, old_pipe], () => {
+  with_explanations([town_main(), beyond], [mill_lane, old_pipe], () => {
     expect_refusal("{command} jobs --explained why", "{message} is beyond a job's limits")
   })
 }

@@ -24,6 +24,14 @@ pub fn town_main() -> Job {
   Job { ..single("Town main", rs400(), 18, 16, 400), saved_flow: 430 }
 }
 
+pub fn laundry() -> Job {
+  Job { ..single("Laundry", rs400(), 15, 20, 400), celsius: 88 }
+}
+
+pub fn victorian_main() -> Job {
+  single("Victorian main", rs400(), 16, 22, 400, age_years: 70)
+}
+
 pub const old_pipe = `{"exception": "old-pipe", "why": "Cast iron furs up.", `
   + `"when": {"older_than": 25}, "add_loss_per_year": 1.5}`
 

@@ -1,18 +1,30 @@
 // Runs a saved job through the old routine and the new solver, and keeps what each answered.
+import ./corrections
 import ./exceptions { Exception }
+import ./explanations { Explanation }
 import ./jobs { CubicMetersPerHour, Flow, Job }
 import ./old_routine { OldRoutine, Run, checked_run, is_confirmed }
 import ./solver
 
-// `new_flow` is none if the curves don't cross.
-pub data Trial { job: Job, old_run: Run, new_flow: Flow? }
+// `new_flow` is the corrected answer, which is none if the curves don't cross.
+pub data Trial { job: Job, old_run: Run, new_flow: Flow?, corrected_for: List<Exception> = [] }
 
-pub fn Trial.of(job: Job, switched_off: [Exception]) -> Trial {
-  claim result.job == job and solver.is_crossing(job, result.new_flow)
-  claim OldRoutine.run(job, switched_off) returned result.old_run
-  claim is_confirmed(job, result.old_run)
+pub fn Trial.of(job: Job, switched_off: [Exception], entries: [Explanation]) -> Trial {
+  claim if succeeds { result.job == job }
+  claim if entries.is_empty() { succeeds and solver.is_crossing(job, result.new_flow) }
 
-  Trial { job, old_run: checked_run(job, switched_off), new_flow: solver.solve(job)?.flow }
+  // The old routine is given the job as it was saved, whatever the corrections are.
+  claim if succeeds {
+    OldRoutine.run(job, switched_off) returned result.old_run and is_confirmed(job, result.old_run)
+  }
+
+  answer = corrections.solve(job, entries)
+  Trial {
+    job,
+    old_run: checked_run(job, switched_off),
+    new_flow: answer.crossing?.flow,
+    corrected_for: answer.corrected_for,
+  }
 }
 
 pub fn Trial.triggers(self, exception: Exception) -> Bool { @old_run.fired.has(exception) }
