@@ -1,5 +1,6 @@
-// Sorts the exceptions into three groups, by what happened when the saved jobs were replayed.
+// Sorts the exceptions into groups, by what happened when the saved jobs were replayed.
 import ./exceptions { Exception }
+import ./explanations { Explanation }
 import ./jobs { CubicMetersPerHour, Flow, Job, Percent }
 import ./old_routine { OldRoutine, is_confirmed }
 import ./solver
@@ -14,11 +15,12 @@ spec fn is_within(found: Flow, expected: CubicMetersPerHour, tolerance: Toleranc
 }
 
 // Both solvers have to answer, and the new answer has to be close to the old one, and to the one
-// that was saved with the job, if any was.
+// that was saved with the job, if any was. The job has to trigger all that it's corrected for.
 pub spec fn is_match(trial: Trial, tolerance: Tolerance) -> Bool {
   trial.new_flow is some(new_flow)
     and trial.old_run.flow is some(old_flow)
     and is_within(new_flow, old_flow, tolerance)
+    and trial.corrected_for.all(exception => trial.old_run.fired.has(exception))
     and if trial.job.saved_flow is some(saved) { is_within(new_flow, saved, tolerance) }
 }
 
@@ -36,19 +38,32 @@ pub fn matches(trial: Trial, tolerance: Tolerance) -> Bool {
 
   is_close(trial.new_flow, trial.old_run.flow, tolerance)
     and (trial.job.saved_flow is none or is_close(trial.new_flow, trial.job.saved_flow, tolerance))
+    and trial.stray_corrections().is_empty()
+}
+
+// The job triggers the exception, or is corrected for it.
+pub spec fn is_evidence(trial: Trial, exception: Exception) -> Bool {
+  trial.old_run.fired.has(exception) or trial.corrected_for.has(exception)
+}
+
+spec fn has_correction(entries: [Explanation], exception: Exception) -> Bool {
+  any entry in entries { entry.exception == exception and entry.has_correction() }
 }
 
 pub type Audit {
   pub readonly tolerance: Tolerance,
+  pub readonly entries: List<Explanation>?,  // It's none if no file of explanations was given.
   pub readonly trials: List<Trial>,
   pub readonly unused: List<Exception>,
   pub readonly unnecessary: List<Exception>,
+  pub readonly explained: List<Exception>,
   pub readonly unexplained: List<Exception>,
 }
   // **Each exception lands in exactly one group,** and is listed there once.
   claim every exception: Exception {
     @unused.count(one => one == exception)
         + @unnecessary.count(one => one == exception)
+        + @explained.count(one => one == exception)
         + @unexplained.count(one => one == exception)
       == 1
   }
@@ -60,6 +75,18 @@ pub type Audit {
     }
   }
 
+  // **An exception is explained only if the corrected solver matches every job that triggers it or
+  // is corrected for it.**
+  claim every exception in @explained {
+    every trial in @trials {
+      if is_evidence(trial, exception) { is_match(trial, @tolerance) }
+    }
+  }
+
+  // **One that has a correction is never unnecessary,** and only such a one is explained.
+  claim every exception in @unnecessary { not has_correction(@entries else [], exception) }
+  claim every exception in @explained { has_correction(@entries else [], exception) }
+
   // An exception is unused just when no job triggers it.
   claim every exception: Exception {
     @unused.has(exception) == not any trial in @trials { trial.old_run.fired.has(exception) }
@@ -68,24 +95,36 @@ pub type Audit {
   // He's only asked about an exception if there's a job to show him.
   claim every exception in @unexplained {
     any trial in @trials {
-      trial.old_run.fired.has(exception) and not is_match(trial, @tolerance)
+      is_evidence(trial, exception) and not is_match(trial, @tolerance)
     }
   }
 
-type Group = unused | unnecessary | unexplained
+type Group = unused | unnecessary | explained | unexplained
 
-fn group_of(exception: Exception, replayed: [Trial], tolerance: Tolerance) -> Group {
-  if replayed.any(trial => trial.triggers(exception) and not matches(trial, tolerance)) {
+fn group_of(
+  exception: Exception,
+  replayed: [Trial],
+  tolerance: Tolerance,
+  entries: [Explanation],
+) -> Group {
+  if not replayed.any(trial => trial.triggers(exception)) { return :unused }
+  if replayed.any(trial => trial.bears_on(exception) and not matches(trial, tolerance)) {
     return :unexplained
   }
 
-  if replayed.any(trial => trial.triggers(exception)) { :unnecessary } else { :unused }
+  is_corrected = entries.any(entry => entry.exception == exception and entry.has_correction())
+  if is_corrected { :explained } else { :unnecessary }
 }
 
-fn members(group: Group, replayed: [Trial], tolerance: Tolerance) -> List<Exception> {
+fn members(
+  group: Group,
+  replayed: [Trial],
+  tolerance: Tolerance,
+  entries: [Explanation],
+) -> List<Exception> {
   claim every exception: Exception {
     result.count(one => one == exception)
-      == if group_of(exception, replayed, tolerance) == group { 1 } else { 0 }
+      == if group_of(exception, replayed, tolerance, entries) == group { 1 } else { 0 }
   }
 
   all = Exception.all
@@ -93,34 +132,45 @@ fn members(group: Group, replayed: [Trial], tolerance: Tolerance) -> List<Except
   for at, candidate in all {
     invariant every exception: Exception {
       found.count(one => one == exception)
-        == if Int(exception) < at and group_of(exception, replayed, tolerance) == group {
+        == if Int(exception) < at and group_of(exception, replayed, tolerance, entries) == group {
           1
         } else {
           0
         }
     }
 
-    if group_of(candidate, replayed, tolerance) == group { found.push(candidate) }
+    if group_of(candidate, replayed, tolerance, entries) == group { found.push(candidate) }
   }
 
   found
 }
 
-fn Audit.of_trials(take replayed: List<Trial>, tolerance: Tolerance) -> Audit {
-  claim result.trials == old replayed and result.tolerance == tolerance
+fn Audit.of_trials(
+  take replayed: List<Trial>,
+  tolerance: Tolerance,
+  entries: List<Explanation>? = none,
+) -> Audit {
+  claim result.trials == old replayed
+    and result.tolerance == tolerance
+    and result.entries == entries
 
-  unused = members(:unused, replayed, tolerance)
-  unnecessary = members(:unnecessary, replayed, tolerance)
-  unexplained = members(:unexplained, replayed, tolerance)
-  Audit { tolerance, trials: replayed, unused, unnecessary, unexplained }
+  given = entries else []
+  unused = members(:unused, replayed, tolerance, given)
+  unnecessary = members(:unnecessary, replayed, tolerance, given)
+  explained = members(:explained, replayed, tolerance, given)
+  unexplained = members(:unexplained, replayed, tolerance, given)
+  Audit { tolerance, entries, trials: replayed, unused, unnecessary, explained, unexplained }
 }
 
-pub fn Audit.of(saved: [Job], tolerance: Tolerance) -> Audit {
+pub fn Audit.of(saved: [Job], tolerance: Tolerance, entries: List<Explanation>? = none) -> Audit {
+  claim if entries is none { succeeds }
+  claim if succeeds { result.tolerance == tolerance and result.entries == entries }
+
   // No job is left out, and each is replayed with every exception switched on.
-  claim succeeds and result.tolerance == tolerance and result.trials.size == saved.size
+  claim if succeeds { result.trials.size == saved.size }
   claim if succeeds {
     every i, trial in result.trials {
-      trial.job == saved[i] and solver.is_crossing(saved[i], trial.new_flow)
+      trial.job == saved[i] and if entries is none { solver.is_crossing(saved[i], trial.new_flow) }
     }
   }
 
@@ -137,5 +187,6 @@ pub fn Audit.of(saved: [Job], tolerance: Tolerance) -> Audit {
     every trial in result.trials { is_confirmed(trial.job, trial.old_run) }
   }
 
-  Audit.of_trials(saved.map(job => Trial.of(job, [], [])), tolerance)
+  given = entries else []
+  Audit.of_trials(saved.map(job => Trial.of(job, [], given)), tolerance, entries)
 }

@@ -1,4 +1,4 @@
-import ./helpers { job, pipes, strong_pump }
+import ./helpers { job, pipes, reason, strong_pump }
 import ./old_routine { Run }
 
 fn trial(old_flow: CubicMetersPerHour?, new_flow: Flow?, fired: List<Exception>) -> Trial {
@@ -49,4 +49,35 @@ test "a wider tolerance lets an exception go" {
   hot = Job { ..job(:single, [strong_pump()], pipes(10, 10, 500)), celsius: 90 }
   expect Audit.of([hot], 8.69).unexplained == [:hot_water]
   expect Audit.of([hot], 8.7).unnecessary == [:hot_water]
+}
+
+fn corrected(take replayed: Trial, corrected_for: List<Exception>) -> Trial {
+  Trial { ..replayed, corrected_for }
+}
+
+fn correction(exception: Exception) -> Explanation {
+  Explanation { ..reason(exception), cut_flow: 0 }
+}
+
+test "a job that's corrected for an exception that it doesn't trigger never matches" {
+  exact = trial(100, 100, [:old_pipe])
+  expect matches(corrected(exact, [:old_pipe]), 0)
+  expect not matches(corrected(exact, [:old_pipe, :kx200]), 100)
+}
+
+test "an exception whose jobs match is explained if it has a correction, used or not" {
+  close = corrected(trial(100, 101, [:dead_head, :last_step, :old_pipe, :kx200]), [:old_pipe])
+  entries = [reason(:last_step), reason(:old_pipe), correction(:old_pipe), correction(:kx200)]
+  sorted = Audit.of_trials([close], 2, entries.reversed())
+  expect sorted.unnecessary == [:dead_head, :last_step] and sorted.explained == [:old_pipe, :kx200]
+}
+
+test "a correction that reaches too far keeps its exception, unless no job triggers that" {
+  close = corrected(trial(100, 100, [:hot_water]), [:hot_water])
+  stray = corrected(trial(100, 100, [:last_step]), [:hot_water, :kx200])
+  entries: List<Explanation> = [correction(:hot_water), correction(:kx200)]
+  expect Audit.of_trials([close], 2, entries).explained == [:hot_water]
+
+  sorted = Audit.of_trials([close, stray], 2, entries)
+  expect sorted.unexplained == [:last_step, :hot_water] and sorted.unused.has(:kx200)
 }

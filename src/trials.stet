@@ -29,6 +29,16 @@ pub fn Trial.of(job: Job, switched_off: [Exception], entries: [Explanation]) -> 
 
 pub fn Trial.triggers(self, exception: Exception) -> Bool { @old_run.fired.has(exception) }
 
+// Says whether the job belongs in the exception's table.
+pub fn Trial.bears_on(self, exception: Exception) -> Bool {
+  @triggers(exception) or @corrected_for.has(exception)
+}
+
+// The exceptions that the job is corrected for, and doesn't trigger.
+pub fn Trial.stray_corrections(self) -> List<Exception> {
+  @corrected_for.filter(exception => not @triggers(exception))
+}
+
 // Replays the job with this one exception switched off.
 pub fn Trial.flow_without(self, exception: Exception) -> CubicMetersPerHour? {
   claim any OldRoutine.run(job, off) returned run {
