@@ -19,6 +19,7 @@ type Command =
 
 data AuditOptions {
   tolerance: Tolerance = 2,  // how far the new flow may be from the old
+  explained: cli.File?,      // show his explanations, and apply their corrections
 }
 
 data SolveOptions {
@@ -31,7 +32,11 @@ data ReplayOptions {
 }
 
 Command is cli.Cli
-AuditOptions is cli.Cli { tolerance as "--tolerance PERCENT" }
+
+AuditOptions is cli.Cli {
+  tolerance as "--tolerance PERCENT", explained as "--explained FILE"
+}
+
 SolveOptions is cli.Cli { explained as "--explained FILE" }
 ReplayOptions is cli.Cli { off as "--off NAME", explained as "--explained FILE" }
 
@@ -51,13 +56,14 @@ fn read_explanations(named: cli.File?) -> List<Explanation>? {
 }
 
 fn run(command: Command) {
-  // All that `audit` prints is the report on the jobs that were read, at the tolerance that was
-  // stated.
+  // All that `audit` prints is the report on the jobs and explanations that were read, at the
+  // tolerance that was stated.
   claim if succeeds and command is :audit(_, options) {
     any read_jobs(_) returned saved {
-      any Audit.of(audited, tolerance) returned findings {
+      any Audit.of(audited, tolerance, entries) returned findings {
         audited == saved
           and tolerance == options.tolerance
+          and read_explanations(options.explained) returned entries
           and any report.audit_report(reported) returned text {
             reported == findings and io.printed() == text and report.reports(text, findings)
           }
@@ -75,7 +81,10 @@ fn run(command: Command) {
   }
 
   output = match command {
-    :audit(file, options) => report.audit_report(Audit.of(read_jobs(file), options.tolerance))
+    :audit(file, options) => {
+      saved = read_jobs(file)
+      report.audit_report(Audit.of(saved, options.tolerance, read_explanations(options.explained)))
+    }
     :solve(file, options) => {
       saved = read_jobs(file)
       entries = read_explanations(options.explained) else []

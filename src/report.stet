@@ -1,6 +1,6 @@
 // The text that each command prints.
 import unicode
-import ./audit { Audit, Tolerance, is_close, is_match, matches }
+import ./audit { Audit, Tolerance, is_close, is_evidence, is_match, matches }
 import ./corrections
 import ./exceptions { Exception }
 import ./explanations { Explanation }
@@ -139,6 +139,12 @@ fn remark(
   if matches(trial, tolerance) { return "matches" }
   if trial.new_flow is none { return "past the end of a curve" }
   if trial.old_run.flow is none { return "the old routine gave up" }
+
+  stray = trial.stray_corrections()
+  if not stray.is_empty() {
+    return "corrected for {show_labels(stray)}, which it doesn't trigger"
+  }
+
   if is_close(trial.new_flow, trial.old_run.flow, tolerance) {
     return "differs from the saved flow"
   }
@@ -150,7 +156,16 @@ fn remark(
   "differs without it too (see {show_labels(others)})"
 }
 
-// Shows each job that triggers the exception, and what happens when it's switched off.
+// Shows what he has said about the exception, in the file's order.
+fn reasons(findings: Audit, exception: Exception) -> List<Line> {
+  claim outline(result).is_empty()
+
+  said = (findings.entries else []).filter(one => one.exception == exception)
+  said.map(one => Line("  why: {one.why}"))
+}
+
+// Shows each job that triggers the exception or is corrected for it, and what happens when it's
+// switched off.
 fn evidence(findings: Audit, exception: Exception) -> List<Line> {
   claim outline(result).is_empty()
 
@@ -162,12 +177,12 @@ fn evidence(findings: Audit, exception: Exception) -> List<Line> {
 }
 
 fn evidence_rows(findings: Audit, exception: Exception) -> List<List<Text>> {
-  // There's a row for each job that triggers it, in order, and for no other.
-  spec triggering = findings.trials.filter(trial => trial.old_run.fired.has(exception))
-  claim result.size == triggering.size
-  claim every i, row in result { shows(row, triggering[i], findings.tolerance) }
+  // There's a row for each of those jobs, in order, and for no other.
+  spec bearing = findings.trials.filter(trial => is_evidence(trial, exception))
+  claim result.size == bearing.size
+  claim every i, row in result { shows(row, bearing[i], findings.tolerance) }
 
-  findings.trials.filter(trial => trial.triggers(exception)).map(trial => {
+  findings.trials.filter(trial => trial.bears_on(exception)).map(trial => {
     evidence_row(trial, exception, trial.flow_without(exception), findings.tolerance)
   })
 }
@@ -222,6 +237,7 @@ fn group(findings: Audit, title: Line, members: [Exception]) -> List<Line> {
 
     proof entry_is_at_margin(exception)
     lines += ["", entry(exception)]
+    lines += reasons(findings, exception)
     lines += evidence(findings, exception)
   }
 
@@ -231,7 +247,7 @@ fn group(findings: Audit, title: Line, members: [Exception]) -> List<Line> {
 const others_heading: Line =
   "These jobs trigger no exception, but the new solver doesn't match them:"
 
-// These jobs don't bear on any exception, but their answers would change with the solver.
+// These jobs trigger no exception, but their answers would change with the solver.
 fn other_differences(findings: Audit) -> List<Line> {
   claim outline(result) == if has_other_differences(findings) { [others_heading] } else { [] }
 
@@ -266,6 +282,7 @@ pub spec fn reports(text: [u8], findings: Audit) -> Bool {
   outline(text.parts('\n')[1..])
     == listing("Unused", findings.unused)
       + listing("Made unnecessary", findings.unnecessary)
+      + (if findings.entries is none { [] } else { listing("Explained", findings.explained) })
       + listing("Still needing his explanation", findings.unexplained)
       + if has_other_differences(findings) { [others_heading] } else { [] }
 }
@@ -276,12 +293,19 @@ pub fn audit_report(findings: Audit) -> Text {
 
   unused = group(findings, "Unused", findings.unused)
   unnecessary = group(findings, "Made unnecessary", findings.unnecessary)
+  explained: List<Line> = if findings.entries is none {
+    []
+  } else {
+    group(findings, "Explained", findings.explained)
+  }
+
   unexplained = group(findings, "Still needing his explanation", findings.unexplained)
   others = other_differences(findings)
   proof outline_of_both(unused, unnecessary)
-  proof outline_of_both(unused + unnecessary, unexplained)
-  proof outline_of_both(unused + unnecessary + unexplained, others)
-  under(introduction(findings), unused + unnecessary + unexplained + others)
+  proof outline_of_both(unused + unnecessary, explained)
+  proof outline_of_both(unused + unnecessary + explained, unexplained)
+  proof outline_of_both(unused + unnecessary + explained + unexplained, others)
+  under(introduction(findings), unused + unnecessary + explained + unexplained + others)
 }
 
 fn under(first_line: Line, body: [Line]) -> Text {

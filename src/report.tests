@@ -65,6 +65,17 @@ test "a remark says why a job didn't match" {
   expect remark(filed, :last_step, 100, 2) == "differs from the saved flow"
 }
 
+test "a remark names the corrections that a job doesn't trigger, if both solvers answer" {
+  stray = Trial { ..trial(100, 100), corrected_for: [:last_step, :old_pipe, :kx200] }
+  wanted = "corrected for old-pipe, kx200, which it doesn't trigger"
+  expect remark(stray, each(:last_step, :kx200), 100, 2) == wanted
+  expect remark(Trial { ..stray, job: Job { ..ordinary(), saved_flow: 90 } }, :kx200, 100, 2)
+    == wanted
+  expect remark(Trial { ..stray, new_flow: none }, :kx200, 100, 2) == "past the end of a curve"
+  expect remark(Trial { ..stray, old_run: Run { flow: none, fired: [] } }, :kx200, 100, 2)
+    == "the old routine gave up"
+}
+
 test "a job that differs with no exception to blame is still shown" {
   expect other_differences(Audit.of([ordinary()], 2)).is_empty()
   expect other_differences(Audit.of([ordinary()], 0.1)).last() == "  test      -  500.000  498.749"

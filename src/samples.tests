@@ -8,6 +8,7 @@ pub fn linear() -> Pump { named("L", [(0, 50), (500, 0)]) }
 pub fn kx200() -> Pump { named("KX-200", [(0, 40), (200, 20)]) }
 pub fn standby() -> Pump { named("Standby", [(0, 20), (100, 5)]) }
 pub fn rs400() -> Pump { named("RS-400", [(0, 48), (200, 45), (400, 38), (600, 24)]) }
+pub fn rs150() -> Pump { named("RS-150", [(0, 32), (100, 29), (200, 22), (260, 15)]) }
 
 pub fn single(
   name: Str,
@@ -30,6 +31,12 @@ pub fn laundry() -> Job {
 
 pub fn victorian_main() -> Job {
   single("Victorian main", rs400(), 16, 22, 400, age_years: 70)
+}
+
+pub fn hilltop() -> Job { single("Hilltop", rs150(), 34, 6, 150) }
+
+pub fn mill_lane_lift() -> Job {
+  Job { ..single("Mill Lane lift", rs400(), 38, 4, 300), site: "Mill Lane" }
 }
 
 pub const old_pipe = `{"exception": "old-pipe", "why": "Cast iron furs up.", `
