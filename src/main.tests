@@ -2,9 +2,9 @@
 import json
 import tasks
 import server/scenarios { CommandResult, run_command, start_command }
-import ./helpers { Situation, pipes }
+import ./helpers { Remarks, Situation, pipes }
 import ./jobs { CubicMetersPerHour, Flow }
-import ./model { model_flow }
+import ./model { model_corrected, model_flow }
 import ./old_routine { OldRoutine }
 import ./samples {
   cold_glycol, hot_water, kx200, laundry, linear, mill_lane, motor_trips, old_pipe, single,
@@ -100,11 +100,18 @@ fn Filed.job(self, name: Str) -> Job {
   filed
 }
 
-fn agrees(filed: Job, tolerance: Tolerance) -> Bool {
-  (some(new_flow), some(old_flow)) =
-    (model_flow(filed), OldRoutine.run(filed, []).flow) else return false
-  [old_flow, filed.saved_flow else new_flow].all(wanted => {
-    i128(new_flow.units - wanted.units).abs() * 10_000 <= i128(wanted.units).abs() * tolerance.units
+fn corrected(filed: Job, entries: [Explanation]) -> model.Corrected {
+  model_corrected(filed, entries) else panic("the run would have been refused")
+}
+
+fn agrees(filed: Job, tolerance: Tolerance, entries: [Explanation]) -> Bool {
+  old_run = OldRoutine.run(filed, [])
+  wanted = corrected(filed, entries)
+  if wanted.corrected_for.any(exception => not old_run.fired.has(exception)) { return false }
+
+  (some(new_flow), some(old_flow)) = (wanted.flow, old_run.flow) else return false
+  [old_flow, filed.saved_flow else new_flow].all(flow => {
+    i128(new_flow.units - flow.units).abs() * 10_000 <= i128(flow.units).abs() * tolerance.units
   })
 }
 
@@ -113,23 +120,46 @@ fn cell(flow: CubicMetersPerHour?) -> Text {
 }
 
 // What the report says of one exception. A row has a job's name and flows, and whether it matches.
-data Verdict { label: Text, group: Text, rows: List<(List<Text>, Bool)> }
+data Verdict { label: Text, group: Text, reasons: List<Text>, rows: List<(List<Text>, Bool)> }
 
-fn expected_verdict(exception: Exception, saved: [Job], tolerance: Tolerance) -> Verdict {
-  rows = saved.filter(one => OldRoutine.run(one, []).fired.has(exception)).map(one => {
+fn expected_verdict(
+  exception: Exception,
+  saved: [Job],
+  tolerance: Tolerance,
+  entries: [Explanation],
+) -> Verdict {
+  triggering = saved.filter(one => OldRoutine.run(one, []).fired.has(exception))
+  shown =
+    saved.filter(one => triggering.has(one) or corrected(one, entries).corrected_for.has(exception))
+  rows = shown.map(one => {
     flows: List<CubicMetersPerHour?> = [
       one.saved_flow,
       OldRoutine.run(one, []).flow,
       OldRoutine.run(one, [exception]).flow,
-      model_flow(one),
+      corrected(one, entries).flow,
     ]
 
     name: List<Text> = [one.name]
-    (name + flows.map(cell), agrees(one, tolerance))
+    (name + flows.map(cell), agrees(one, tolerance, entries))
   })
 
-  group = if rows.is_empty() { "Unused" } else if rows.all(row => row.1) { "Made" } else { "Still" }
-  Verdict { label: exception.name.replace("_", "-"), group, rows }
+  own = entries.filter(entry => entry.exception == exception)
+  group = if triggering.is_empty() {
+    "Unused"
+  } else if not rows.all(row => row.1) {
+    "Still"
+  } else if own.all(entry => entry == Explanation { exception, why: entry.why, when: entry.when }) {
+    "Made"
+  } else {
+    "Explained"
+  }
+
+  Verdict {
+    label: exception.name.replace("_", "-"),
+    group,
+    reasons: own.map(entry => Text(entry.why)),
+    rows,
+  }
 }
 
 // Reads the report as a person does, taking each line to belong to the headings above it.
@@ -139,14 +169,29 @@ fn read_verdicts(printed: Str) -> List<Verdict> {
     words = line.words().map(word => Text(word))
     if line.starts_with("== ") {
       group = words[1]
+    } else if line.strip_prefix("  why: ") is some(reason) {
+      verdicts[verdicts.size - 1].reasons.push(reason)
     } else if line.starts_with("  site-") {
       verdicts[verdicts.size - 1].rows.push((copy words[..5], words[6] == "matches"))
     } else if not line.is_empty() and not line.starts_with("  job ") {
-      verdicts.push(Verdict { label: line.cut(':').0, group, rows: [] })
+      verdicts.push(Verdict { label: line.cut(':').0, group, reasons: [], rows: [] })
     }
   }
 
   verdicts
+}
+
+fn expect_models_audit(printed: Str, saved: [Job], tolerance: Tolerance, entries: [Explanation]) {
+  expect read_verdicts(printed).sorted_by(verdict => verdict.label[..])
+    == Exception.all
+      .map(one => expected_verdict(one, saved, tolerance, entries))
+      .sorted_by(verdict => verdict.label[..])
+
+  others = printed.cut_text("These jobs trigger no").1 else ""
+  for one in saved {
+    is_other = OldRoutine.run(one, []).fired.is_empty() and not agrees(one, tolerance, entries)
+    expect others.contains(one.name) == is_other
+  }
 }
 
 test "the printed audit of a generated file is the model's" (cabinet: Cabinet, tolerance: Tolerance)
@@ -155,15 +200,29 @@ test "the printed audit of a generated file is the model's" (cabinet: Cabinet, t
   source = json.encode(saved)
   scenarios.run(main, autostart: false, files: [("jobs", source)], () => {
     printed = run_command("audit jobs --tolerance {tolerance}").stdout
-    expect read_verdicts(printed).sorted_by(verdict => verdict.label[..])
-      == Exception.all
-        .map(one => expected_verdict(one, saved, tolerance))
-        .sorted_by(verdict => verdict.label[..])
+    expect_models_audit(printed, saved, tolerance, [])
+  })
+}
 
-    others = printed.cut_text("These jobs trigger no").1 else ""
-    for one in saved {
-      is_other = OldRoutine.run(one, []).fired.is_empty() and not agrees(one, tolerance)
-      expect others.contains(one.name) == is_other
+// Generated remarks seldom explain anything, so they may come after the five that do.
+test "the printed audit with generated explanations is the model's" (
+  cabinet: Cabinet,
+  tolerance: Tolerance,
+  remarks: Remarks,
+  has_true_ones: Bool,
+) with scenarios {
+  saved = List.filled_by(cabinet.size, i => cabinet[i].job("site-{i}"))
+  true_ones: [Str] = [old_pipe, cold_glycol, mill_lane, hot_water, motor_trips]
+  entries = explanations.parse("[{true_ones[..if has_true_ones { 5 } else { 0 }].join(", ")}]")
+    + remarks.map(remark => remark.explanation(:round))
+
+  (source, why) = (json.encode(saved), json.encode(entries))
+  scenarios.run(main, autostart: false, files: [("jobs", source), ("why", why)], () => {
+    ended = run_command("audit jobs --tolerance {tolerance} --explained why")
+    if saved.first_where(one => model_corrected(one, entries) is none) is some(beyond) {
+      expect ended.exit_code == 2 and ended.stdout == "" and ended.stderr.contains(beyond.name)
+    } else {
+      expect_models_audit(ended.stdout, saved, tolerance, entries)
     }
   })
 }

@@ -1,5 +1,6 @@
 import ./helpers { Grain, Sketch, job, pipes, strong_pump }
 import ./jobs { Flow }
+import ./model
 import ./old_routine { Run }
 
 fn ordinary() -> Job { job(:single, [strong_pump()], pipes(10.1, 10, 500)) }
@@ -84,6 +85,19 @@ test "a job that differs with no exception to blame is still shown" {
 test "a job's name can't pass for an exception in the last group" {
   forged = Job { ..ordinary(), name: "kx200: ask him" }
   expect audit_report(Audit.of([forged], 0)).lines().count(line => line.starts_with("kx200: ")) == 1
+}
+
+test "any explanations that are accepted can be used, unless they go beyond the limits" (
+  tried: Job,
+  entries: List<Explanation>,
+) {
+  solved = solution(tried, entries) catch _ {
+    expect model.model_corrected(tried, entries) is none
+    return
+  }
+
+  expect solved.starts_with(tried.name)
+  expect audit_report(Audit.of([tried], 2, entries)).contains("\n== Explained (")
 }
 
 test "any job that's accepted can be audited and solved" (tried: Job, tolerance: Tolerance) {
