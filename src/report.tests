@@ -91,10 +91,9 @@ test "any explanations that are accepted can be used, unless they go beyond the 
   tried: Job,
   entries: List<Explanation>,
 ) {
-  solved = solution(tried, entries) catch _ {
-    expect model.model_corrected(tried, entries) is none
-    return
-  }
+  solved = solution(tried, entries) catch _ { "" }
+  expect solved.is_empty() == (model.model_corrected(tried, entries) is none)
+  if solved.is_empty() { return }
 
   expect solved.starts_with(tried.name)
   expect audit_report(Audit.of([tried], 2, entries)).contains("\n== Explained (")
