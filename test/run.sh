@@ -19,7 +19,7 @@ expect_text() {
   grep -qF -- "$2" "$1" || { echo "expected '$2' in $1, but got: $(cat "$1")"; exit 1; }
 }
 
-cp "$(dirname "$0")/../examples/jobs.json" .
+cp "$(dirname "$0")/../examples/jobs.json" "$(dirname "$0")/../examples/explained.json" .
 
 # Prints the names of the exceptions in one group of the report in out.
 group() {
@@ -30,6 +30,15 @@ expect_exit 0 "$PROGRAM" audit jobs.json
 test "$(group Unused)" = 'cold-glycol kx200'
 test "$(group Made)" = 'dead-head small-pump check-valve flat-curve twin-pumps'
 test "$(group Still)" = 'last-step end-of-curve old-pipe mill-lane hot-water'
+
+expect_exit 0 "$PROGRAM" audit jobs.json --explained explained.json
+test "$(group Unused)" = 'cold-glycol kx200'
+test "$(group Made)" = 'dead-head small-pump last-step check-valve flat-curve twin-pumps'
+test "$(group Explained)" = 'old-pipe mill-lane hot-water'
+test "$(group Still)" = 'end-of-curve'
+
+expect_exit 0 "$PROGRAM" solve jobs.json --explained explained.json
+expect_text out 'Laundry return: 384.029 m3/h at 36.78 m'
 
 expect_exit 0 "$PROGRAM" replay jobs.json --off mill-lane
 grep -q '^Mill Lane lift  *-  295.000  291.843$' out
