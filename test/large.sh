@@ -1,5 +1,6 @@
 #!/bin/sh
-# Runs the built program, $PROGRAM, on thirty years of jobs, and on two enormous stations.
+# Runs the built program, $PROGRAM, on thirty years of jobs, on two enormous stations, and on
+# an enormous file of explanations.
 set -e
 
 # The jobs are single, parallel and series by turns.
@@ -24,6 +25,14 @@ BEGIN {
 grep -q '^Replayed 30,000 saved jobs' out
 test "$(grep -c '^[a-z0-9-]*: ' out)" = 12
 test "$("$PROGRAM" solve many.json | grep -c '^job ')" = 30000
+
+cp "$(dirname "$0")/../examples/explained.json" .
+"$PROGRAM" audit many.json --explained explained.json > out
+test "$(grep -c '^[a-z0-9-]*: ' out)" = 12
+
+# Three jobs in each 83 are at 80 C or more.
+"$PROGRAM" solve many.json --explained explained.json > out
+test "$(grep -c '^  corrected for .*hot-water$' out)" = 1083
 
 # A thousand pumps with a thousand points each, which add up to the largest flow that's allowed.
 # Each falls in a straight line from 10,000 m to nothing, so half their flow is at half the head.
@@ -58,3 +67,25 @@ BEGIN {
 
 "$PROGRAM" solve wide.json > out
 test "$(head -n 1 out)" = 'wide: 30000.000 m3/h at 9999.00 m'
+
+# Each of them is then held to a third of its flow.
+echo '[{"exception": "kx200", "why": "A test.", "max_flow": 10000}]' > cap.json
+"$PROGRAM" solve wide.json --explained cap.json > out
+test "$(head -n 1 out)" = 'wide: 10000.000 m3/h at 9999.00 m'
+
+# 10,000 losses and 10,000 cuts of 0.01%, which are each rounded only once. The loss of 10 m becomes
+# 27.181460 m, so the curves cross at 200 m3/h, and 36.78610...% of that is left.
+awk 'BEGIN {
+  print "["
+  for (i = 0; i < 20000; i++) {
+    printf "%s{\"exception\": \"old-pipe\", \"why\": \"Reason %d.\", \"%s\": 0.01}\n", \
+      i ? "," : "", i, i % 2 ? "add_loss" : "cut_flow"
+  }
+  print "]"
+}' > reasons.json
+
+echo '[{"name": "one", "pumps": [{"curve": [{"flow": 0, "head": 50}, {"flow": 500, "head": 0}]}],
+  "pipes": {"lift": 2.81854, "loss": 10, "at_flow": 200}}]' > one.json
+"$PROGRAM" solve one.json --explained reasons.json > out
+test "$(head -n 1 out)" = 'one: 73.572 m3/h at 30.00 m'
+test "$("$PROGRAM" audit one.json --explained reasons.json | grep -c '^  why: ')" = 20000
