@@ -1,4 +1,5 @@
 // Sorts the exceptions into groups, by what happened when the saved jobs were replayed.
+import ./corrections
 import ./exceptions { Exception }
 import ./explanations { Explanation }
 import ./jobs { CubicMetersPerHour, Flow, Job, Percent }
@@ -170,7 +171,9 @@ pub fn Audit.of(saved: [Job], tolerance: Tolerance, entries: List<Explanation>? 
   claim if succeeds { result.trials.size == saved.size }
   claim if succeeds {
     every i, trial in result.trials {
-      trial.job == saved[i] and if entries is none { solver.is_crossing(saved[i], trial.new_flow) }
+      trial.job == saved[i]
+        and corrections.is_answer(saved[i], entries else [], trial.new_flow, trial.corrected_for)
+        and if entries is none { solver.is_crossing(saved[i], trial.new_flow) }
     }
   }
 

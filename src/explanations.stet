@@ -49,6 +49,9 @@ pub fn parse(source: [u8]) -> List<Explanation> { json.decode_strict<List<Explan
 
 // It's false for an entry that only records a reason.
 pub fn Explanation.has_correction(self) -> Bool {
+  // The claims about corrections call this too, so they wouldn't notice a slip here.
+  claim result == (self != Explanation { exception: @exception, why: @why, when: @when })
+
   @add_lift is not none
     or @add_loss is not none
     or @add_loss_per_year is not none
@@ -56,7 +59,20 @@ pub fn Explanation.has_correction(self) -> Bool {
     or @max_flow is not none
 }
 
+pub spec fn holds(when: Conditions, job: Job) -> Bool {
+  (if when.site is some(site) { job.site == site })
+    and (if when.fluid is some(fluid) { job.fluid == fluid })
+    and (if when.model is some(model) {
+      any pump in job.pumps { pump.model == model }
+    })
+    and (if when.older_than is some(years) { job.pipes.age_years > years })
+    and (if when.celsius_below is some(limit) { job.celsius < limit })
+    and (if when.celsius_from is some(limit) { job.celsius >= limit })
+}
+
 pub fn Conditions.hold_for(self, job: Job) -> Bool {
+  claim result == holds(self, job)
+
   if @site is some(site) and job.site != site { return false }
   if @fluid is some(fluid) and job.fluid != fluid { return false }
   if @older_than is some(years) and job.pipes.age_years <= years { return false }

@@ -15,6 +15,10 @@ pub spec fn rounds_down_to(exact: Ratio, whole: Int) -> Bool {
   at_most(ratio(whole), exact) and not at_most(ratio(whole + 1), exact)
 }
 
+pub spec fn rounds_up_to(exact: Ratio, whole: Int) -> Bool {
+  at_most(exact, ratio(whole)) and not at_most(exact, ratio(whole - 1))
+}
+
 pub spec fn plus(a: Ratio, b: Ratio) -> Ratio {
   Ratio { top: a.top * b.bottom + b.top * a.bottom, bottom: a.bottom * b.bottom }
 }
@@ -148,13 +152,25 @@ fn exact_product(factors: [Fraction]) -> BigFraction {
   half = factors.size / 2
   a = exact_product(factors[..half])
   b = exact_product(factors[half..])
+  proof product_of_both(values(factors[..half]), values(factors[half..]))
+  prove values(factors[..half]) + values(factors[half..]) == values(factors)
   BigFraction { top: a.top.mul(b.top), bottom: a.bottom.mul(b.bottom) }
 }
 
 // Multiplies an amount by all the factors, and rounds once. It's none if that's beyond an Int.
 pub fn scaled(amount: Int, factors: [Fraction], rounding: Round) -> Int? {
+  proved require amount >= 0 and every factor in values(factors) { factor.top >= 0 }
+  spec exact = times(ratio(amount), product(values(factors)))
+  claim if result is some(rounded) {
+    (if rounding is :down { rounds_down_to(exact, rounded) })
+      and (if rounding is :up { rounds_up_to(exact, rounded) })
+  } else {
+    not at_most(exact, ratio(Int.max_value()))
+  }
+
   if factors.is_empty() { return amount }
 
+  proof product_is_bounded(values(factors))
   factor = exact_product(factors)
   rounded = factor.top.mul_int(amount).div_rounded(factor.bottom, rounding)
     else panic("a fraction's bottom isn't zero")

@@ -50,6 +50,8 @@ fn read_jobs(file: cli.File) -> List<Job> {
 
 // Returns none if no file was named.
 fn read_explanations(named: cli.File?) -> List<Explanation>? {
+  claim if succeeds { (result is none) == (named is none) }
+
   file = try named
   source = io.read(file.path()) catch e { fail Failure.bad_input("{e}") }
   explanations.parse(source) catch e { fail Failure.bad_input("{file}: {e}") }
@@ -72,10 +74,11 @@ fn run(command: Command) {
   }
 
   // All that `solve` prints is each job's solution, in order.
-  claim if succeeds and command is :solve(_, _) {
+  claim if succeeds and command is :solve(_, options) {
     any read_jobs(_) returned saved {
-      any read_explanations(_) returned entries {
-        io.printed() == saved.map(job => report.solution(job, entries else [])).join("")
+      any read_explanations(named) returned entries {
+        named == options.explained
+          and io.printed() == saved.map(job => report.solution(job, entries else [])).join("")
       }
     }
   }

@@ -108,7 +108,7 @@ spec fn are_true_shares(pumps: [Pump], pipes: Pipes, shares: [Flow]) -> Bool {
   }
 }
 
-spec fn is_within_curves(pumps: [Pump], duties: [Duty]) -> Bool {
+pub spec fn is_within_curves(pumps: [Pump], duties: [Duty]) -> Bool {
   duties.size == pumps.size and every i, duty in duties {
     duty.flow == 0 or can_produce(pumps[i].curve, duty.flow.units, duty.head.value())
   }

@@ -10,7 +10,11 @@ import ./solver
 pub data Trial { job: Job, old_run: Run, new_flow: Flow?, corrected_for: List<Exception> = [] }
 
 pub fn Trial.of(job: Job, switched_off: [Exception], entries: [Explanation]) -> Trial {
-  claim if succeeds { result.job == job }
+  claim succeeds == corrections.is_within_limits(job, entries)
+  claim if succeeds {
+    result.job == job and corrections.is_answer(job, entries, result.new_flow, result.corrected_for)
+  }
+
   claim if entries.is_empty() { succeeds and solver.is_crossing(job, result.new_flow) }
 
   // The old routine is given the job as it was saved, whatever the corrections are.

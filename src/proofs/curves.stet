@@ -220,3 +220,12 @@ pub proof fn shutoff_is_highest(curve: Curve, flow: Int, head: Ratio) {
   if flow > 0 { pump_flow_is_most(curve, flow, head) }
   in_order(head, head_between(curve[0], curve[1], 0), ratio(curve[0].head.units))
 }
+
+pub proof fn less_can_be_produced(curve: Curve, less: Int, more: Int, head: Ratio) {
+  claim if 0 < less <= more and can_produce(curve, more, head) { can_produce(curve, less, head) }
+
+  if 0 < less <= more {
+    pump_flow_is_most(curve, less, head)
+    pump_flow_is_most(curve, more, head)
+  }
+}

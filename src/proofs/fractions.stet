@@ -119,3 +119,19 @@ proof fn plus_stays_below(a: Ratio, b: Ratio, above_a: Int, above_b: Int) {
   require not at_most(ratio(above_a), a), not at_most(ratio(above_b), b)
   claim not at_most(ratio(above_a + above_b), plus(a, b))
 }
+
+proof fn product_of_both(a: [Ratio], b: [Ratio]) {
+  claim product(a + b) == times(product(a), product(b))
+
+  if b.size > 0 { product_of_both(a, b[..b.size - 1]) }
+}
+
+pub proof fn product_is_bounded(factors: [Ratio]) {
+  require every factor in factors { factor.top >= 0 }
+  claim product(factors).top >= 0
+  claim if every factor in factors { factor.top <= factor.bottom } {
+    product(factors).top <= product(factors).bottom
+  }
+
+  if factors.size > 0 { product_is_bounded(factors[..factors.size - 1]) }
+}
