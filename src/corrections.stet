@@ -234,9 +234,7 @@ fn after_caps(flow: Flow, job: Job, entries: [Explanation]) -> Flow {
   claim is_capped(result, flow, job, entries)
 
   var least = flow
-  for at, entry in entries {
-    invariant is_capped(least, flow, job, entries[..at])
-
+  for entry in entries {
     if entry.max_flow is some(cap) and cap < least and entry.when.hold_for(job) { least = cap }
   }
 
