@@ -35,3 +35,4 @@
 - An exception that no job triggers stays unused, and one whose table has a job that doesn't match still needs his explanation. Any other is explained if it has a correction, even one that applies to no job.
 - The remark `corrected for NAMES, which it doesn't trigger` names only the exceptions that the job doesn't trigger.
 - One bad entry refuses the whole run. A `null` is bad, since a condition that was dropped would correct more jobs than he meant.
+- If `--explained` is given twice, only the last file is read.
