@@ -25,7 +25,7 @@
 - The audit also lists any job that triggers nothing and still doesn't match.
 - The new solver never extends a curve past its last point. If any pump would run beyond it, by however little, the job has no answer.
 - A parallel pump that's overpowered gives no flow, as if it had a check valve. A series pump works against only its own share of the head.
-- A job's new flow is found exactly, and rounded down once, to 0.001 m3/h. Heads are printed to the nearest 0.01 m, or the higher of two that are as near. Where the two curves run level together, the answer is the greatest such flow. Parallel pumps on level stretches share the flow in proportion to those stretches' widths.
+- A job's crossing is found exactly, and rounded down once, to 0.001 m3/h, before any cut. Heads are printed to the nearest 0.01 m, or the higher of two that are as near. Where the two curves run level together, the answer is the greatest such flow. Parallel pumps on level stretches share the flow in proportion to those stretches' widths.
 - Sites and models are compared exactly as they're spelled.
 - One bad job refuses the whole file, since leaving it out could make an exception look unused or unnecessary. A job is bad if it has an unknown field, a name with control characters, or a curve with a hump, which could cross the pipes' curve twice.
 - Flows have up to 3 decimal places and go up to 10,000,000 m3/h, which also limits the total for parallel pumps. Heads have up to 6 places and go up to 10,000 m, and a lift may be as far below zero. Temperatures have 1 place, from -273 to 1000 C, and ages are whole years up to 1000. The tolerance has up to 2 places, from 0 to 100.
