@@ -1,7 +1,7 @@
 # Notes
 
 ## Open questions
-- **Is a job with no answer corrected by a `cut_flow` whose conditions hold?** It's taken to be, since a correction applies where its conditions hold, and only `max_flow` is said to depend on the flow. The job is then in that exception's table, and keeps it from being called explained. The alternative is to leave it out, as there's no flow to cut.
+- **With `--site`, should the audit's groups go by that site's jobs alone?** They go by the whole file, since rules 1, 4 and 7 are about every saved job: one site's jobs could call an exception unused or unnecessary while another site still depends on it. So an exception may still need his explanation with no table under it, or one whose rows all match. Verdicts for one site would need headings that say so.
 
 ## Rules that must always hold
 1. An exception is called unnecessary only if the new solver, with any corrections, matches every saved job that triggers it, within the stated tolerance. One that has a correction is never called unnecessary.
@@ -13,6 +13,8 @@
 7. An exception is called explained only if the corrected solver matches every job that triggers it or is corrected for it. A job that's corrected for an exception that it doesn't trigger never matches.
 8. Explanations never change the old routine's flows or triggers, and `--off` switches off no correction.
 9. Without `--explained`, nothing is corrected, and the audit has only three groups.
+10. A job's flows, and whether it matches, are the same with `--site` as without it. So is each exception's group, which goes by the jobs at every site.
+11. Without `--site`, every job is covered.
 
 ## Other rules
 - To match a job, the new solver has to match the old routine's answer, and the saved flow too if there is one. The tolerance is a percentage of each. It's 2% unless the user states another, and the report prints it.
@@ -30,9 +32,13 @@
 - One bad job refuses the whole file, since leaving it out could make an exception look unused or unnecessary. A job is bad if it has an unknown field, a name with control characters, or a curve with a hump, which could cross the pipes' curve twice.
 - Flows have up to 3 decimal places and go up to 10,000,000 m3/h, which also limits the total for parallel pumps. Heads have up to 6 places and go up to 10,000 m, and a lift may be as far below zero. Temperatures have 1 place, from -273 to 1000 C, and ages are whole years up to 1000. The tolerance has up to 2 places, from 0 to 100.
 - A job is corrected for an exception if one of that exception's corrections applies to it, even one that changes nothing, such as a cut of 0%. Every `max_flow` that's below the flow after the cuts applies, though only the least sets the answer.
+- A job with no answer is corrected by a `cut_flow` whose conditions hold. It's then in that exception's table, and keeps it from being called explained.
 - The order of the entries changes nothing but the order of the `why` lines. Only the final lift and loss have to be within a job's limits, and an `add_lift` may be negative.
 - Behind a cut or a cap, each pump's flow is the one that would have been printed without it, shrunk in the job's ratio and rounded down. None is rounded up to make the total.
-- An exception that no job triggers stays unused, and one whose table has a job that doesn't match still needs his explanation. Any other is explained if it has a correction, even one that applies to no job.
+- An exception that no job triggers stays unused, and one whose table for the whole file has a job that doesn't match still needs his explanation. Any other is explained if it has a correction, even one that applies to no job.
 - The remark `corrected for NAMES, which it doesn't trigger` names only the exceptions that the job doesn't trigger.
 - One bad entry refuses the whole run. A `null` is bad, since a condition that was dropped would correct more jobs than he meant.
 - If `--explained` is given twice, only the last file is read.
+- `--site` leaves the other sites' jobs out of what's printed. A table or a list that has no rows left isn't printed, and nor are its titles. If the option is given twice, only the last counts, even if the first is empty.
+- A run is refused if its site is empty, or no job is at it. A job with no site can't be picked out.
+- A bad job, a bad entry or a correction that's beyond the limits refuses the run whatever the site, and is reported ahead of a site that's wrong.
