@@ -41,4 +41,4 @@
 - If `--explained` is given twice, only the last file is read.
 - `--site` leaves the other sites' jobs out of what's printed. A table or a list that has no rows left isn't printed, and nor are its titles. If the option is given twice, only the last counts, even if the first is empty.
 - A run is refused if its site is empty, or no job is at it. A job with no site can't be picked out.
-- A bad job, a bad entry or a correction that's beyond the limits refuses the run whatever the site, and is reported ahead of a site that's wrong.
+- A bad job, a bad entry or a correction that's beyond the limits refuses the run whatever the site, and is reported ahead of a site that no job is at.

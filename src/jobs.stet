@@ -59,5 +59,20 @@ pub data Job {
 
 pub Job is Json
 
+// A site that the user asks for. It can't be empty, which is how a job says that it has no site.
+pub type Site = Text where not it.is_empty(), "can't be empty"
+
+// A run covers the jobs at the site that was asked for, or all of them if none was.
+pub spec fn is_covered(job: Job, site: Site?) -> Bool {
+  if site is some(name) { job.site == name }
+}
+
+pub fn Job.is_at(self, site: Site?) -> Bool {
+  claim result == is_covered(self, site)
+
+  name = site else return true
+  @site == name
+}
+
 // An unknown field is refused, since a misspelled one could make an exception look unused.
 pub fn parse(source: [u8]) -> List<Job> { json.decode_strict<List<Job>>(source) }

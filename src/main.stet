@@ -6,7 +6,7 @@ import ./audit { Audit, Tolerance }
 import ./corrections { BeyondLimits }
 import ./exceptions { Exception }
 import ./explanations { Explanation }
-import ./jobs { Job }
+import ./jobs { Job, Site, is_covered }
 import ./report
 import ./trials { Trial }
 
@@ -24,6 +24,7 @@ data AuditOptions {
 
 data SolveOptions {
   explained: cli.File?,  // apply the corrections in his explanations
+  site: Site?,           // show only the jobs at this site
 }
 
 data ReplayOptions {
@@ -37,7 +38,7 @@ AuditOptions is cli.Cli {
   tolerance as "--tolerance PERCENT", explained as "--explained FILE"
 }
 
-SolveOptions is cli.Cli { explained as "--explained FILE" }
+SolveOptions is cli.Cli { explained as "--explained FILE", site as "--site NAME" }
 ReplayOptions is cli.Cli { off as "--off NAME", explained as "--explained FILE" }
 
 // The ways that a run can fail. Each one holds the message for the user.
@@ -57,6 +58,18 @@ fn read_explanations(named: cli.File?) -> List<Explanation>? {
   explanations.parse(source) catch e { fail Failure.bad_input("{file}: {e}") }
 }
 
+// A site that no job is at is most likely misspelled.
+fn check_site(saved: [Job], site: Site?) {
+  claim succeeds
+    == if site is some(name) {
+      any job in saved { job.site == name }
+    }
+
+  if site is some(name) and not saved.any(job => job.is_at(site)) {
+    fail Failure.bad_input("no job is at the site \"{name}\"")
+  }
+}
+
 fn run(command: Command) {
   // All that `audit` prints is the report on the jobs and explanations that were read, at the
   // tolerance that was stated.
@@ -73,12 +86,13 @@ fn run(command: Command) {
     }
   }
 
-  // All that `solve` prints is each job's solution, in order.
+  // All that `solve` prints is the solution of each job that it covers, in order.
   claim if succeeds and command is :solve(_, options) {
     any read_jobs(_) returned saved {
       any read_explanations(named) returned entries {
+        covered = saved.filter(job => is_covered(job, options.site))
         named == options.explained
-          and io.printed() == saved.map(job => report.solution(job, entries else [])).join("")
+          and io.printed() == covered.map(job => report.solution(job, entries else [])).join("")
       }
     }
   }
@@ -91,7 +105,9 @@ fn run(command: Command) {
     :solve(file, options) => {
       saved = read_jobs(file)
       entries = read_explanations(options.explained) else []
-      saved.map(job => report.solution(job, entries)).join("")
+      text = report.solutions(saved, entries, options.site)
+      check_site(saved, options.site)
+      text
     }
     :replay(file, options) => {
       saved = read_jobs(file)

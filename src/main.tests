@@ -3,7 +3,7 @@ import json
 import tasks
 import server/scenarios { CommandResult, run_command, start_command }
 import ./helpers { Remarks, Situation, pipes }
-import ./jobs { CubicMetersPerHour, Flow }
+import ./jobs { CubicMetersPerHour, Flow, Lift, Pump, Years }
 import ./model { model_corrected, model_flow }
 import ./old_routine { OldRoutine }
 import ./samples {
@@ -674,5 +674,98 @@ test "a lift or a loss that's corrected beyond its limits refuses the run" with 
   command = each(explained_commands)
   with_explanations([town_main(), beyond], [mill_lane, old_pipe], () => {
     expect_refusal("{command} jobs --explained why", "{message} is beyond a job's limits")
+  })
+}
+
+// Its pump has 48 m of head at zero flow, and gives 300 m3/h in the usual pipes.
+fn at_site(site: Str, name: Str, lift: Lift = 28, age_years: Years = 0) -> Job {
+  straight = Pump { ..helpers.pump([(0, 48), (600, 24)]), model: "RS-400" }
+  Job { ..single(name, straight, lift, 8, 300, age_years), site }
+}
+
+test "solve shows just the jobs whose site is spelled exactly as asked" with scenarios {
+  saved = [
+    at_site("Dock", "Dock east"),
+    Job { ..at_site("Quarry", "Quarry main"), pipes: pipes(20, 16, 300) },
+    at_site("", "No site"),
+    at_site("dock", "Lower case"),
+    at_site("Dock Road", "Dock road"),
+    Job { ..at_site("Dock", "Dock laundry"), celsius: 90 },
+  ]
+
+  with_explanations(saved, [hot_water], () => {
+    expect_output(
+      "solve jobs --site Dock --explained why",
+      """
+        Dock east: 300.000 m3/h at 36.00 m
+          pump 1  RS-400  300.000 m3/h  36.00 m
+        Dock laundry: 276.000 m3/h at 36.00 m
+          pump 1  RS-400  276.000 m3/h  36.00 m
+          corrected for hot-water
+        """,
+    )
+  })
+}
+
+const site_commands: List<Text> = ["solve"]
+
+test "a site that no job is at refuses the run, and is named" with scenarios {
+  command = each(site_commands)
+  with_explanations([at_site("Mill Lane", "Mill lift")], [], () => {
+    for name in ["Mill lane", "Mill", "Mill Lane ", "Mill lift"] {
+      expect_refusal("{command} jobs --site '{name}'", "no job is at the site \"{name}\"")
+    }
+
+    expect_refusal("{command} jobs --site 'Mill\nLane'", `no job is at the site "Mill\x0aLane"`)
+  })
+}
+
+test "a file with no jobs has no site" with scenarios {
+  command = each(site_commands)
+  with_tool(() => expect_refusal("{command} none --site Dock", `no job is at the site "Dock"`))
+}
+
+test "an empty site is refused, and doesn't pick the jobs that have none" with scenarios {
+  command = each(site_commands)
+  with_explanations([at_site("", "Town main")], [], () => {
+    ended = run_command("{command} jobs --site ''")
+    expect ended.exit_code == 2 and ended.stdout == ""
+    expect ended.stderr.contains("--site") and ended.stderr.contains("can't be empty")
+  })
+}
+
+test "only the last site counts, even if the first would be refused" with scenarios {
+  command = each(site_commands)
+  with_explanations([at_site("Dock", "Dock east"), at_site("Quarry", "Quarry main")], [], () => {
+    wanted = run_command("{command} jobs --site Dock")
+    expect wanted.exit_code == 0
+    for first in ["Quarry", "Nowhere", ""] {
+      expect run_command("{command} jobs --site '{first}' --site Dock") == wanted
+    }
+  })
+}
+
+test "a correction beyond the limits refuses the run from another site" with scenarios {
+  (command, site) = (each(site_commands), each("Dock", "Nowhere"))
+  slip = `{"exception": "mill-lane", "why": "A slip.", "when": {"site": "Quarry"}, `
+    + `"add_lift": 10000}`
+  with_explanations(
+    [at_site("Dock", "Dock east"), at_site("Quarry", "Quarry main")],
+    [slip],
+    () => {
+      expect_refusal(
+        "{command} jobs --site {site} --explained why",
+        "Quarry main: the corrected lift is beyond a job's limits",
+      )
+    },
+  )
+}
+
+test "a bad job refuses the run from another site" with scenarios {
+  command = each(site_commands)
+  saved = [at_site("Dock", "Dock east"), at_site("Quarry", "Quarry main", lift: 9999)]
+  broken = json.encode(saved).replace("9999", "10001")
+  scenarios.run(main, autostart: false, files: [("jobs", broken)], () => {
+    expect_refusal("{command} jobs --site Dock", `jobs: "[1].pipes.lift": must be -10000 to 10000`)
   })
 }

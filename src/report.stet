@@ -5,7 +5,7 @@ import ./corrections
 import ./exceptions { Exception }
 import ./explanations { Explanation }
 import ./fractions { Fraction }
-import ./jobs { CubicMetersPerHour, Job, Meters, Percent }
+import ./jobs { CubicMetersPerHour, Job, Meters, Percent, Site, is_covered }
 import ./solver
 import ./trials { Trial }
 
@@ -68,6 +68,23 @@ pub fn replay(replayed: [Trial]) -> Text {
   }
 
   unicode.format_table(rows, [:left, :right, :right, :right])
+}
+
+// Shows the answers of the jobs at the site. The others are solved too, since a correction that's
+// beyond one's limits refuses the run.
+pub fn solutions(saved: [Job], entries: [Explanation], site: Site?) -> Text {
+  claim succeeds == every job in saved { corrections.is_within_limits(job, entries) }
+  claim if succeeds {
+    result == saved.filter(job => is_covered(job, site)).map(job => solution(job, entries)).join("")
+  }
+
+  var text = ""
+  for job in saved {
+    solved = solution(job, entries)
+    if job.is_at(site) { text.add(solved) }
+  }
+
+  text
 }
 
 // Shows a job's answer, and what it's corrected for.
