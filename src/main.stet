@@ -30,6 +30,7 @@ data SolveOptions {
 data ReplayOptions {
   off: List<Exception>,  // switch off this exception
   explained: cli.File?,  // apply the corrections in his explanations
+  site: Site?,           // show only the jobs at this site
 }
 
 Command is cli.Cli
@@ -39,7 +40,10 @@ AuditOptions is cli.Cli {
 }
 
 SolveOptions is cli.Cli { explained as "--explained FILE", site as "--site NAME" }
-ReplayOptions is cli.Cli { off as "--off NAME", explained as "--explained FILE" }
+
+ReplayOptions is cli.Cli {
+  off as "--off NAME", explained as "--explained FILE", site as "--site NAME"
+}
 
 // The ways that a run can fail. Each one holds the message for the user.
 type Failure = bad_input(Text) | write_failed(Text)
@@ -112,7 +116,12 @@ fn run(command: Command) {
     :replay(file, options) => {
       saved = read_jobs(file)
       entries = read_explanations(options.explained) else []
-      report.replay(saved.map(job => Trial.of(job, options.off, entries)))
+
+      // Every job is replayed, since one at another site may refuse the run.
+      var replayed = saved.map(job => Trial.of(job, options.off, entries))
+      check_site(saved, options.site)
+      replayed.retain(trial => trial.job.is_at(options.site))
+      report.replay(replayed)
     }
     :exceptions => report.exception_list()
   }

@@ -707,7 +707,26 @@ test "solve shows just the jobs whose site is spelled exactly as asked" with sce
   })
 }
 
-const site_commands: List<Text> = ["solve"]
+test "replay shows just the site's jobs, in columns that fit them" with scenarios {
+  saved = [
+    at_site("Quarry", "Quarry booster to the upper tank", lift: 50),
+    Job { ..at_site("Mill Lane", "Mill lift"), saved_flow: 280 },
+    Job { ..at_site("Mill Lane", "Mill wash"), celsius: 85 },
+  ]
+
+  with_explanations(saved, [], () => {
+    expect_output(
+      "replay jobs --site Quarry --site 'Mill Lane' --off hot-water",
+      """
+        job          saved      old      new  fired
+        Mill lift  280.000  285.000  300.000  mill-lane
+        Mill wash        -  285.000  300.000  mill-lane
+        """,
+    )
+  })
+}
+
+const site_commands: List<Text> = ["solve", "replay"]
 
 test "a site that no job is at refuses the run, and is named" with scenarios {
   command = each(site_commands)
