@@ -20,6 +20,7 @@ type Command =
 data AuditOptions {
   tolerance: Tolerance = 2,  // how far the new flow may be from the old
   explained: cli.File?,      // show his explanations, and apply their corrections
+  site: Site?,               // show only this site's jobs, under the whole file's groups
 }
 
 data SolveOptions {
@@ -36,7 +37,7 @@ data ReplayOptions {
 Command is cli.Cli
 
 AuditOptions is cli.Cli {
-  tolerance as "--tolerance PERCENT", explained as "--explained FILE"
+  tolerance as "--tolerance PERCENT", explained as "--explained FILE", site as "--site NAME"
 }
 
 SolveOptions is cli.Cli { explained as "--explained FILE", site as "--site NAME" }
@@ -76,15 +77,18 @@ fn check_site(saved: [Job], site: Site?) {
 
 fn run(command: Command) {
   // All that `audit` prints is the report on the jobs and explanations that were read, at the
-  // tolerance that was stated.
+  // tolerance that was stated. **The site picks its rows, and has no say in its groups.**
   claim if succeeds and command is :audit(_, options) {
     any read_jobs(_) returned saved {
       any Audit.of(audited, tolerance, entries) returned findings {
         audited == saved
           and tolerance == options.tolerance
           and read_explanations(options.explained) returned entries
-          and any report.audit_report(reported) returned text {
-            reported == findings and io.printed() == text and report.reports(text, findings)
+          and any report.audit_report(reported, site) returned text {
+            reported == findings
+              and site == options.site
+              and io.printed() == text
+              and report.reports(text, findings, site)
           }
       }
     }
@@ -104,7 +108,9 @@ fn run(command: Command) {
   output = match command {
     :audit(file, options) => {
       saved = read_jobs(file)
-      report.audit_report(Audit.of(saved, options.tolerance, read_explanations(options.explained)))
+      findings = Audit.of(saved, options.tolerance, read_explanations(options.explained))
+      check_site(saved, options.site)
+      report.audit_report(findings, options.site)
     }
     :solve(file, options) => {
       saved = read_jobs(file)

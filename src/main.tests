@@ -726,7 +726,192 @@ test "replay shows just the site's jobs, in columns that fit them" with scenario
   })
 }
 
-const site_commands: List<Text> = ["solve", "replay"]
+test "audit leaves other sites' jobs out of its tables and its last list" with scenarios {
+  saved = [
+    at_site("Quarry", "Quarry booster to the upper tank", lift: 50),
+    at_site("Dock", "Dock tower", lift: 48),
+    at_site("Dock", "Dock old main", age_years: 65),
+    at_site("Quarry", "Quarry old main", age_years: 80),
+    Job { ..at_site("Dock", "Dock misfiled"), saved_flow: 350 },
+    Job { ..at_site("Quarry", "Quarry misfiled"), saved_flow: 200 },
+  ]
+
+  with_explanations(saved, [], () => {
+    expect_output(
+      "audit jobs --site Dock",
+      """
+        Showing 3 of 6 saved jobs, at Dock, with a tolerance of 2%. Flows are in m3/h.
+
+        == Unused (10) ==
+
+        small-pump: Steps by 0.1 m3/h instead of 5 if a pump's curve ends below 50 m3/h.
+
+        last-step: Interpolates within the last step of flow if it took fewer than 50 steps.
+
+        check-valve: Stops a parallel pump from running backward when the others overpower it.
+
+        flat-curve: Steps by 5 mm of head instead of 100 if a parallel pump's curve starts flat.
+
+        twin-pumps: Solves identical parallel pumps as one pump, and multiplies its flow.
+
+        end-of-curve: Holds the flow at the end of the pumps' curves if the crossing is beyond it.
+
+        cold-glycol: Adds 35% to the friction for glycol below 5 C.
+
+        mill-lane: Adds 1.8 m to the lift at the site named Mill Lane.
+
+        hot-water: Takes 8% off the flow for water at 80 C or more.
+
+        kx200: Holds the flow at 120 m3/h if any pump's model is KX-200.
+
+        == Made unnecessary (1) ==
+
+        dead-head: Answers zero if the lift is at least the pumps' head at zero flow.
+          job         saved    old  without it    new    gap
+          Dock tower      -  0.000       0.000  0.000  0.00%  matches
+
+        == Still needing his explanation (1) ==
+
+        old-pipe: Adds 1.5% to the friction for each year that the pipes are older than 25.
+          job            saved      old  without it      new      gap
+          Dock old main      -  260.000     300.000  300.000  +15.39%  differs because of it
+
+        These jobs trigger no exception, but the new solver doesn't match them:
+
+          job              saved      old      new  fired
+          Dock misfiled  350.000  300.000  300.000
+        """,
+    )
+  })
+}
+
+test "audit takes a site together with a tolerance and explanations" with scenarios {
+  saved = [
+    at_site("Dock", "Dock old main", age_years: 65),
+    at_site("Quarry", "Quarry old main", age_years: 45),
+    Job { ..at_site("Dock", "Dock laundry"), celsius: 90 },
+    at_site("", "Town main"),
+  ]
+
+  with_explanations(saved, [old_pipe, `{"exception": "kx200", "why": "The motor trips."}`], () => {
+    expect_output(
+      "audit jobs --site Dock --tolerance 5 --explained why",
+      """
+        Showing 2 of 4 saved jobs, at Dock, with a tolerance of 5%. Flows are in m3/h.
+
+        == Unused (10) ==
+
+        dead-head: Answers zero if the lift is at least the pumps' head at zero flow.
+
+        small-pump: Steps by 0.1 m3/h instead of 5 if a pump's curve ends below 50 m3/h.
+
+        last-step: Interpolates within the last step of flow if it took fewer than 50 steps.
+
+        check-valve: Stops a parallel pump from running backward when the others overpower it.
+
+        flat-curve: Steps by 5 mm of head instead of 100 if a parallel pump's curve starts flat.
+
+        twin-pumps: Solves identical parallel pumps as one pump, and multiplies its flow.
+
+        end-of-curve: Holds the flow at the end of the pumps' curves if the crossing is beyond it.
+
+        cold-glycol: Adds 35% to the friction for glycol below 5 C.
+
+        mill-lane: Adds 1.8 m to the lift at the site named Mill Lane.
+
+        kx200: Holds the flow at 120 m3/h if any pump's model is KX-200.
+          why: The motor trips.
+
+        == Made unnecessary (0) ==
+
+        == Explained (1) ==
+
+        old-pipe: Adds 1.5% to the friction for each year that the pipes are older than 25.
+          why: Cast iron furs up.
+          job            saved      old  without it      new     gap
+          Dock old main      -  260.000     300.000  259.875  -0.05%  matches
+
+        == Still needing his explanation (1) ==
+
+        hot-water: Takes 8% off the flow for water at 80 C or more.
+          job           saved      old  without it      new     gap
+          Dock laundry      -  276.000     300.000  300.000  +8.70%  differs because of it
+        """,
+    )
+  })
+}
+
+test "audit shows 1 of 1 saved job" with scenarios {
+  with_explanations([at_site("Dock", "Dock tower", lift: 48)], [], () => {
+    expect_output(
+      "audit jobs --site Dock",
+      """
+        Showing 1 of 1 saved job, at Dock, with a tolerance of 2%. Flows are in m3/h.
+
+        == Unused (11) ==
+
+        small-pump: Steps by 0.1 m3/h instead of 5 if a pump's curve ends below 50 m3/h.
+
+        last-step: Interpolates within the last step of flow if it took fewer than 50 steps.
+
+        check-valve: Stops a parallel pump from running backward when the others overpower it.
+
+        flat-curve: Steps by 5 mm of head instead of 100 if a parallel pump's curve starts flat.
+
+        twin-pumps: Solves identical parallel pumps as one pump, and multiplies its flow.
+
+        end-of-curve: Holds the flow at the end of the pumps' curves if the crossing is beyond it.
+
+        old-pipe: Adds 1.5% to the friction for each year that the pipes are older than 25.
+
+        cold-glycol: Adds 35% to the friction for glycol below 5 C.
+
+        mill-lane: Adds 1.8 m to the lift at the site named Mill Lane.
+
+        hot-water: Takes 8% off the flow for water at 80 C or more.
+
+        kx200: Holds the flow at 120 m3/h if any pump's model is KX-200.
+
+        == Made unnecessary (1) ==
+
+        dead-head: Answers zero if the lift is at least the pumps' head at zero flow.
+          job         saved    old  without it    new    gap
+          Dock tower      -  0.000       0.000  0.000  0.00%  matches
+
+        == Still needing his explanation (0) ==
+        """,
+    )
+  })
+}
+
+test "one site's jobs don't clear an exception that another site depends on" with scenarios {
+  // By the dock's jobs alone, old-pipe would be unnecessary, hot-water explained and dead-head and
+  // end-of-curve unused.
+  saved = [
+    at_site("Dock", "site-0", age_years: 26),
+    Job { ..at_site("Dock", "site-1"), celsius: 90 },
+    at_site("Quarry", "site-2", age_years: 80),
+    Job { ..at_site("Quarry", "site-3"), celsius: 90, saved_flow: 200 },
+    at_site("Quarry", "site-4", lift: 50),
+    at_site("", "site-5", lift: -20),
+    Job { ..at_site("Quarry", "site-6"), saved_flow: 200 },
+  ]
+
+  with_explanations(saved, [hot_water], () => {
+    printed = run_command("audit jobs --site Dock --explained why").stdout
+    used = read_verdicts(printed).filter(verdict => verdict.group != "Unused")
+    expect used.map(one => "{one.label}: {one.group} {one.rows.map(row => row.1)}") == [
+      "dead-head: Made []",
+      "end-of-curve: Still []",
+      "old-pipe: Still [true]",
+      "hot-water: Still [true]",
+    ]
+
+    expect printed.count("without it") == 2 and not printed.contains("These jobs trigger no")
+  })
+}
+
+const site_commands: List<Text> = ["solve", "replay", "audit"]
 
 test "a site that no job is at refuses the run, and is named" with scenarios {
   command = each(site_commands)

@@ -181,25 +181,27 @@ fn reasons(findings: Audit, exception: Exception) -> List<Line> {
   said.map(one => Line("  why: {one.why}"))
 }
 
-// Shows each job that triggers the exception or is corrected for it, and what happens when it's
-// switched off.
-fn evidence(findings: Audit, exception: Exception) -> List<Line> {
+// Shows each job at the site that triggers the exception or is corrected for it, and what happens
+// when it's switched off.
+fn evidence(findings: Audit, exception: Exception, site: Site?) -> List<Line> {
   claim outline(result).is_empty()
 
-  rows = evidence_rows(findings, exception)
+  rows = evidence_rows(findings, exception, site)
   if rows.is_empty() { return [] }
 
   titles: List<Text> = ["job", "saved", "old", "without it", "new", "gap"]
   indented_table([titles] + rows, [:left, :right, :right, :right, :right, :right])
 }
 
-fn evidence_rows(findings: Audit, exception: Exception) -> List<List<Text>> {
+fn evidence_rows(findings: Audit, exception: Exception, site: Site?) -> List<List<Text>> {
   // There's a row for each of those jobs, in order, and for no other.
-  spec bearing = findings.trials.filter(trial => is_evidence(trial, exception))
+  spec bearing =
+    findings.trials.filter(trial => is_evidence(trial, exception) and is_covered(trial.job, site))
   claim result.size == bearing.size
   claim every i, row in result { shows(row, bearing[i], findings.tolerance) }
 
-  findings.trials.filter(trial => trial.bears_on(exception)).map(trial => {
+  shown = findings.trials.filter(trial => trial.bears_on(exception) and trial.job.is_at(site))
+  shown.map(trial => {
     evidence_row(trial, exception, trial.flow_without(exception), findings.tolerance)
   })
 }
@@ -245,7 +247,7 @@ spec fn listing(title: Str, members: [Exception]) -> [[u8]] {
   [heading] + members.map(exception => entry(exception).bytes)
 }
 
-fn group(findings: Audit, title: Line, members: [Exception]) -> List<Line> {
+fn group(findings: Audit, title: Line, members: [Exception], site: Site?) -> List<Line> {
   claim outline(result) == listing(title, members)
 
   var lines: List<Line> = ["", Line("== {title} ({members.size}) ==")]
@@ -255,7 +257,7 @@ fn group(findings: Audit, title: Line, members: [Exception]) -> List<Line> {
     proof entry_is_at_margin(exception)
     lines += ["", entry(exception)]
     lines += reasons(findings, exception)
-    lines += evidence(findings, exception)
+    lines += evidence(findings, exception, site)
   }
 
   lines
@@ -265,11 +267,13 @@ const others_heading: Line =
   "These jobs trigger no exception, but the new solver doesn't match them:"
 
 // These jobs trigger no exception, but their answers would change with the solver.
-fn other_differences(findings: Audit) -> List<Line> {
-  claim outline(result) == if has_other_differences(findings) { [others_heading] } else { [] }
+fn other_differences(findings: Audit, site: Site? = none) -> List<Line> {
+  claim outline(result) == if has_other_differences(findings, site) { [others_heading] } else { [] }
 
   differing = findings.trials.filter(trial => {
-    trial.old_run.fired.is_empty() and not matches(trial, findings.tolerance)
+    trial.old_run.fired.is_empty()
+      and not matches(trial, findings.tolerance)
+      and trial.job.is_at(site)
   })
 
   if differing.is_empty() { return [] }
@@ -277,52 +281,63 @@ fn other_differences(findings: Audit) -> List<Line> {
   // It's indented so that no job's name can pass for a heading or an exception.
   heading: List<Line> = ["", others_heading, ""]
   rows = indented(replay(differing))
-  prove has_other_differences(findings) by { prove findings.trials.has(differing[0]) }
+  prove has_other_differences(findings, site) by { prove findings.trials.has(differing[0]) }
   prove outline(heading) == [others_heading]
   heading + rows
 }
 
-spec fn has_other_differences(findings: Audit) -> Bool {
+spec fn has_other_differences(findings: Audit, site: Site?) -> Bool {
   any trial in findings.trials {
-    trial.old_run.fired.is_empty() and not is_match(trial, findings.tolerance)
+    trial.old_run.fired.is_empty()
+      and not is_match(trial, findings.tolerance)
+      and is_covered(trial.job, site)
   }
 }
 
-fn introduction(findings: Audit) -> Line {
+fn introduction(findings: Audit, site: Site?) -> Line {
   job_count = findings.trials.size.with_noun("saved job", "saved jobs")
   tolerance = findings.tolerance.text().without_trailing_zeros()
-  Line("Replayed {job_count}, with a tolerance of {tolerance}%. Flows are in m3/h.")
+  scope = if site is some(name) {
+    shown = findings.trials.count(trial => trial.job.is_at(site))
+    "Showing {shown.with_commas()} of {job_count}, at {name}"
+  } else {
+    "Replayed {job_count}"
+  }
+
+  Line("{scope}, with a tolerance of {tolerance}%. Flows are in m3/h.")
 }
 
 // After its first line, the text has these lines at the margin, and no others.
-pub spec fn reports(text: [u8], findings: Audit) -> Bool {
+pub spec fn reports(text: [u8], findings: Audit, site: Site?) -> Bool {
   outline(text.parts('\n')[1..])
     == listing("Unused", findings.unused)
       + listing("Made unnecessary", findings.unnecessary)
       + (if findings.entries is none { [] } else { listing("Explained", findings.explained) })
       + listing("Still needing his explanation", findings.unexplained)
-      + if has_other_differences(findings) { [others_heading] } else { [] }
+      + if has_other_differences(findings, site) { [others_heading] } else { [] }
 }
 
-pub fn audit_report(findings: Audit) -> Text {
+// Only the site's jobs are shown, but the groups are the whole file's. By one site's jobs alone, an
+// exception could be called unused or unnecessary while another site depends on it.
+pub fn audit_report(findings: Audit, site: Site? = none) -> Text {
   // **Each exception is printed under its own group's heading, and nowhere else.**
-  claim reports(result, findings)
+  claim reports(result, findings, site)
 
-  unused = group(findings, "Unused", findings.unused)
-  unnecessary = group(findings, "Made unnecessary", findings.unnecessary)
+  unused = group(findings, "Unused", findings.unused, site)
+  unnecessary = group(findings, "Made unnecessary", findings.unnecessary, site)
   explained: List<Line> = if findings.entries is none {
     []
   } else {
-    group(findings, "Explained", findings.explained)
+    group(findings, "Explained", findings.explained, site)
   }
 
-  unexplained = group(findings, "Still needing his explanation", findings.unexplained)
-  others = other_differences(findings)
+  unexplained = group(findings, "Still needing his explanation", findings.unexplained, site)
+  others = other_differences(findings, site)
   proof outline_of_both(unused, unnecessary)
   proof outline_of_both(unused + unnecessary, explained)
   proof outline_of_both(unused + unnecessary + explained, unexplained)
   proof outline_of_both(unused + unnecessary + explained + unexplained, others)
-  under(introduction(findings), unused + unnecessary + explained + unexplained + others)
+  under(introduction(findings, site), unused + unnecessary + explained + unexplained + others)
 }
 
 fn under(first_line: Line, body: [Line]) -> Text {
