@@ -181,16 +181,23 @@ fn read_verdicts(printed: Str) -> List<Verdict> {
   verdicts
 }
 
-fn expect_models_audit(printed: Str, saved: [Job], tolerance: Tolerance, entries: [Explanation]) {
+// The jobs that are named in `left_out` have no rows, and still count toward the groups.
+fn expect_models_audit(
+  printed: Str,
+  saved: [Job],
+  tolerance: Tolerance,
+  entries: [Explanation],
+  left_out: [Text] = [],
+) {
+  var wanted = Exception.all.map(one => expected_verdict(one, saved, tolerance, entries))
+  for edit verdict in wanted { verdict.rows.retain(row => not left_out.has(row.0[0])) }
   expect read_verdicts(printed).sorted_by(verdict => verdict.label[..])
-    == Exception.all
-      .map(one => expected_verdict(one, saved, tolerance, entries))
-      .sorted_by(verdict => verdict.label[..])
+    == wanted.sorted_by(verdict => verdict.label[..])
 
   others = printed.cut_text("These jobs trigger no").1 else ""
   for one in saved {
     is_other = OldRoutine.run(one, []).fired.is_empty() and not agrees(one, tolerance, entries)
-    expect others.contains(one.name) == is_other
+    expect others.contains(one.name) == (is_other and not left_out.has(one.name))
   }
 }
 
@@ -205,6 +212,12 @@ test "the printed audit of a generated file is the model's" (cabinet: Cabinet, t
 }
 
 // Generated remarks seldom explain anything, so they may come after the five that do.
+fn generated_entries(remarks: Remarks, has_true_ones: Bool) -> List<Explanation> {
+  true_ones: [Str] = [old_pipe, cold_glycol, mill_lane, hot_water, motor_trips]
+  explanations.parse("[{true_ones[..if has_true_ones { 5 } else { 0 }].join(", ")}]")
+    + remarks.map(remark => remark.explanation(:round))
+}
+
 test "the printed audit with generated explanations is the model's" (
   cabinet: Cabinet,
   tolerance: Tolerance,
@@ -212,10 +225,7 @@ test "the printed audit with generated explanations is the model's" (
   has_true_ones: Bool,
 ) with scenarios {
   saved = List.filled_by(cabinet.size, i => cabinet[i].job("site-{i}"))
-  true_ones: [Str] = [old_pipe, cold_glycol, mill_lane, hot_water, motor_trips]
-  entries = explanations.parse("[{true_ones[..if has_true_ones { 5 } else { 0 }].join(", ")}]")
-    + remarks.map(remark => remark.explanation(:round))
-
+  entries = generated_entries(remarks, has_true_ones)
   (source, why) = (json.encode(saved), json.encode(entries))
   scenarios.run(main, autostart: false, files: [("jobs", source), ("why", why)], () => {
     ended = run_command("audit jobs --tolerance {tolerance} --explained why")
@@ -971,5 +981,63 @@ test "a bad job refuses the run from another site" with scenarios {
   broken = json.encode(saved).replace("9999", "10001")
   scenarios.run(main, autostart: false, files: [("jobs", broken)], () => {
     expect_refusal("{command} jobs --site Dock", `jobs: "[1].pipes.lift": must be -10000 to 10000`)
+  })
+}
+
+// A job is at the dock if its bit in `at_dock` is set, and otherwise at Mill Lane or at no site.
+// The first always has a site, so that there's one to ask for.
+fn spread_over_sites(first: Filed, cabinet: Cabinet, at_dock: u8) -> List<Job> {
+  all = [first] + cabinet
+  var saved = List.filled_by(all.size, i => all[i].job("site-{i}"))
+  for i, edit one in saved {
+    if ((at_dock >> i) & 1) == 1 or (i == 0 and one.site == "") { one.site = "Dock" }
+  }
+
+  saved
+}
+
+test "a site's audit is the model's for the whole file, less the other sites' rows" (
+  first: Filed,
+  cabinet: Cabinet,
+  at_dock: u8,
+  tolerance: Tolerance,
+  remarks: Remarks,
+  has_true_ones: Bool,
+) with scenarios {
+  saved = spread_over_sites(first, cabinet, at_dock)
+  site = saved[0].site
+  left_out = saved.filter(one => one.site != site).map(one => Text(one.name))
+  entries = generated_entries(remarks, has_true_ones)
+  (source, why) = (json.encode(saved), json.encode(entries))
+  scenarios.run(main, autostart: false, files: [("jobs", source), ("why", why)], () => {
+    ended = run_command("audit jobs --tolerance {tolerance} --explained why --site '{site}'")
+    if saved.first_where(one => model_corrected(one, entries) is none) is some(beyond) {
+      expect ended.exit_code == 2 and ended.stdout == "" and ended.stderr.contains(beyond.name)
+    } else {
+      expect ended.stdout.starts_with("Showing {saved.size - left_out.size} of {saved.size} saved")
+      expect_models_audit(ended.stdout, saved, tolerance, entries, left_out)
+    }
+  })
+}
+
+test "solve and replay print for a site what they do for a file of just its jobs" (
+  first: Filed,
+  cabinet: Cabinet,
+  at_dock: u8,
+  remarks: Remarks,
+  off: Exception,
+) with scenarios {
+  saved = spread_over_sites(first, cabinet, at_dock)
+  site = saved[0].site
+  (source, own) = (json.encode(saved), json.encode(saved.filter(one => one.site == site)))
+  why = json.encode(generated_entries(remarks, false))
+  files: [(Str, [u8])] = [("jobs", source), ("own", own), ("why", why)]
+  scenarios.run(main, autostart: false, files: files, () => {
+    commands: List<Text> = ["solve --explained why", "replay --explained why --off {off.label()}"]
+    for command in commands {
+      whole = run_command("{command} jobs")
+      wanted = if whole.exit_code == 0 { run_command("{command} own") } else { whole }
+      expect run_command("{command} jobs --site '{site}'") == wanted
+    }
   })
 }
