@@ -1,6 +1,7 @@
 [
   {
     "name": "Town main",
+    "site": "Waterworks",
     "pumps": [
       {"model": "RS-400", "curve": [{"flow": 0, "head": 48}, {"flow": 200, "head": 45}, {"flow": 400, "head": 38}, {"flow": 600, "head": 24}]}
     ],
@@ -16,6 +17,7 @@
   },
   {
     "name": "Chlorine dosing",
+    "site": "Waterworks",
     "pumps": [
       {"model": "D-8", "curve": [{"flow": 0, "head": 25}, {"flow": 10, "head": 22}, {"flow": 20, "head": 12}]}
     ],
@@ -30,6 +32,7 @@
   },
   {
     "name": "Reservoir duty and standby",
+    "site": "Waterworks",
     "arrangement": "parallel",
     "pumps": [
       {"model": "RS-400", "curve": [{"flow": 0, "head": 48}, {"flow": 200, "head": 45}, {"flow": 400, "head": 38}, {"flow": 600, "head": 24}]},
@@ -40,6 +43,7 @@
   },
   {
     "name": "Dock drainage",
+    "site": "Canal Basin",
     "arrangement": "parallel",
     "pumps": [
       {"model": "MF-900", "curve": [{"flow": 0, "head": 12}, {"flow": 600, "head": 11.2}, {"flow": 1200, "head": 7}]},
@@ -74,6 +78,7 @@
   },
   {
     "name": "Laundry return",
+    "site": "Old Town",
     "celsius": 88,
     "pumps": [
       {"model": "RS-400", "curve": [{"flow": 0, "head": 48}, {"flow": 200, "head": 45}, {"flow": 400, "head": 38}, {"flow": 600, "head": 24}]}
@@ -82,6 +87,7 @@
   },
   {
     "name": "Dye works rinse",
+    "site": "Old Town",
     "celsius": 82,
     "pumps": [
       {"model": "RS-150", "curve": [{"flow": 0, "head": 32}, {"flow": 100, "head": 29}, {"flow": 200, "head": 22}, {"flow": 260, "head": 15}]}
@@ -90,6 +96,7 @@
   },
   {
     "name": "Canal Street",
+    "site": "Canal Basin",
     "pumps": [
       {"model": "RS-400", "curve": [{"flow": 0, "head": 48}, {"flow": 200, "head": 45}, {"flow": 400, "head": 38}, {"flow": 600, "head": 24}]}
     ],
@@ -97,6 +104,7 @@
   },
   {
     "name": "Victorian main",
+    "site": "Old Town",
     "pumps": [
       {"model": "RS-400", "curve": [{"flow": 0, "head": 48}, {"flow": 200, "head": 45}, {"flow": 400, "head": 38}, {"flow": 600, "head": 24}]}
     ],

@@ -3,7 +3,7 @@
 # an enormous file of explanations.
 set -e
 
-# The jobs are single, parallel and series by turns.
+# The jobs are single, parallel and series by turns, and are at seven sites.
 awk 'function pump(head, flow) {
   return sprintf("{\"curve\": [{\"flow\": 0, \"head\": %d}, {\"flow\": %d, \"head\": %d}, " \
     "{\"flow\": %d, \"head\": 0}]}", head, flow, head - 3, 2 * flow)
@@ -15,8 +15,9 @@ BEGIN {
     pumps = pump(20 + i % 31, 10 + i % 701)
     if (i % 3) pumps = pumps ", " pump(20 + i % 37, 10 + i % 709)
     printf "%s{\"name\": \"job %d\", \"arrangement\": \"%s\", \"celsius\": %d, \"pumps\": [%s], " \
-      "\"pipes\": {\"lift\": %d, \"loss\": %d, \"at_flow\": 300, \"age_years\": %d}}\n", \
-      i ? "," : "", i, arrangements[i % 3 + 1], i % 83, pumps, i % 41, i % 23, i % 29
+      "\"pipes\": {\"lift\": %d, \"loss\": %d, \"at_flow\": 300, \"age_years\": %d}, " \
+      "\"site\": \"site %d\"}\n", \
+      i ? "," : "", i, arrangements[i % 3 + 1], i % 83, pumps, i % 41, i % 23, i % 29, i % 7
   }
   print "]"
 }' > many.json
@@ -25,6 +26,13 @@ BEGIN {
 grep -q '^Replayed 30,000 saved jobs' out
 test "$(grep -c '^[a-z0-9-]*: ' out)" = 12
 test "$("$PROGRAM" solve many.json | grep -c '^job ')" = 30000
+
+# One site's report has the same headings and exceptions as the whole file's.
+"$PROGRAM" audit many.json --site 'site 3' > part
+grep -q '^Showing 4,286 of 30,000 saved jobs, at site 3,' part
+test "$(grep '^[=a-z]' part)" = "$(grep '^[=a-z]' out)"
+test "$("$PROGRAM" solve many.json --site 'site 3' | grep -c '^job ')" = 4286
+test "$("$PROGRAM" replay many.json --site 'site 3' | grep -c '^job [0-9]')" = 4286
 
 cp "$(dirname "$0")/../examples/explained.json" .
 "$PROGRAM" audit many.json --explained explained.json > out

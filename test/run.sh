@@ -46,6 +46,17 @@ grep -q '^Mill Lane lift  *-  295.000  291.843$' out
 expect_exit 0 "$PROGRAM" solve jobs.json
 expect_text out 'Hilltop tank: 0.000 m3/h at 34.00 m'
 
+# Canal Street matches, but a job at another site still needs old-pipe.
+expect_exit 0 "$PROGRAM" audit jobs.json --site 'Canal Basin'
+expect_text out 'Showing 2 of 15 saved jobs, at Canal Basin, with a tolerance of 2%.'
+test "$(group Unused)" = 'cold-glycol kx200'
+test "$(group Still)" = 'last-step end-of-curve old-pipe mill-lane hot-water'
+test "$(grep -c '^  [A-Z]' out)" = 2
+test "$(grep -c ' matches$' out)" = 2
+
+expect_exit 2 "$PROGRAM" replay jobs.json --site 'Canal basin'
+expect_text err 'no job is at the site "Canal basin"'
+
 expect_exit 2 "$PROGRAM" solve missing
 expect_text err 'no such file or folder'
 
