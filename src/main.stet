@@ -6,7 +6,7 @@ import ./audit { Audit, Tolerance }
 import ./corrections { BeyondLimits }
 import ./exceptions { Exception }
 import ./explanations { Explanation }
-import ./jobs { Job, Site, is_covered }
+import ./jobs { Job, Site }
 import ./report
 import ./trials { Trial }
 
@@ -98,9 +98,8 @@ fn run(command: Command) {
   claim if succeeds and command is :solve(_, options) {
     any read_jobs(_) returned saved {
       any read_explanations(named) returned entries {
-        covered = saved.filter(job => is_covered(job, options.site))
         named == options.explained
-          and io.printed() == covered.map(job => report.solution(job, entries else [])).join("")
+          and report.solutions(saved, entries else [], options.site) returned io.printed()
       }
     }
   }

@@ -74,6 +74,8 @@ pub fn replay(replayed: [Trial]) -> Text {
 // beyond one's limits refuses the run.
 pub fn solutions(saved: [Job], entries: [Explanation], site: Site?) -> Text {
   claim succeeds == every job in saved { corrections.is_within_limits(job, entries) }
+
+  // It's the solution of each job that's covered, in order, and nothing else.
   claim if succeeds {
     result == saved.filter(job => is_covered(job, site)).map(job => solution(job, entries)).join("")
   }
