@@ -1041,3 +1041,96 @@ test "solve and replay print for a site what they do for a file of just its jobs
     }
   })
 }
+
+// Checks that an audit succeeds, says nothing under any unused exception, and prints these lines
+// after that group.
+fn expect_after_unused(arguments: Str, lines: Str) {
+  ended = run_command(arguments)
+  at = ended.stdout.find_bytes("== Made unnecessary") else panic("it prints every group")
+  expect ended.exit_code == 0 and ended.stderr == "" and not ended.stdout[..at].contains("\n ")
+  expect ended.stdout[at..] == "{lines}\n"
+}
+
+fn dry_tower() -> Job {
+  Job { ..at_site("Mill Lane", "Dry tower", lift: 50, age_years: 70), celsius: 90 }
+}
+
+fn canal_street() -> Job {
+  Job { ..single("Canal Street", samples.rs400(), 20, 15, 400, age_years: 27), site: "Canal Basin" }
+}
+
+test "a job in which nothing flows doesn't retire the exceptions that it triggers" with scenarios {
+  with_explanations([dry_tower()], [], () => {
+    expect_after_unused(
+      "audit jobs",
+      """
+        == Made unnecessary (1) ==
+
+        dead-head: Answers zero if the lift is at least the pumps' head at zero flow.
+          job        saved    old  without it    new    gap
+          Dry tower      -  0.000     -85.803  0.000  0.00%  matches
+
+        == Still needing his explanation (3) ==
+
+        old-pipe: Adds 1.5% to the friction for each year that the pipes are older than 25.
+          held back, since no job's flow changes without it
+          job        saved    old  without it    new    gap
+          Dry tower      -  0.000       0.000  0.000  0.00%  matches
+
+        mill-lane: Adds 1.8 m to the lift at the site named Mill Lane.
+          held back, since no job's flow changes without it
+          job        saved    old  without it    new    gap
+          Dry tower      -  0.000       0.000  0.000  0.00%  matches
+
+        hot-water: Takes 8% off the flow for water at 80 C or more.
+          held back, since no job's flow changes without it
+          job        saved    old  without it    new    gap
+          Dry tower      -  0.000       0.000  0.000  0.00%  matches
+        """,
+    )
+  })
+}
+
+test "one job that tests an exception can retire it, and one behind a cap can't" with scenarios {
+  var capped = Job { ..at_site("", "Capped wash"), celsius: 90 }
+  capped.pumps[0].model = "KX-200"
+  entries: [Str] = [mill_lane, motor_trips, `{"exception": "hot-water", "why": "It cavitates."}`]
+  with_explanations([dry_tower(), canal_street(), capped], entries, () => {
+    expect_after_unused(
+      "audit jobs --explained why",
+      """
+        == Made unnecessary (2) ==
+
+        dead-head: Answers zero if the lift is at least the pumps' head at zero flow.
+          job        saved    old  without it    new    gap
+          Dry tower      -  0.000     -85.803  0.000  0.00%  matches
+
+        old-pipe: Adds 1.5% to the friction for each year that the pipes are older than 25.
+          job           saved      old  without it      new     gap
+          Dry tower         -    0.000       0.000    0.000   0.00%  matches
+          Canal Street      -  420.000     425.000  420.420  +0.10%  matches
+
+        == Explained (2) ==
+
+        mill-lane: Adds 1.8 m to the lift at the site named Mill Lane.
+          why: The survey was wrong.
+          job        saved    old  without it    new    gap
+          Dry tower      -  0.000       0.000  0.000  0.00%  matches
+
+        kx200: Holds the flow at 120 m3/h if any pump's model is KX-200.
+          why: The motor trips.
+          job          saved      old  without it      new    gap
+          Capped wash      -  120.000     276.000  120.000  0.00%  matches
+
+        == Still needing his explanation (1) ==
+
+        hot-water: Takes 8% off the flow for water at 80 C or more.
+          why: It cavitates.
+          held back, since no job's flow changes without it
+          job          saved      old  without it      new    gap
+          Dry tower        -    0.000       0.000    0.000  0.00%  matches
+          Capped wash      -  120.000     120.000  120.000  0.00%  matches
+        """,
+    )
+  })
+}
