@@ -51,6 +51,11 @@ spec fn has_correction(entries: [Explanation], exception: Exception) -> Bool {
   any entry in entries { entry.exception == exception and entry.has_correction() }
 }
 
+// The five for which the new solver has nothing of its own.
+spec fn is_one_of_five(exception: Exception) -> Bool {
+  exception is :old_pipe | :cold_glycol | :mill_lane | :hot_water | :kx200
+}
+
 pub type Audit {
   pub readonly tolerance: Tolerance,
   pub readonly entries: List<Explanation>?,  // It's none if no file of explanations was given.
@@ -188,6 +193,19 @@ pub fn Audit.of(saved: [Job], tolerance: Tolerance, entries: List<Explanation>? 
   // Switching off all that a job isn't said to trigger leaves its answer as it was.
   claim if succeeds {
     every trial in result.trials { is_confirmed(trial.job, trial.old_run) }
+  }
+
+  // **One of the five is unnecessary only if switching it off changes some job's old flow.**
+  claim if succeeds {
+    every exception in result.unnecessary {
+      if is_one_of_five(exception) {
+        any trial in result.trials {
+          any OldRoutine.run(job, off) returned run {
+            job == trial.job and off == [exception] and run.flow != trial.old_run.flow
+          }
+        }
+      }
+    }
   }
 
   given = entries else []

@@ -3,7 +3,7 @@ import json
 import tasks
 import server/scenarios { CommandResult, run_command, start_command }
 import ./helpers { Remarks, Situation, pipes }
-import ./jobs { CubicMetersPerHour, Flow, Lift, Pump, Years }
+import ./jobs { Celsius, CubicMetersPerHour, Flow, Fluid, Lift, Pump, Years }
 import ./model { model_corrected, model_flow }
 import ./old_routine { OldRoutine }
 import ./samples {
@@ -120,7 +120,15 @@ fn cell(flow: CubicMetersPerHour?) -> Text {
 }
 
 // What the report says of one exception. A row has a job's name and flows, and whether it matches.
-data Verdict { label: Text, group: Text, reasons: List<Text>, rows: List<(List<Text>, Bool)> }
+data Verdict {
+  label: Text,
+  group: Text,
+  reasons: List<Text> = [],
+  held_back: List<Text> = [],
+  rows: List<(List<Text>, Bool)> = [],
+}
+
+const the_five: List<Exception> = [:old_pipe, :cold_glycol, :mill_lane, :hot_water, :kx200]
 
 fn expected_verdict(
   exception: Exception,
@@ -144,7 +152,7 @@ fn expected_verdict(
   })
 
   own = entries.filter(entry => entry.exception == exception)
-  group = if triggering.is_empty() {
+  var group = if triggering.is_empty() {
     "Unused"
   } else if not rows.all(row => row.1) {
     "Still"
@@ -154,10 +162,18 @@ fn expected_verdict(
     "Explained"
   }
 
+  // A row's third and fourth cells are "old" and "without it".
+  var held_back = List<Text>()
+  if group == "Made" and the_five.has(exception) and rows.all(row => row.0[2] == row.0[3]) {
+    group = "Still"
+    held_back.push("  held back, since no job's flow changes without it")
+  }
+
   Verdict {
     label: exception.name.replace("_", "-"),
     group,
     reasons: own.map(entry => Text(entry.why)),
+    held_back,
     rows,
   }
 }
@@ -171,10 +187,12 @@ fn read_verdicts(printed: Str) -> List<Verdict> {
       group = words[1]
     } else if line.strip_prefix("  why: ") is some(reason) {
       verdicts[verdicts.size - 1].reasons.push(reason)
+    } else if line.starts_with("  held back") {
+      verdicts[verdicts.size - 1].held_back.push(line)
     } else if line.starts_with("  site-") {
       verdicts[verdicts.size - 1].rows.push((copy words[..5], words[6] == "matches"))
     } else if not line.is_empty() and not line.starts_with("  job ") {
-      verdicts.push(Verdict { label: line.cut(':').0, group, reasons: [], rows: [] })
+      verdicts.push(Verdict { label: line.cut(':').0, group })
     }
   }
 
@@ -1132,5 +1150,83 @@ test "one job that tests an exception can retire it, and one behind a cap can't"
           Capped wash      -  120.000     120.000  120.000  0.00%  matches
         """,
     )
+  })
+}
+
+// A job and an entry that are picked from a few of each, so that the audit's rules often overlap.
+data Stock { layout: Layout, age: Choice, liquid: Choice, is_at_mill_lane: Bool, is_kx200: Bool }
+
+type Layout = flowing | trickling | dry | runs_out
+type Choice = Int where 0 <= it <= 3
+type Shelf = List<Stock> where it.size <= 3
+data Guess { about: Subject, amount: Amount }
+type Subject = Int where 0 <= it <= 4
+type Amount = right | too_small | too_large | reason_only
+type Guesses = List<Guess> where it.size <= 4
+
+const stock_ages: List<Years> = [0, 0, 26, 45]
+
+const stock_liquids: List<(Fluid, Celsius)> = [
+  (:water, 79.9),
+  (:water, 80),
+  (:glycol, 0),
+  (:glycol, 80),
+]
+
+fn Stock.job(self, name: Str) -> Job {
+  site = if @is_at_mill_lane { "Mill Lane" } else { "Dock" }
+  var made = match @layout {
+    :flowing => at_site(site, name)
+    :trickling => at_site(site, name, lift: 40)
+    :dry => at_site(site, name, lift: 50)
+    :runs_out => at_site(site, name, lift: -40)
+  }
+
+  made.pipes.age_years = stock_ages[@age]
+  if @is_kx200 { made.pumps[made.pumps.size - 1].model = "KX-200" }
+  Job { ..made, fluid: stock_liquids[@liquid].0, celsius: stock_liquids[@liquid].1 }
+}
+
+// Each true entry, with its amount, one that's too small and one that's too large.
+const stock_entries: List<(Text, Text, Text, Text)> = [
+  (old_pipe, "1.5", "0.5", "3.75"),
+  (cold_glycol, "35", "10", "75"),
+  (mill_lane, "1.8", "0.5", "4"),
+  (hot_water, "8", "5", "15"),
+  (motor_trips, "120", "125", "110"),
+]
+
+fn Guess.entry(self) -> Explanation {
+  (source, right, small, large) = stock_entries[@about]
+  amount = match @amount {
+    :right | :reason_only => right
+    :too_small => small
+    :too_large => large
+  }
+
+  entry = explanations.parse("[{source.replace(": {right}}", ": {amount}}")}]")[0]
+  if @amount is :reason_only { helpers.reason(entry.exception) } else { entry }
+}
+
+test "the audit is the model's where its rules overlap" (
+  first: Stock,
+  shelf: Shelf,
+  guesses: Guesses,
+) with scenarios {
+  all = [first] + shelf
+  saved = List.filled_by(all.size, i => all[i].job("site-{i}"))
+  entries = guesses.map(guess => guess.entry())
+  site = saved[0].site
+  left_out = saved.filter(one => one.site != site).map(one => Text(one.name))
+  (source, why) = (json.encode(saved), json.encode(entries))
+  scenarios.run(main, autostart: false, files: [("jobs", source), ("why", why)], () => {
+    tolerances: List<Tolerance> = [0, 2, 6]
+    for tolerance in tolerances {
+      command = "audit jobs --tolerance {tolerance} --explained why"
+      expect_models_audit(run_command(command).stdout, saved, tolerance, entries)
+
+      printed = run_command("{command} --site '{site}'").stdout
+      expect_models_audit(printed, saved, tolerance, entries, left_out)
+    }
   })
 }
