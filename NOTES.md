@@ -15,6 +15,7 @@
 9. Without `--explained`, nothing is corrected, and the audit has only three groups.
 10. A job's flows, and whether it matches, are the same with `--site` as without it. So is each exception's group, which goes by the jobs at every site.
 11. Without `--site`, every job is covered.
+12. One of the five is called unnecessary only if switching it off changes some job's old flow. "The five" are old-pipe, cold-glycol, mill-lane, hot-water and kx200, for which the new solver has nothing of its own.
 
 ## Other rules
 - To match a job, the new solver has to match the old routine's answer, and the saved flow too if there is one. The tolerance is a percentage of each. It's 2% unless the user states another, and the report prints it.
@@ -35,7 +36,8 @@
 - A job with no answer is corrected by a `cut_flow` whose conditions hold. It's then in that exception's table, and keeps it from being called explained.
 - The order of the entries changes nothing but the order of the `why` lines. Only the final lift and loss have to be within a job's limits, and an `add_lift` may be negative.
 - Behind a cut or a cap, each pump's flow is the one that would have been printed without it, shrunk in the job's ratio and rounded down. None is rounded up to make the total.
-- An exception that no job triggers stays unused, and one whose table for the whole file has a job that doesn't match still needs his explanation. Any other is explained if it has a correction, even one that applies to no job.
+- An exception that no job triggers stays unused, and one whose table for the whole file has a job that doesn't match still needs his explanation. Any other is explained if it has a correction, even one that applies to no job, and even if no job tests it.
+- A job tests one of the five if "without it" differs from "old" at all, even within the tolerance, or is missing. The line `held back, since no job's flow changes without it` is only for one that would otherwise be unnecessary.
 - The remark `corrected for NAMES, which it doesn't trigger` names only the exceptions that the job doesn't trigger.
 - One bad entry refuses the whole run. A `null` is bad, since a condition that was dropped would correct more jobs than he meant.
 - If `--explained` is given twice, only the last file is read.

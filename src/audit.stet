@@ -56,6 +56,15 @@ spec fn is_one_of_five(exception: Exception) -> Bool {
   exception is :old_pipe | :cold_glycol | :mill_lane | :hot_water | :kx200
 }
 
+// It's one of the five, and no job's old flow changes without it. A missing flow is a change.
+pub spec fn is_untested(exception: Exception, replayed: [Trial]) -> Bool {
+  is_one_of_five(exception) and every trial in replayed {
+    every rerun in trial.reruns {
+      if rerun.without == exception { rerun.flow == trial.old_run.flow }
+    }
+  }
+}
+
 pub type Audit {
   pub readonly tolerance: Tolerance,
   pub readonly entries: List<Explanation>?,  // It's none if no file of explanations was given.
@@ -93,16 +102,20 @@ pub type Audit {
   claim every exception in @unnecessary { not has_correction(@entries else [], exception) }
   claim every exception in @explained { has_correction(@entries else [], exception) }
 
+  // **An exception that no job tests is never unnecessary,** if it's one of the five.
+  claim every exception in @unnecessary { not is_untested(exception, @trials) }
+
   // An exception is unused just when no job triggers it.
   claim every exception: Exception {
     @unused.has(exception) == not any trial in @trials { trial.old_run.fired.has(exception) }
   }
 
-  // He's only asked about an exception if there's a job to show him.
+  // He's only asked about an exception if there's a job to show him, or it has no correction and no
+  // job tests it.
   claim every exception in @unexplained {
-    any trial in @trials {
+    (any trial in @trials {
       is_evidence(trial, exception) and not is_match(trial, @tolerance)
-    }
+    }) or (is_untested(exception, @trials) and not has_correction(@entries else [], exception))
   }
 
 type Group = unused | unnecessary | explained | unexplained
@@ -119,7 +132,11 @@ fn group_of(
   }
 
   is_corrected = entries.any(entry => entry.exception == exception and entry.has_correction())
-  if is_corrected { :explained } else { :unnecessary }
+  if is_corrected { return :explained }
+
+  // A job that it doesn't affect would match whatever it did.
+  is_tested = not exception.is_unmodeled() or replayed.any(trial => trial.tests(exception))
+  if is_tested { :unnecessary } else { :unexplained }
 }
 
 fn members(
@@ -209,5 +226,5 @@ pub fn Audit.of(saved: [Job], tolerance: Tolerance, entries: List<Explanation>? 
   }
 
   given = entries else []
-  Audit.of_trials(saved.map(job => Trial.of(job, [], given)), tolerance, entries)
+  Audit.of_trials(saved.map(job => Trial.of(job, [], given).with_reruns()), tolerance, entries)
 }

@@ -1,5 +1,6 @@
 import ./helpers { job, pipes, reason, strong_pump }
 import ./old_routine { Run }
+import ./trials { Rerun }
 
 fn trial(old_flow: CubicMetersPerHour?, new_flow: Flow?, fired: List<Exception>) -> Trial {
   any_job = job(:single, [strong_pump()], pipes(10, 10, 500))
@@ -80,4 +81,17 @@ test "a correction that reaches too far keeps its exception, unless no job trigg
 
   sorted = Audit.of_trials([close, stray], 2, entries)
   expect sorted.unexplained == [:last_step, :hot_water] and sorted.unused.has(:kx200)
+}
+
+fn rerun(take replayed: Trial, without: Exception, flow: CubicMetersPerHour?) -> Trial {
+  Trial { ..replayed, reruns: replayed.reruns + [Rerun { without, flow }] }
+}
+
+test "a job tests an exception if its flow changes at all without it, or goes missing" {
+  both = rerun(trial(100, 100, [:old_pipe, :kx200]), :kx200, 100)
+  idle = rerun(both, :old_pipe, 100)
+  expect Audit.of_trials([idle], 2).unexplained == [:old_pipe, :kx200]
+
+  sorted = Audit.of_trials([idle, rerun(both, :old_pipe, each(100.001, none))], 2)
+  expect sorted.unnecessary == [:old_pipe] and sorted.unexplained == [:kx200]
 }

@@ -183,6 +183,18 @@ fn reasons(findings: Audit, exception: Exception) -> List<Line> {
   said.map(one => Line("  why: {one.why}"))
 }
 
+// Says why an exception still needs his explanation, if no row of its table does.
+fn held_back(findings: Audit, exception: Exception) -> List<Line> {
+  claim outline(result).is_empty()
+
+  if not findings.unexplained.has(exception) { return [] }
+
+  has_holder = findings.trials.any(
+    trial => trial.bears_on(exception) and not matches(trial, findings.tolerance)
+  )
+  if has_holder { [] } else { ["  held back, since no job's flow changes without it"] }
+}
+
 // Shows each job at the site that triggers the exception or is corrected for it, and what happens
 // when it's switched off.
 fn evidence(findings: Audit, exception: Exception, site: Site?) -> List<Line> {
@@ -259,6 +271,7 @@ fn group(findings: Audit, title: Line, members: [Exception], site: Site?) -> Lis
     proof entry_is_at_margin(exception)
     lines += ["", entry(exception)]
     lines += reasons(findings, exception)
+    lines += held_back(findings, exception)
     lines += evidence(findings, exception, site)
   }
 
