@@ -1230,3 +1230,84 @@ test "the audit is the model's where its rules overlap" (
     }
   })
 }
+
+// The old routine gives up on it, by stepping below the level end of the first pump's curve.
+fn level_end(name: Str, lift: Lift) -> Job {
+  pumps = [helpers.pump([(0, 40), (100, 30), (200, 30)]), helpers.pump([(0, 45.05), (300, 20)])]
+  Job { name, arrangement: :parallel, pumps, pipes: pipes(lift, 5, 300) }
+}
+
+test "a job that he gives up on protects hot-water and kx200, if they fit it" with scenarios {
+  var given_up = Job { ..level_end("Level end", 25), celsius: 90, saved_flow: 120 }
+  given_up.pumps[0].model = "KX-200"
+  washer = Pump { ..helpers.pump([(0, 40), (100, 35), (150, 20)]), model: "KX-200" }
+  with_explanations([given_up, single("Car wash", washer, 10, 19, 121)], [], () => {
+    expect_after_unused(
+      "audit jobs",
+      """
+        == Made unnecessary (1) ==
+
+        last-step: Interpolates within the last step of flow if it took fewer than 50 steps.
+          job       saved      old  without it      new     gap
+          Car wash      -  120.000     120.000  120.510  +0.43%  matches
+
+        == Still needing his explanation (2) ==
+
+        hot-water: Takes 8% off the flow for water at 80 C or more.
+          job          saved  old  without it      new  gap
+          Level end  120.000    -           -  300.000    -  the old routine gave up
+
+        kx200: Holds the flow at 120 m3/h if any pump's model is KX-200.
+          job          saved      old  without it      new     gap
+          Level end  120.000        -           -  300.000       -  the old routine gave up
+          Car wash         -  120.000     120.506  120.510  +0.43%  matches
+
+        These jobs trigger no exception, but the new solver doesn't match them:
+
+          job          saved  old      new  fired
+          Level end  120.000    -  300.000
+        """,
+    )
+  })
+}
+
+test "a job that neither solver answers protects end-of-curve" with scenarios {
+  saved = [
+    Job { ..level_end("Runs out", 10), fluid: :glycol, celsius: 90 },
+    Job { ..at_site("", "Warm old main", age_years: 26), celsius: 90 },
+    Job { ..canal_street(), celsius: 90 },
+  ]
+
+  with_explanations(saved, [hot_water], () => {
+    expect_after_unused(
+      "audit jobs --explained why",
+      """
+        == Made unnecessary (1) ==
+
+        old-pipe: Adds 1.5% to the friction for each year that the pipes are older than 25.
+          job            saved      old  without it      new     gap
+          Warm old main      -  276.000     276.000  276.000   0.00%  matches
+          Canal Street       -  386.400     391.000  386.786  +0.10%  matches
+
+        == Explained (1) ==
+
+        hot-water: Takes 8% off the flow for water at 80 C or more.
+          why: It cavitates.
+          job            saved      old  without it      new     gap
+          Warm old main      -  276.000     300.000  276.000   0.00%  matches
+          Canal Street       -  386.400     420.000  386.786  +0.10%  matches
+
+        == Still needing his explanation (1) ==
+
+        end-of-curve: Holds the flow at the end of the pumps' curves if the crossing is beyond it.
+          job       saved  old  without it  new  gap
+          Runs out      -    -           -    -    -  past the end of a curve
+
+        These jobs trigger no exception, but the new solver doesn't match them:
+
+          job       saved  old  new  fired
+          Runs out      -    -    -
+        """,
+    )
+  })
+}
