@@ -42,6 +42,14 @@ pub fn matches(trial: Trial, tolerance: Tolerance) -> Bool {
     and trial.stray_corrections().is_empty()
 }
 
+// The old routine gave up on the job, and so never came to an exception that fits it.
+spec fn is_unreached(trial: Trial, exception: Exception) -> Bool {
+  trial.old_run.flow is none
+    and ((exception is :hot_water and trial.job.fluid is :water and trial.job.celsius >= 80)
+      or (exception is :kx200 and any pump in trial.job.pumps { pump.model == "KX-200" })
+      or (exception is :end_of_curve and trial.new_flow is none))
+}
+
 // The job triggers the exception, or is corrected for it.
 pub spec fn is_evidence(trial: Trial, exception: Exception) -> Bool {
   trial.old_run.fired.has(exception) or trial.corrected_for.has(exception)
@@ -104,6 +112,13 @@ pub type Audit {
 
   // **An exception that no job tests is never unnecessary,** if it's one of the five.
   claim every exception in @unnecessary { not is_untested(exception, @trials) }
+
+  // **An exception that fits a job that he gave up on still needs his explanation.**
+  claim every exception: Exception {
+    every trial in @trials {
+      if is_unreached(trial, exception) { @unexplained.has(exception) }
+    }
+  }
 
   // An exception is unused just when no job triggers it.
   claim every exception: Exception {

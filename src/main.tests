@@ -130,6 +130,17 @@ data Verdict {
 
 const the_five: List<Exception> = [:old_pipe, :cold_glycol, :mill_lane, :hot_water, :kx200]
 
+// The exceptions that a job protects because the old routine gave up on it.
+fn protected_by(filed: Job, entries: [Explanation]) -> List<Exception> {
+  if OldRoutine.run(filed, []).flow is not none { return [] }
+
+  var protected = List<Exception>()
+  if filed.fluid == :water and filed.celsius > 79.9 { protected.push(:hot_water) }
+  if filed.pumps.count(one => one.model == "KX-200") > 0 { protected.push(:kx200) }
+  if corrected(filed, entries).flow is none { protected.push(:end_of_curve) }
+  protected
+}
+
 fn expected_verdict(
   exception: Exception,
   saved: [Job],
@@ -137,8 +148,11 @@ fn expected_verdict(
   entries: [Explanation],
 ) -> Verdict {
   triggering = saved.filter(one => OldRoutine.run(one, []).fired.has(exception))
-  shown =
-    saved.filter(one => triggering.has(one) or corrected(one, entries).corrected_for.has(exception))
+  protecting = saved.filter(one => protected_by(one, entries).has(exception))
+  shown = saved.filter(one => {
+    (triggering + protecting).has(one) or corrected(one, entries).corrected_for.has(exception)
+  })
+
   rows = shown.map(one => {
     flows: List<CubicMetersPerHour?> = [
       one.saved_flow,
@@ -152,7 +166,9 @@ fn expected_verdict(
   })
 
   own = entries.filter(entry => entry.exception == exception)
-  var group = if triggering.is_empty() {
+  var group = if not protecting.is_empty() {
+    "Still"
+  } else if triggering.is_empty() {
     "Unused"
   } else if not rows.all(row => row.1) {
     "Still"
@@ -1156,7 +1172,7 @@ test "one job that tests an exception can retire it, and one behind a cap can't"
 // A job and an entry that are picked from a few of each, so that the audit's rules often overlap.
 data Stock { layout: Layout, age: Choice, liquid: Choice, is_at_mill_lane: Bool, is_kx200: Bool }
 
-type Layout = flowing | trickling | dry | runs_out
+type Layout = flowing | trickling | dry | runs_out | given_up | runs_out_and_given_up
 type Choice = Int where 0 <= it <= 3
 type Shelf = List<Stock> where it.size <= 3
 data Guess { about: Subject, amount: Amount }
@@ -1180,6 +1196,8 @@ fn Stock.job(self, name: Str) -> Job {
     :trickling => at_site(site, name, lift: 40)
     :dry => at_site(site, name, lift: 50)
     :runs_out => at_site(site, name, lift: -40)
+    :given_up => Job { ..level_end(name, 25), site }
+    :runs_out_and_given_up => Job { ..level_end(name, 10), site }
   }
 
   made.pipes.age_years = stock_ages[@age]
