@@ -16,15 +16,16 @@
 10. A job's flows, and whether it matches, are the same with `--site` as without it. So is each exception's group, which goes by the jobs at every site.
 11. Without `--site`, every job is covered.
 12. One of the five is called unnecessary only if switching it off changes some job's old flow. "The five" are old-pipe, cold-glycol, mill-lane, hot-water and kx200, for which the new solver has nothing of its own.
+13. If the old routine gives up on a job, at any site, that job is in hot-water's table if it's water at 80 C or more, in kx200's if any pump is a KX-200, and in end-of-curve's if it has no new flow. That exception still needs his explanation, even if no job triggers it.
 
 ## Other rules
 - To match a job, the new solver has to match the old routine's answer, and the saved flow too if there is one. The tolerance is a percentage of each. It's 2% unless the user states another, and the report prints it.
-- A job triggers only what the C routine applies, even if an exception's summary fits it. His floats decide exact ties, so series pumps of 1.1 m and 2.2 m under a lift of 3.3 m don't trigger dead-head. A job that he gives up on never reaches end-of-curve, hot-water or kx200.
+- A job triggers only what the C routine applies, even if an exception's summary fits it. His floats decide exact ties, so series pumps of 1.1 m and 2.2 m under a lift of 3.3 m don't trigger dead-head. A job that he gives up on never triggers end-of-curve, hot-water or kx200, even when rule 13 puts it in their tables.
 - Parallel pumps' flows needn't add up to the total. Flows of 33 1/3 and 66 2/3 are shown as 33.333 and 66.666, under a total of 100.000. A pump that's running may be rounded up by 0.001 m3/h, if it can give that much at the head that the pipes need for the rounded total.
 - `solve` prints the head that the pipes need at the crossing's rounded-down flow, for the job and for each parallel pump. For flows of a few liters an hour, that can be well below the head at the exact crossing, such as 37 m for 40 m.
 - A job triggers an exception if the old routine applies it when all twelve are switched on, even if it hardly changes the flow. The check valve counts only if it's still shut at the last step.
 - A job that doesn't match keeps every exception that it triggers, even one that isn't the cause. The report then points to the others that fired.
-- A gap that's exactly the tolerance matches. Only zero matches zero. A job that the old routine gives up on doesn't match. It gives up after 100,000 steps, or if it steps below the level end of a parallel pump's curve.
+- A gap that's exactly the tolerance matches. Only zero matches zero. A job that the old routine gives up on doesn't match. It gives up after 100,000 steps, if it steps below the level end of a parallel pump's curve, or if last-step meets an exact tie on a level stretch.
 - The audit also lists any job that triggers nothing and still doesn't match.
 - The new solver never extends a curve past its last point. If any pump would run beyond it, by however little, the job has no answer.
 - A parallel pump that's overpowered gives no flow, as if it had a check valve. A series pump works against only its own share of the head.
@@ -36,7 +37,7 @@
 - A job with no answer is corrected by a `cut_flow` whose conditions hold. It's then in that exception's table, and keeps it from being called explained.
 - The order of the entries changes nothing but the order of the `why` lines. Only the final lift and loss have to be within a job's limits, and an `add_lift` may be negative.
 - Behind a cut or a cap, each pump's flow is the one that would have been printed without it, shrunk in the job's ratio and rounded down. None is rounded up to make the total.
-- An exception that no job triggers stays unused, and one whose table for the whole file has a job that doesn't match still needs his explanation. Any other is explained if it has a correction, even one that applies to no job, and even if no job tests it.
+- But for rule 13, an exception that no job triggers stays unused. A used one whose table for the whole file has a job that doesn't match still needs his explanation. Any other is explained if it has a correction, even one that applies to no job, and even if no job tests it.
 - A job tests one of the five if "without it" differs from "old" at all, even within the tolerance, or is missing. The line `held back, since no job's flow changes without it` is only for one that would otherwise be unnecessary.
 - The remark `corrected for NAMES, which it doesn't trigger` names only the exceptions that the job doesn't trigger.
 - One bad entry refuses the whole run. A `null` is bad, since a condition that was dropped would correct more jobs than he meant.

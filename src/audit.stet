@@ -50,9 +50,11 @@ spec fn is_unreached(trial: Trial, exception: Exception) -> Bool {
       or (exception is :end_of_curve and trial.new_flow is none))
 }
 
-// The job triggers the exception, or is corrected for it.
+// The job is in the exception's table.
 pub spec fn is_evidence(trial: Trial, exception: Exception) -> Bool {
-  trial.old_run.fired.has(exception) or trial.corrected_for.has(exception)
+  trial.old_run.fired.has(exception)
+    or trial.corrected_for.has(exception)
+    or is_unreached(trial, exception)
 }
 
 spec fn has_correction(entries: [Explanation], exception: Exception) -> Bool {
@@ -120,9 +122,11 @@ pub type Audit {
     }
   }
 
-  // An exception is unused just when no job triggers it.
+  // Any other is unused just when no job triggers it.
   claim every exception: Exception {
-    @unused.has(exception) == not any trial in @trials { trial.old_run.fired.has(exception) }
+    @unused.has(exception) == not any trial in @trials {
+      trial.old_run.fired.has(exception) or is_unreached(trial, exception)
+    }
   }
 
   // He's only asked about an exception if there's a job to show him, or it has no correction and no
@@ -141,6 +145,7 @@ fn group_of(
   tolerance: Tolerance,
   entries: [Explanation],
 ) -> Group {
+  if replayed.any(trial => trial.gave_up_before(exception)) { return :unexplained }
   if not replayed.any(trial => trial.triggers(exception)) { return :unused }
   if replayed.any(trial => trial.bears_on(exception) and not matches(trial, tolerance)) {
     return :unexplained

@@ -195,8 +195,7 @@ fn held_back(findings: Audit, exception: Exception) -> List<Line> {
   if has_holder { [] } else { ["  held back, since no job's flow changes without it"] }
 }
 
-// Shows each job at the site that triggers the exception or is corrected for it, and what happens
-// when it's switched off.
+// Shows each job at the site that bears on the exception, and what happens when it's switched off.
 fn evidence(findings: Audit, exception: Exception, site: Site?) -> List<Line> {
   claim outline(result).is_empty()
 

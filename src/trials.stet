@@ -41,9 +41,22 @@ pub fn Trial.of(job: Job, switched_off: [Exception], entries: [Explanation]) -> 
 
 pub fn Trial.triggers(self, exception: Exception) -> Bool { @old_run.fired.has(exception) }
 
+// The old routine only comes to these three once it has a flow. So if it gave up, they may fit the
+// job though it triggers none of them.
+pub fn Trial.gave_up_before(self, exception: Exception) -> Bool {
+  if @old_run.flow is not none { return false }
+
+  match exception {
+    :end_of_curve => @new_flow is none
+    :hot_water => @job.fluid is :water and @job.celsius >= 80
+    :kx200 => @job.pumps.any(pump => pump.model == "KX-200")
+    else => false
+  }
+}
+
 // Says whether the job belongs in the exception's table.
 pub fn Trial.bears_on(self, exception: Exception) -> Bool {
-  @triggers(exception) or @corrected_for.has(exception)
+  @triggers(exception) or @corrected_for.has(exception) or @gave_up_before(exception)
 }
 
 // The exceptions that the job is corrected for, and doesn't trigger.
