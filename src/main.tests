@@ -1329,3 +1329,29 @@ test "a job that neither solver answers protects end-of-curve" with scenarios {
     )
   })
 }
+
+test "one exception's oversized correction doesn't retire another" with scenarios {
+  rink = Job { ..at_site("", "Ice rink", age_years: 45), fluid: :glycol, celsius: 0 }
+  oversized = old_pipe.replace(`"add_loss_per_year": 1.5`, `"add_loss": 75`)
+  with_explanations([rink], [oversized], () => {
+    expect_after_unused(
+      "audit jobs --explained why",
+      """
+        == Made unnecessary (0) ==
+
+        == Explained (1) ==
+
+        old-pipe: Adds 1.5% to the friction for each year that the pipes are older than 25.
+          why: Cast iron furs up.
+          job       saved      old  without it      new     gap
+          Ice rink      -  255.000     275.000  252.351  -1.04%  matches
+
+        == Still needing his explanation (1) ==
+
+        cold-glycol: Adds 35% to the friction for glycol below 5 C.
+          job       saved      old  without it      new     gap
+          Ice rink      -  255.000     280.000  252.351  -1.04%  matches only through another's correction
+        """,
+    )
+  })
+}
