@@ -75,6 +75,14 @@ pub spec fn is_untested(exception: Exception, replayed: [Trial]) -> Bool {
   }
 }
 
+// The job is corrected, and its new flow isn't close to what he gets without this exception. So the
+// correction may be doing the exception's work, if it's one of the five.
+spec fn leans_on_correction(trial: Trial, exception: Exception, tolerance: Tolerance) -> Bool {
+  is_one_of_five(exception) and not trial.corrected_for.is_empty() and any rerun in trial.reruns {
+    rerun.without == exception and not is_close(trial.new_flow, rerun.flow, tolerance)
+  }
+}
+
 pub type Audit {
   pub readonly tolerance: Tolerance,
   pub readonly entries: List<Explanation>?,  // It's none if no file of explanations was given.
@@ -114,6 +122,11 @@ pub type Audit {
 
   // **An exception that no job tests is never unnecessary,** if it's one of the five.
   claim every exception in @unnecessary { not is_untested(exception, @trials) }
+
+  // **No exception is unnecessary because another's correction does its work.**
+  claim every exception in @unnecessary {
+    every trial in @trials { not leans_on_correction(trial, exception, @tolerance) }
+  }
 
   // **An exception that fits a job that he gave up on still needs his explanation.**
   claim every exception: Exception {
@@ -230,6 +243,26 @@ pub fn Audit.of(saved: [Job], tolerance: Tolerance, entries: List<Explanation>? 
   // Switching off all that a job isn't said to trigger leaves its answer as it was.
   claim if succeeds {
     every trial in result.trials { is_confirmed(trial.job, trial.old_run) }
+  }
+
+  // Each job is rerun without each of the five that it triggers, and with no other switched off.
+  claim if succeeds {
+    every trial in result.trials {
+      every exception: Exception {
+        (any rerun in trial.reruns { rerun.without == exception })
+          == (is_one_of_five(exception) and trial.old_run.fired.has(exception))
+      }
+    }
+  }
+
+  claim if succeeds {
+    every trial in result.trials {
+      every rerun in trial.reruns {
+        any OldRoutine.run(job, off) returned run {
+          job == trial.job and off == [rerun.without] and run.flow == rerun.flow
+        }
+      }
+    }
   }
 
   // **One of the five is unnecessary only if switching it off changes some job's old flow.**

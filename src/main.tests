@@ -104,31 +104,74 @@ fn corrected(filed: Job, entries: [Explanation]) -> model.Corrected {
   model_corrected(filed, entries) else panic("the run would have been refused")
 }
 
+fn is_near(found: Flow?, wanted: CubicMetersPerHour?, tolerance: Tolerance) -> Bool {
+  (some(actual), some(flow)) = (found, wanted) else return false
+  i128(actual.units - flow.units).abs() * 10_000 <= i128(flow.units).abs() * tolerance.units
+}
+
 fn agrees(filed: Job, tolerance: Tolerance, entries: [Explanation]) -> Bool {
   old_run = OldRoutine.run(filed, [])
   wanted = corrected(filed, entries)
   if wanted.corrected_for.any(exception => not old_run.fired.has(exception)) { return false }
 
-  (some(new_flow), some(old_flow)) = (wanted.flow, old_run.flow) else return false
-  [old_flow, filed.saved_flow else new_flow].all(flow => {
-    i128(new_flow.units - flow.units).abs() * 10_000 <= i128(flow.units).abs() * tolerance.units
-  })
+  is_near(wanted.flow, old_run.flow, tolerance)
+    and (filed.saved_flow is none or is_near(wanted.flow, filed.saved_flow, tolerance))
 }
 
 fn cell(flow: CubicMetersPerHour?) -> Text {
   if flow is some(known) { known.text() } else { "-" }
 }
 
-// What the report says of one exception. A row has a job's name and flows, and whether it matches.
+// What the report says of one exception. A row has a job's name and flows, and its remark.
 data Verdict {
   label: Text,
   group: Text,
   reasons: List<Text> = [],
   held_back: List<Text> = [],
-  rows: List<(List<Text>, Bool)> = [],
+  rows: List<(List<Text>, Text)> = [],
 }
 
 const the_five: List<Exception> = [:old_pipe, :cold_glycol, :mill_lane, :hot_water, :kx200]
+
+fn is_correction(entry: Explanation) -> Bool {
+  entry != Explanation { exception: entry.exception, why: entry.why, when: entry.when }
+}
+
+fn listed(named: [Exception]) -> Text { named.map(one => one.name.replace("_", "-")).join(", ") }
+
+fn expected_remark(
+  exception: Exception,
+  filed: Job,
+  tolerance: Tolerance,
+  entries: [Explanation],
+) -> Text {
+  (old_run, wanted) = (OldRoutine.run(filed, []), corrected(filed, entries))
+  is_near_without = is_near(wanted.flow, OldRoutine.run(filed, [exception]).flow, tolerance)
+  if agrees(filed, tolerance, entries) {
+    is_masked = the_five.has(exception)
+      and not entries.any(entry => entry.exception == exception and is_correction(entry))
+      and wanted.corrected_for.any(other => other != exception)
+      and not is_near_without
+    return if is_masked { "matches only through another's correction" } else { "matches" }
+  }
+
+  stray = wanted.corrected_for.filter(one => not old_run.fired.has(one))
+  others = old_run.fired.filter(one => one != exception)
+  see = if others.is_empty() { "" } else { " (see {listed(others)})" }
+  if wanted.flow is none {
+    "past the end of a curve"
+  } else if old_run.flow is none {
+    "the old routine gave up"
+  } else if not stray.is_empty() {
+    "corrected for {listed(stray)}, which it doesn't trigger"
+  } else if is_near(wanted.flow, old_run.flow, tolerance) {
+    "differs from the saved flow"
+  } else if not is_near_without {
+    "differs without it too{see}"
+  } else {
+    "differs because of it"
+  }
+}
 
 // The exceptions that a job protects because the old routine gave up on it.
 fn protected_by(filed: Job, entries: [Explanation]) -> List<Exception> {
@@ -162,7 +205,7 @@ fn expected_verdict(
     ]
 
     name: List<Text> = [one.name]
-    (name + flows.map(cell), agrees(one, tolerance, entries))
+    (name + flows.map(cell), expected_remark(exception, one, tolerance, entries))
   })
 
   own = entries.filter(entry => entry.exception == exception)
@@ -170,9 +213,9 @@ fn expected_verdict(
     "Still"
   } else if triggering.is_empty() {
     "Unused"
-  } else if not rows.all(row => row.1) {
+  } else if rows.any(row => row.1 != "matches") {
     "Still"
-  } else if own.all(entry => entry == Explanation { exception, why: entry.why, when: entry.when }) {
+  } else if not own.any(is_correction) {
     "Made"
   } else {
     "Explained"
@@ -186,7 +229,7 @@ fn expected_verdict(
   }
 
   Verdict {
-    label: exception.name.replace("_", "-"),
+    label: listed([exception]),
     group,
     reasons: own.map(entry => Text(entry.why)),
     held_back,
@@ -206,7 +249,7 @@ fn read_verdicts(printed: Str) -> List<Verdict> {
     } else if line.starts_with("  held back") {
       verdicts[verdicts.size - 1].held_back.push(line)
     } else if line.starts_with("  site-") {
-      verdicts[verdicts.size - 1].rows.push((copy words[..5], words[6] == "matches"))
+      verdicts[verdicts.size - 1].rows.push((copy words[..5], words[6..].join(" ")))
     } else if not line.is_empty() and not line.starts_with("  job ") {
       verdicts.push(Verdict { label: line.cut(':').0, group })
     }
@@ -947,8 +990,8 @@ test "one site's jobs don't clear an exception that another site depends on" wit
     expect used.map(one => "{one.label}: {one.group} {one.rows.map(row => row.1)}") == [
       "dead-head: Made []",
       "end-of-curve: Still []",
-      "old-pipe: Still [true]",
-      "hot-water: Still [true]",
+      `old-pipe: Still ["matches"]`,
+      `hot-water: Still ["matches"]`,
     ]
 
     expect printed.count("without it") == 2 and not printed.contains("These jobs trigger no")
@@ -1226,27 +1269,42 @@ fn Guess.entry(self) -> Explanation {
   if @amount is :reason_only { helpers.reason(entry.exception) } else { entry }
 }
 
+// Checks the audit at a few tolerances, for the whole file and for the first job's site.
+fn expect_models_audits(stocks: [Stock], guesses: [Guess]) {
+  saved = List.filled_by(stocks.size, i => stocks[i].job("site-{i}"))
+  entries = guesses.map(guess => guess.entry())
+  site = saved[0].site
+  left_out = saved.filter(one => one.site != site).map(one => Text(one.name))
+  tolerances: List<Tolerance> = [0, 2, 6]
+  for tolerance in tolerances {
+    findings = Audit.of(saved, tolerance, entries)
+    expect_models_audit(report.audit_report(findings), saved, tolerance, entries)
+    printed = report.audit_report(findings, Site(site))
+    expect_models_audit(printed, saved, tolerance, entries, left_out)
+  }
+}
+
 test "the audit is the model's where its rules overlap" (
   first: Stock,
   shelf: Shelf,
   guesses: Guesses,
-) with scenarios {
-  all = [first] + shelf
-  saved = List.filled_by(all.size, i => all[i].job("site-{i}"))
-  entries = guesses.map(guess => guess.entry())
-  site = saved[0].site
-  left_out = saved.filter(one => one.site != site).map(one => Text(one.name))
-  (source, why) = (json.encode(saved), json.encode(entries))
-  scenarios.run(main, autostart: false, files: [("jobs", source), ("why", why)], () => {
-    tolerances: List<Tolerance> = [0, 2, 6]
-    for tolerance in tolerances {
-      command = "audit jobs --tolerance {tolerance} --explained why"
-      expect_models_audit(run_command(command).stdout, saved, tolerance, entries)
+) {
+  expect_models_audits([first] + shelf, guesses)
+}
 
-      printed = run_command("{command} --site '{site}'").stdout
-      expect_models_audit(printed, saved, tolerance, entries, left_out)
-    }
-  })
+// Generated jobs seldom match through a correction of the wrong size, so these are all tried.
+test "the audit is the model's for each correction, on a job with any of the five" {
+  stock = Stock {
+    layout: :flowing,
+    age: each(0, 3),
+    liquid: each(0, 1, 2),
+    is_at_mill_lane: each(false, true),
+    is_kx200: each(false, true),
+  }
+
+  for about in 0..=4 {
+    for amount in Amount.all { expect_models_audits([stock], [Guess { about, amount }]) }
+  }
 }
 
 // The old routine gives up on it, by stepping below the level end of the first pump's curve.
