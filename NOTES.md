@@ -15,7 +15,7 @@
 9. Without `--explained`, nothing is corrected, and the audit has only three groups.
 10. A job's flows, and whether it matches, are the same with `--site` as without it. So is each exception's group, which goes by the jobs at every site.
 11. Without `--site`, every job is covered.
-12. One of the five is called unnecessary only if switching it off changes some job's old flow. "The five" are old-pipe, cold-glycol, mill-lane, hot-water and kx200, for which the new solver has nothing of its own.
+12. One of the five is called unnecessary only if switching it off changes some job's old flow, and no job holds it back. A job holds an exception back if its remark in that table is anything but plain `matches`. "The five" are old-pipe, cold-glycol, mill-lane, hot-water and kx200, for which the new solver has nothing of its own.
 13. If the old routine gives up on a job, at any site, that job is in hot-water's table if it's water at 80 C or more, in kx200's if any pump is a KX-200, and in end-of-curve's if it has no new flow. That exception still needs his explanation, even if no job triggers it.
 
 ## Other rules
@@ -37,8 +37,9 @@
 - A job with no answer is corrected by a `cut_flow` whose conditions hold. It's then in that exception's table, and keeps it from being called explained.
 - The order of the entries changes nothing but the order of the `why` lines. Only the final lift and loss have to be within a job's limits, and an `add_lift` may be negative.
 - Behind a cut or a cap, each pump's flow is the one that would have been printed without it, shrunk in the job's ratio and rounded down. None is rounded up to make the total.
-- But for rule 13, an exception that no job triggers stays unused. A used one whose table for the whole file has a job that doesn't match still needs his explanation. Any other is explained if it has a correction, even one that applies to no job, and even if no job tests it.
+- But for rule 13, an exception that no job triggers stays unused. A used one whose table for the whole file has a job that holds it back still needs his explanation. Any other is explained if it has a correction, even one that applies to no job, and even if no job tests it.
 - A job tests one of the five if "without it" differs from "old" at all, even within the tolerance, or is missing. The line `held back, since no job's flow changes without it` is only for one that would otherwise be unnecessary.
+- In the table of one of the five that has no correction, a matching job that's corrected for another exception says `matches only through another's correction`, unless its new flow is within the tolerance of "without it". That tolerance is a share of "without it", and a missing flow is never within it.
 - The remark `corrected for NAMES, which it doesn't trigger` names only the exceptions that the job doesn't trigger.
 - One bad entry refuses the whole run. A `null` is bad, since a condition that was dropped would correct more jobs than he meant.
 - If `--explained` is given twice, only the last file is read.

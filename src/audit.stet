@@ -78,9 +78,47 @@ pub spec fn is_untested(exception: Exception, replayed: [Trial]) -> Bool {
 // The job is corrected, and its new flow isn't close to what he gets without this exception. So the
 // correction may be doing the exception's work, if it's one of the five.
 spec fn leans_on_correction(trial: Trial, exception: Exception, tolerance: Tolerance) -> Bool {
-  is_one_of_five(exception) and not trial.corrected_for.is_empty() and any rerun in trial.reruns {
-    rerun.without == exception and not is_close(trial.new_flow, rerun.flow, tolerance)
-  }
+  is_one_of_five(exception)
+    and trial.old_run.fired.has(exception)
+    and not trial.corrected_for.is_empty()
+    and any rerun in trial.reruns {
+      rerun.without == exception and not is_close(trial.new_flow, rerun.flow, tolerance)
+    }
+}
+
+// The job's remark in the exception's table is anything but plain "matches".
+pub spec fn is_holding_back(
+  trial: Trial,
+  exception: Exception,
+  tolerance: Tolerance,
+  entries: [Explanation],
+) -> Bool {
+  (is_evidence(trial, exception) and not is_match(trial, tolerance))
+    or (leans_on_correction(trial, exception, tolerance) and not has_correction(entries, exception))
+}
+
+fn is_corrected(exception: Exception, entries: [Explanation]) -> Bool {
+  entries.any(entry => entry.exception == exception and entry.has_correction())
+}
+
+pub fn holds_back(
+  trial: Trial,
+  exception: Exception,
+  tolerance: Tolerance,
+  entries: [Explanation],
+) -> Bool {
+  claim result == is_holding_back(trial, exception, tolerance, entries)
+
+  if not trial.bears_on(exception) { return false }
+  if not matches(trial, tolerance) { return true }
+
+  // It may match only through another's correction.
+  exception.is_unmodeled()
+    and not trial.corrected_for.is_empty()
+    and trial.reruns.any(rerun => {
+      rerun.without == exception and not is_close(trial.new_flow, rerun.flow, tolerance)
+    })
+    and not is_corrected(exception, entries)
 }
 
 pub type Audit {
@@ -146,7 +184,7 @@ pub type Audit {
   // job tests it.
   claim every exception in @unexplained {
     (any trial in @trials {
-      is_evidence(trial, exception) and not is_match(trial, @tolerance)
+      is_holding_back(trial, exception, @tolerance, @entries else [])
     }) or (is_untested(exception, @trials) and not has_correction(@entries else [], exception))
   }
 
@@ -160,12 +198,9 @@ fn group_of(
 ) -> Group {
   if replayed.any(trial => trial.gave_up_before(exception)) { return :unexplained }
   if not replayed.any(trial => trial.triggers(exception)) { return :unused }
-  if replayed.any(trial => trial.bears_on(exception) and not matches(trial, tolerance)) {
-    return :unexplained
-  }
+  if replayed.any(trial => holds_back(trial, exception, tolerance, entries)) { return :unexplained }
 
-  is_corrected = entries.any(entry => entry.exception == exception and entry.has_correction())
-  if is_corrected { return :explained }
+  if is_corrected(exception, entries) { return :explained }
 
   // A job that it doesn't affect would match whatever it did.
   is_tested = not exception.is_unmodeled() or replayed.any(trial => trial.tests(exception))

@@ -95,3 +95,16 @@ test "a job tests an exception if its flow changes at all without it, or goes mi
   sorted = Audit.of_trials([idle, rerun(both, :old_pipe, each(100.001, none))], 2)
   expect sorted.unnecessary == [:old_pipe] and sorted.unexplained == [:kx200]
 }
+
+test "a corrected job holds back another of the five, unless it matches without that too" {
+  hot = corrected(trial(100, 102, [:last_step, :old_pipe, :hot_water]), [:hot_water])
+  entries: List<Explanation> = [correction(:hot_water), reason(:old_pipe)]
+  expect Audit.of_trials([rerun(hot, :old_pipe, 104.081)], 2, entries).unnecessary
+    == [:last_step, :old_pipe]
+
+  masked = rerun(hot, :old_pipe, each(104.082, none))
+  sorted = Audit.of_trials([masked], 2, entries)
+  expect sorted.unnecessary == [:last_step] and sorted.unexplained == [:old_pipe]
+  expect Audit.of_trials([masked], 2, entries + [correction(:old_pipe)]).explained
+    == [:old_pipe, :hot_water]
+}

@@ -1,6 +1,8 @@
 // The text that each command prints.
 import unicode
-import ./audit { Audit, Tolerance, is_close, is_evidence, is_match, matches }
+import ./audit {
+  Audit, Tolerance, holds_back, is_close, is_evidence, is_holding_back, is_match, matches,
+}
 import ./corrections
 import ./exceptions { Exception }
 import ./explanations { Explanation }
@@ -154,8 +156,13 @@ fn remark(
   exception: Exception,
   without: CubicMetersPerHour?,
   tolerance: Tolerance,
+  entries: [Explanation] = [],
 ) -> Text {
-  if matches(trial, tolerance) { return "matches" }
+  if matches(trial, tolerance) {
+    is_masked = holds_back(trial, exception, tolerance, entries)
+    return if is_masked { "matches only through another's correction" } else { "matches" }
+  }
+
   if trial.new_flow is none { return "past the end of a curve" }
   if trial.old_run.flow is none { return "the old routine gave up" }
 
@@ -190,7 +197,7 @@ fn held_back(findings: Audit, exception: Exception) -> List<Line> {
   if not findings.unexplained.has(exception) { return [] }
 
   has_holder = findings.trials.any(
-    trial => trial.bears_on(exception) and not matches(trial, findings.tolerance)
+    trial => holds_back(trial, exception, findings.tolerance, findings.entries else [])
   )
   if has_holder { [] } else { ["  held back, since no job's flow changes without it"] }
 }
@@ -211,11 +218,11 @@ fn evidence_rows(findings: Audit, exception: Exception, site: Site?) -> List<Lis
   spec bearing =
     findings.trials.filter(trial => is_evidence(trial, exception) and is_covered(trial.job, site))
   claim result.size == bearing.size
-  claim every i, row in result { shows(row, bearing[i], findings.tolerance) }
+  claim every i, row in result { shows(row, bearing[i], exception, findings) }
 
   shown = findings.trials.filter(trial => trial.bears_on(exception) and trial.job.is_at(site))
   shown.map(trial => {
-    evidence_row(trial, exception, trial.flow_without(exception), findings.tolerance)
+    evidence_row(trial, exception, trial.flow_without(exception), findings)
   })
 }
 
@@ -223,23 +230,27 @@ spec fn shows_flow(cell: [u8], flow: CubicMetersPerHour?) -> Bool {
   if flow is some(known) { cell == known.text() } else { cell == "-" }
 }
 
-// The row has the job's own flows in their columns, and says "matches" just if it does.
-spec fn shows(row: [Text], trial: Trial, tolerance: Tolerance) -> Bool {
+// The row has the job's own flows in their columns. It says "matches" just if it does, and goes on
+// just if the job holds the exception back all the same.
+spec fn shows(row: [Text], trial: Trial, exception: Exception, findings: Audit) -> Bool {
+  is_holding = is_holding_back(trial, exception, findings.tolerance, findings.entries else [])
   row.size == 7
     and row[0] == trial.job.name
     and shows_flow(row[1], trial.job.saved_flow)
     and shows_flow(row[2], trial.old_run.flow)
     and shows_flow(row[4], trial.new_flow)
-    and (row[6] == "matches") == is_match(trial, tolerance)
+    and (row[6] == "matches") == (is_match(trial, findings.tolerance) and not is_holding)
+    and (row[6] == "matches only through another's correction")
+      == (is_match(trial, findings.tolerance) and is_holding)
 }
 
 fn evidence_row(
   trial: Trial,
   exception: Exception,
   without: CubicMetersPerHour?,
-  tolerance: Tolerance,
+  findings: Audit,
 ) -> List<Text> {
-  claim shows(result, trial, tolerance) and shows_flow(result[3], without)
+  claim shows(result, trial, exception, findings) and shows_flow(result[3], without)
 
   [
     trial.job.name,
@@ -248,7 +259,7 @@ fn evidence_row(
     show_flow(without),
     show_flow(trial.new_flow),
     show_gap(trial),
-    remark(trial, exception, without, tolerance),
+    remark(trial, exception, without, findings.tolerance, findings.entries else []),
   ]
 }
 
