@@ -667,7 +667,7 @@ test "audit shows corrections that reach too far, fall short or are misfiled" wi
         mill-lane: Adds 1.8 m to the lift at the site named Mill Lane.
           why: The survey was wrong.
           job             saved      old  without it      new     gap
-          Mill Lane lift      -  265.000     295.000  283.589  +7.02%  differs without it too
+          Mill Lane lift      -  265.000     295.000  283.589  +7.02%  differs despite its correction
 
         hot-water: Takes 8% off the flow for water at 80 C or more.
           why: It cavitates.
@@ -1409,6 +1409,36 @@ test "one exception's oversized correction doesn't retire another" with scenario
         cold-glycol: Adds 35% to the friction for glycol below 5 C.
           job       saved      old  without it      new     gap
           Ice rink      -  255.000     280.000  252.351  -1.04%  matches only through another's correction
+        """,
+    )
+  })
+}
+
+test "a correction of the wrong size doesn't get another exception blamed" with scenarios {
+  saved = [
+    Job { ..laundry(), name: "Laundry return" },
+    Job { ..single("Dye works rinse", samples.rs150(), 12, 10, 150), celsius: 82 },
+  ]
+
+  with_explanations(saved, [hot_water.replace(`"cut_flow": 8`, `"cut_flow": 5`)], () => {
+    expect_after_unused(
+      "audit jobs --explained why",
+      """
+        == Made unnecessary (0) ==
+
+        == Explained (0) ==
+
+        == Still needing his explanation (2) ==
+
+        last-step: Interpolates within the last step of flow if it took fewer than 50 steps.
+          job              saved      old  without it      new     gap
+          Dye works rinse      -  153.271     156.400  158.279  +3.27%  differs because of it, or the correction for hot-water
+
+        hot-water: Takes 8% off the flow for water at 80 C or more.
+          why: It cavitates.
+          job              saved      old  without it      new     gap
+          Laundry return       -  386.400     420.000  396.551  +2.63%  differs despite its correction
+          Dye works rinse      -  153.271     166.599  158.279  +3.27%  differs despite its correction (see last-step)
         """,
     )
   })
