@@ -166,10 +166,14 @@ fn expected_remark(
     "corrected for {listed(stray)}, which it doesn't trigger"
   } else if is_near(wanted.flow, old_run.flow, tolerance) {
     "differs from the saved flow"
+  } else if wanted.corrected_for.has(exception) {
+    "differs despite its correction{see}"
   } else if not is_near_without {
     "differs without it too{see}"
-  } else {
+  } else if wanted.corrected_for.is_empty() {
     "differs because of it"
+  } else {
+    "differs because of it, or the correction for {listed(wanted.corrected_for)}"
   }
 }
 

@@ -158,6 +158,13 @@ fn remark(
   tolerance: Tolerance,
   entries: [Explanation] = [],
 ) -> Text {
+  // **A corrected job never puts the blame on an exception alone,** and never clears one that it's
+  // corrected for, since the correction may be the wrong size.
+  claim if not trial.corrected_for.is_empty() { result != "differs because of it" }
+  claim if trial.corrected_for.has(exception) {
+    not result.starts_with("differs because of it") and not result.starts_with("differs without it")
+  }
+
   if matches(trial, tolerance) {
     is_masked = holds_back(trial, exception, tolerance, entries)
     return if is_masked { "matches only through another's correction" } else { "matches" }
