@@ -40,6 +40,7 @@
 - But for rule 13, an exception that no job triggers stays unused. A used one whose table for the whole file has a job that holds it back still needs his explanation. Any other is explained if it has a correction, even one that applies to no job, and even if no job tests it.
 - A job tests one of the five if "without it" differs from "old" at all, even within the tolerance, or is missing. The line `held back, since no job's flow changes without it` is only for one that would otherwise be unnecessary.
 - In the table of one of the five that has no correction, a matching job that's corrected for another exception says `matches only through another's correction`, unless its new flow is within the tolerance of "without it". That tolerance is a share of "without it", and a missing flow is never within it.
+- If a job's new flow misses the old one, a table that it's corrected for says `differs despite its correction`, and then `(see NAMES)` for any others that it triggers. In other tables, a corrected job's `differs because of it` goes on `, or the correction for NAMES`, and names all that it's corrected for. The remarks for a missing flow, or for a correction that the job doesn't trigger, come ahead of both.
 - The remark `corrected for NAMES, which it doesn't trigger` names only the exceptions that the job doesn't trigger.
 - One bad entry refuses the whole run. A `null` is bad, since a condition that was dropped would correct more jobs than he meant.
 - If `--explained` is given twice, only the last file is read.

@@ -182,11 +182,15 @@ fn remark(
     return "differs from the saved flow"
   }
 
-  if is_close(trial.new_flow, without, tolerance) { return "differs because of it" }
-
   others = trial.old_run.fired.filter(other => other != exception)
-  if others.is_empty() { return "differs without it too" }
-  "differs without it too (see {show_labels(others)})"
+  see_others = if others.is_empty() { "" } else { " (see {show_labels(others)})" }
+  if trial.corrected_for.has(exception) { return "differs despite its correction{see_others}" }
+  if not is_close(trial.new_flow, without, tolerance) {
+    return "differs without it too{see_others}"
+  }
+
+  if trial.corrected_for.is_empty() { return "differs because of it" }
+  "differs because of it, or the correction for {show_labels(trial.corrected_for)}"
 }
 
 // Shows what he has said about the exception, in the file's order.

@@ -77,6 +77,16 @@ test "a remark names the corrections that a job doesn't trigger, if both solvers
     == "the old routine gave up"
 }
 
+test "a remark points to a job's corrections, which may be the wrong size" {
+  var both = Trial { ..trial(90, 100), corrected_for: [:old_pipe, :hot_water] }
+  both.old_run.fired += [:old_pipe, :hot_water]
+  expect remark(both, :old_pipe, each(95, 100), 2)
+    == "differs despite its correction (see last-step, hot-water)"
+  expect remark(both, :last_step, 100, 2)
+    == "differs because of it, or the correction for old-pipe, hot-water"
+  expect remark(both, :last_step, 95, 2) == "differs without it too (see old-pipe, hot-water)"
+}
+
 test "a job that differs with no exception to blame is still shown" {
   expect other_differences(Audit.of([ordinary()], 2)).is_empty()
   expect other_differences(Audit.of([ordinary()], 0.1)).last() == "  test      -  500.000  498.749"
