@@ -1447,3 +1447,41 @@ test "a correction of the wrong size doesn't get another exception blamed" with 
     )
   })
 }
+
+test "with a site, an exception that no row holds back says what does" with scenarios {
+  saved = [
+    canal_street(),
+    Job { ..victorian_main(), site: "Old Town" },
+    single("Flood bypass", samples.rs400(), 4, 6, 500),
+    Job { ..at_site("Canal Basin", "Basin laundry"), celsius: 90 },
+    at_site("Mill Lane", "Mill tower", lift: 50),
+  ]
+
+  with_explanations(saved, [], () => {
+    expect_after_unused(
+      "audit jobs --site 'Canal Basin'",
+      """
+        == Made unnecessary (1) ==
+
+        dead-head: Answers zero if the lift is at least the pumps' head at zero flow.
+
+        == Still needing his explanation (4) ==
+
+        end-of-curve: Holds the flow at the end of the pumps' curves if the crossing is beyond it.
+          held back by a job outside this site
+
+        old-pipe: Adds 1.5% to the friction for each year that the pipes are older than 25.
+          held back by a job outside this site
+          job           saved      old  without it      new     gap
+          Canal Street      -  420.000     425.000  420.420  +0.10%  matches
+
+        mill-lane: Adds 1.8 m to the lift at the site named Mill Lane.
+          held back, since no job's flow changes without it
+
+        hot-water: Takes 8% off the flow for water at 80 C or more.
+          job            saved      old  without it      new     gap
+          Basin laundry      -  276.000     300.000  300.000  +8.70%  differs because of it
+        """,
+    )
+  })
+}
