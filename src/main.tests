@@ -131,6 +131,8 @@ data Verdict {
   rows: List<(List<Text>, Text)> = [],
 }
 
+fn Verdict.has_holding_row(self) -> Bool { @rows.any(row => row.1 != "matches") }
+
 const the_five: List<Exception> = [:old_pipe, :cold_glycol, :mill_lane, :hot_water, :kx200]
 
 fn is_correction(entry: Explanation) -> Bool {
@@ -271,7 +273,19 @@ fn expect_models_audit(
   left_out: [Text] = [],
 ) {
   var wanted = Exception.all.map(one => expected_verdict(one, saved, tolerance, entries))
-  for edit verdict in wanted { verdict.rows.retain(row => not left_out.has(row.0[0])) }
+  for edit verdict in wanted {
+    was_held = verdict.has_holding_row()
+    verdict.rows.retain(row => not left_out.has(row.0[0]))
+    if verdict.group == "Still" and was_held and not verdict.has_holding_row() {
+      verdict.held_back.push("  held back by a job outside this site")
+    }
+  }
+
+  // Whatever the model says, he's never asked about an exception without a reason on the page.
+  for verdict in read_verdicts(printed).filter(one => one.group == "Still") {
+    expect verdict.has_holding_row() or not verdict.held_back.is_empty()
+  }
+
   expect read_verdicts(printed).sorted_by(verdict => verdict.label[..])
     == wanted.sorted_by(verdict => verdict.label[..])
 

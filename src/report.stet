@@ -202,8 +202,17 @@ fn reasons(findings: Audit, exception: Exception) -> List<Line> {
 }
 
 // Says why an exception still needs his explanation, if no row of its table does.
-fn held_back(findings: Audit, exception: Exception) -> List<Line> {
+fn held_back(findings: Audit, exception: Exception, site: Site?) -> List<Line> {
   claim outline(result).is_empty()
+
+  // **Whenever he's still needed, a row or a line says why.** There's a line just if no row does.
+  claim result.is_empty()
+    == if findings.unexplained.has(exception) {
+      any trial in findings.trials {
+        is_covered(trial.job, site)
+          and is_holding_back(trial, exception, findings.tolerance, findings.entries else [])
+      }
+    }
 
   if not findings.unexplained.has(exception) { return [] }
 
@@ -292,7 +301,7 @@ fn group(findings: Audit, title: Line, members: [Exception], site: Site?) -> Lis
     proof entry_is_at_margin(exception)
     lines += ["", entry(exception)]
     lines += reasons(findings, exception)
-    lines += held_back(findings, exception)
+    lines += held_back(findings, exception, site)
     lines += evidence(findings, exception, site)
   }
 
