@@ -1,7 +1,7 @@
 # Notes
 
 ## Open questions
-- **With `--site`, should the audit's groups go by that site's jobs alone?** They go by the whole file, since rules 1, 4 and 7 are about every saved job: one site's jobs could call an exception unused or unnecessary while another site still depends on it. So an exception may still need his explanation with no table under it, or one whose rows all match. Verdicts for one site would need headings that say so.
+None.
 
 ## Rules that must always hold
 1. An exception is called unnecessary only if the new solver, with any corrections, matches every saved job that triggers it, within the stated tolerance. One that has a correction is never called unnecessary.
@@ -17,6 +17,7 @@
 11. Without `--site`, every job is covered.
 12. One of the five is called unnecessary only if switching it off changes some job's old flow, and no job holds it back. A job holds an exception back if its remark in that table is anything but plain `matches`. "The five" are old-pipe, cold-glycol, mill-lane, hot-water and kx200, for which the new solver has nothing of its own.
 13. If the old routine gives up on a job, at any site, that job is in hot-water's table if it's water at 80 C or more, in kx200's if any pump is a KX-200, and in end-of-curve's if it has no new flow. That exception still needs his explanation, even if no job triggers it.
+14. Whenever an exception still needs his explanation, a row or a line under it says why, with or without `--site`.
 
 ## Other rules
 - To match a job, the new solver has to match the old routine's answer, and the saved flow too if there is one. The tolerance is a percentage of each. It's 2% unless the user states another, and the report prints it.
@@ -45,5 +46,6 @@
 - One bad entry refuses the whole run. A `null` is bad, since a condition that was dropped would correct more jobs than he meant.
 - If `--explained` is given twice, only the last file is read.
 - `--site` leaves the other sites' jobs out of what's printed. A table or a list that has no rows left isn't printed, and nor are its titles. If the option is given twice, only the last counts, even if the first is empty.
+- A `held back` line comes after the `why` lines, before any table. `held back by a job outside this site` is only for an exception that still needs his explanation, so an unused one never has it.
 - A run is refused if its site is empty, or no job is at it. A job with no site can't be picked out.
 - A bad job, a bad entry or a correction that's beyond the limits refuses the run whatever the site, and is reported ahead of a site that no job is at.

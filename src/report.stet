@@ -1,7 +1,8 @@
 // The text that each command prints.
 import unicode
 import ./audit {
-  Audit, Tolerance, holds_back, is_close, is_evidence, is_holding_back, is_match, matches,
+  Audit, Tolerance, holds_back, is_close, is_evidence, is_holding_back, is_match, is_untested,
+  matches,
 }
 import ./corrections
 import ./exceptions { Exception }
@@ -214,12 +215,29 @@ fn held_back(findings: Audit, exception: Exception, site: Site?) -> List<Line> {
       }
     }
 
+  // The line gives the true reason.
+  claim every line in result {
+    if any trial in findings.trials {
+      is_holding_back(trial, exception, findings.tolerance, findings.entries else [])
+    } {
+      line == "  held back by a job outside this site"
+    } else {
+      line == "  held back, since no job's flow changes without it"
+        and is_untested(exception, findings.trials)
+    }
+  }
+
   if not findings.unexplained.has(exception) { return [] }
 
-  has_holder = findings.trials.any(
-    trial => holds_back(trial, exception, findings.tolerance, findings.entries else [])
-  )
-  if has_holder { [] } else { ["  held back, since no job's flow changes without it"] }
+  var is_held = false
+  for trial in findings.trials {
+    if not holds_back(trial, exception, findings.tolerance, findings.entries else []) { continue }
+    if trial.job.is_at(site) { return [] }
+    is_held = true
+  }
+
+  if is_held { return ["  held back by a job outside this site"] }
+  ["  held back, since no job's flow changes without it"]
 }
 
 // Shows each job at the site that bears on the exception, and what happens when it's switched off.

@@ -53,6 +53,7 @@ test "$(group Unused)" = 'cold-glycol kx200'
 test "$(group Still)" = 'last-step end-of-curve old-pipe mill-lane hot-water'
 test "$(grep -c '^  [A-Z]' out)" = 2
 test "$(grep -c ' matches$' out)" = 2
+test "$(grep -c '^  held back by a job outside this site$' out)" = 5
 
 expect_exit 2 "$PROGRAM" replay jobs.json --site 'Canal basin'
 expect_text err 'no job is at the site "Canal basin"'
