@@ -161,9 +161,12 @@ pub type Audit {
   // **An exception that no job tests is never unnecessary,** if it's one of the five.
   claim every exception in @unnecessary { not is_untested(exception, @trials) }
 
-  // **No exception is unnecessary because another's correction does its work.**
+  // **No job holds back an exception that's unnecessary,** as one that matches only through
+  // another's correction would.
   claim every exception in @unnecessary {
-    every trial in @trials { not leans_on_correction(trial, exception, @tolerance) }
+    every trial in @trials {
+      not is_holding_back(trial, exception, @tolerance, @entries else [])
+    }
   }
 
   // **An exception that fits a job that he gave up on still needs his explanation.**
@@ -199,7 +202,6 @@ fn group_of(
   if replayed.any(trial => trial.gave_up_before(exception)) { return :unexplained }
   if not replayed.any(trial => trial.triggers(exception)) { return :unused }
   if replayed.any(trial => holds_back(trial, exception, tolerance, entries)) { return :unexplained }
-
   if is_corrected(exception, entries) { return :explained }
 
   // A job that it doesn't affect would match whatever it did.

@@ -303,6 +303,15 @@ fn evidence_row(
 
 fn entry(exception: Exception) -> Line { Line("{exception.label()}: {exception.summary}") }
 
+// All that's printed under an exception.
+fn details(findings: Audit, exception: Exception, site: Site?) -> List<Line> {
+  claim outline(result).is_empty()
+
+  reasons(findings, exception)
+    + held_back(findings, exception, site)
+    + evidence(findings, exception, site)
+}
+
 // A group's heading, and a line for each exception in it.
 spec fn listing(title: Str, members: [Exception]) -> [[u8]] {
   heading: [u8] = "== " + title + " (" + signed_decimal(members.size) + ") =="
@@ -318,9 +327,7 @@ fn group(findings: Audit, title: Line, members: [Exception], site: Site?) -> Lis
 
     proof entry_is_at_margin(exception)
     lines += ["", entry(exception)]
-    lines += reasons(findings, exception)
-    lines += held_back(findings, exception, site)
-    lines += evidence(findings, exception, site)
+    lines += details(findings, exception, site)
   }
 
   lines

@@ -66,6 +66,11 @@ pub fn Trial.stray_corrections(self) -> List<Exception> {
 
 // Replays the job without each of the five that it triggers, since their groups depend on that.
 pub fn Trial.with_reruns(take self) -> Trial {
+  claim every exception: Exception {
+    (any rerun in result.reruns { rerun.without == exception })
+      == (exception.is_unmodeled() and result.triggers(exception))
+  }
+
   unmodeled = @old_run.fired.filter(exception => exception.is_unmodeled())
   reruns = unmodeled.map(without => Rerun { without, flow: OldRoutine.run(@job, [without]).flow })
   Trial { ..self, reruns }
