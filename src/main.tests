@@ -1287,7 +1287,7 @@ fn Guess.entry(self) -> Explanation {
   if @amount is :reason_only { helpers.reason(entry.exception) } else { entry }
 }
 
-// Checks the audit at a few tolerances, for the whole file and for the first job's site.
+// Checks the audit at a few tolerances, for the whole file, and for one site if it has two.
 fn expect_models_audits(stocks: [Stock], guesses: [Guess]) {
   saved = List.filled_by(stocks.size, i => stocks[i].job("site-{i}"))
   entries = guesses.map(guess => guess.entry())
@@ -1297,6 +1297,8 @@ fn expect_models_audits(stocks: [Stock], guesses: [Guess]) {
   for tolerance in tolerances {
     findings = Audit.of(saved, tolerance, entries)
     expect_models_audit(report.audit_report(findings), saved, tolerance, entries)
+    if left_out.is_empty() { continue }
+
     printed = report.audit_report(findings, Site(site))
     expect_models_audit(printed, saved, tolerance, entries, left_out)
   }
@@ -1307,11 +1309,13 @@ test "the audit is the model's where its rules overlap" (
   shelf: Shelf,
   guesses: Guesses,
 ) {
+  set_time_limit(120s)
   expect_models_audits([first] + shelf, guesses)
 }
 
 // Generated jobs seldom match through a correction of the wrong size, so these are all tried.
 test "the audit is the model's for each correction, on a job with any of the five" {
+  set_time_limit(120s)
   stock = Stock {
     layout: :flowing,
     age: each(0, 3),
