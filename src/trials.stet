@@ -66,6 +66,13 @@ pub fn Trial.stray_corrections(self) -> List<Exception> {
 
 // Replays the job without each of the five that it triggers, since their groups depend on that.
 pub fn Trial.with_reruns(take self) -> Trial {
+  claim result == Trial { ..old self, reruns: result.reruns }
+  claim every rerun in result.reruns {
+    any OldRoutine.run(job, off) returned run {
+      job == result.job and off == [rerun.without] and run.flow == rerun.flow
+    }
+  }
+
   claim every exception: Exception {
     (any rerun in result.reruns { rerun.without == exception })
       == (exception.is_unmodeled() and result.triggers(exception))
