@@ -1,4 +1,4 @@
-import ./helpers { job, pipes, reason, strong_pump }
+import ./testing/builders { job, pipes, reason, strong_pump }
 import ./old_routine { Run }
 import ./trials { Rerun }
 

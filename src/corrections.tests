@@ -1,7 +1,7 @@
 import ./explanations { Conditions, Cut, Increase }
-import ./helpers { Remarks, Situation, job, pipes, pump, reason, strong_pump, weak_pump }
+import ./testing/builders { Remarks, Situation, job, pipes, pump, reason, strong_pump, weak_pump }
 import ./jobs { Years }
-import ./model { model_corrected }
+import ./testing/solver_model { model_corrected }
 
 fn aged(age_years: Years, lift: Lift, loss: Head) -> Job {
   job(:single, [strong_pump()], Pipes { ..pipes(lift, loss, 500), age_years })

@@ -1,4 +1,4 @@
-import ./helpers { pipes, pump, whole_units }
+import ./testing/builders { pipes, pump, whole_units }
 
 const meter = 1_000_000
 const cubic_meter = 1000

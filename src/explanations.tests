@@ -1,4 +1,4 @@
-import ./helpers { job, pipes, strong_pump }
+import ./testing/builders { job, pipes, strong_pump }
 import ./jobs { Pump }
 
 // A file with one entry for old-pipe, which has these fields too.

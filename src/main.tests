@@ -2,11 +2,11 @@
 import json
 import tasks
 import server/scenarios { CommandResult, run_command, start_command }
-import ./helpers { Remarks, Situation, pipes }
+import ./testing/builders { Remarks, Situation, pipes }
 import ./jobs { Celsius, CubicMetersPerHour, Flow, Fluid, Lift, Pump, Years }
-import ./model { model_corrected, model_flow }
+import ./testing/solver_model { model_corrected, model_flow }
 import ./old_routine { OldRoutine }
-import ./samples {
+import ./testing/samples {
   cold_glycol, hot_water, kx200, laundry, linear, mill_lane, motor_trips, old_pipe, single,
   town_main, victorian_main,
 }
@@ -100,7 +100,7 @@ fn Filed.job(self, name: Str) -> Job {
   filed
 }
 
-fn corrected(filed: Job, entries: [Explanation]) -> model.Corrected {
+fn corrected(filed: Job, entries: [Explanation]) -> solver_model.Corrected {
   model_corrected(filed, entries) else panic("the run would have been refused")
 }
 
@@ -784,7 +784,7 @@ test "a lift or a loss that's corrected beyond its limits refuses the run" with 
 
 // Its pump has 48 m of head at zero flow, and gives 300 m3/h in the usual pipes.
 fn at_site(site: Str, name: Str, lift: Lift = 28, age_years: Years = 0) -> Job {
-  straight = Pump { ..helpers.pump([(0, 48), (600, 24)]), model: "RS-400" }
+  straight = Pump { ..builders.pump([(0, 48), (600, 24)]), model: "RS-400" }
   Job { ..single(name, straight, lift, 8, 300, age_years), site }
 }
 
@@ -1284,7 +1284,7 @@ fn Guess.entry(self) -> Explanation {
   }
 
   entry = explanations.parse("[{source.replace(": {right}}", ": {amount}}")}]")[0]
-  if @amount is :reason_only { helpers.reason(entry.exception) } else { entry }
+  if @amount is :reason_only { builders.reason(entry.exception) } else { entry }
 }
 
 // Checks the audit at a few tolerances, for the whole file, and for one site if it has two.
@@ -1331,14 +1331,14 @@ test "the audit is the model's for each correction, on a job with any of the fiv
 
 // The old routine gives up on it, by stepping below the level end of the first pump's curve.
 fn level_end(name: Str, lift: Lift) -> Job {
-  pumps = [helpers.pump([(0, 40), (100, 30), (200, 30)]), helpers.pump([(0, 45.05), (300, 20)])]
+  pumps = [builders.pump([(0, 40), (100, 30), (200, 30)]), builders.pump([(0, 45.05), (300, 20)])]
   Job { name, arrangement: :parallel, pumps, pipes: pipes(lift, 5, 300) }
 }
 
 test "a job that he gives up on protects hot-water and kx200, if they fit it" with scenarios {
   var given_up = Job { ..level_end("Level end", 25), celsius: 90, saved_flow: 120 }
   given_up.pumps[0].model = "KX-200"
-  washer = Pump { ..helpers.pump([(0, 40), (100, 35), (150, 20)]), model: "KX-200" }
+  washer = Pump { ..builders.pump([(0, 40), (100, 35), (150, 20)]), model: "KX-200" }
   with_explanations([given_up, single("Car wash", washer, 10, 19, 121)], [], () => {
     expect_after_unused(
       "audit jobs",

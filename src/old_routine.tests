@@ -1,7 +1,7 @@
 // These tests call the real C code. Each crossing is worked out by hand.
 import sim
 import tasks
-import ./helpers { Situation, job, pipes, pump, strong_pump, weak_pump }
+import ./testing/builders { Situation, job, pipes, pump, strong_pump, weak_pump }
 import ./jobs { Arrangement, Meters, Pipes, Pump }
 
 fn patched(tried: Job) -> CubicMetersPerHour? { OldRoutine.run(tried, []).flow }

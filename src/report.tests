@@ -1,6 +1,6 @@
-import ./helpers { Grain, Sketch, job, pipes, strong_pump }
+import ./testing/builders { Grain, Sketch, job, pipes, strong_pump }
 import ./jobs { Flow }
-import ./model
+import ./testing/solver_model
 import ./old_routine { Run }
 
 fn ordinary() -> Job { job(:single, [strong_pump()], pipes(10.1, 10, 500)) }
@@ -102,7 +102,7 @@ test "any explanations that are accepted can be used, unless they go beyond the 
   entries: List<Explanation>,
 ) {
   solved = solution(tried, entries) catch _ { "" }
-  expect solved.is_empty() == (model.model_corrected(tried, entries) is none)
+  expect solved.is_empty() == (solver_model.model_corrected(tried, entries) is none)
   if solved.is_empty() { return }
 
   expect solved.starts_with(tried.name)

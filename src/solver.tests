@@ -1,5 +1,5 @@
-import ./helpers { Grain, Sketch, job, pipes, pump, strong_pump, weak_pump, whole_units }
-import ./model { model_flow }
+import ./testing/builders { Grain, Sketch, job, pipes, pump, strong_pump, weak_pump, whole_units }
+import ./testing/solver_model { model_flow }
 import ./jobs { Arrangement, Lift, Meters }
 
 fn series(pumps: List<Pump>, fed: Pipes) -> Crossing? { solve(job(:series, pumps, fed)) }
@@ -146,7 +146,7 @@ test "the solver gives the model's flow for pipes that pass by a corner" (
   grain: Grain,
 ) {
   var tried = sketch.job(grain)
-  for beside in model.pipes_by_corners(tried) {
+  for beside in solver_model.pipes_by_corners(tried) {
     tried.pipes = beside
     expect solve(tried)?.flow == model_flow(tried)
   }
@@ -161,9 +161,9 @@ test "parallel pumps get the model's shares, and nothing if they're overpowered"
 
   // In these pipes, a liter makes a great difference to the head.
   narrow = Pipes { ..tried.pipes, at_flow: Flow.units(sketch.at_flow + 1) }
-  for fed in [tried.pipes, narrow] + model.pipes_by_corners(tried) {
+  for fed in [tried.pipes, narrow] + solver_model.pipes_by_corners(tried) {
     tried.pipes = fed
-    wanted = model.model_shares(tried) else continue
+    wanted = solver_model.model_shares(tried) else continue
     found = own_flows(tried.pumps, fed) else panic("the model has an answer")
     for i, share in wanted {
       expect share.is_running or found[i] == 0

@@ -2,9 +2,9 @@
 // through its corners, and solves a quadratic on the stretch that the pipes' curve crosses. Its
 // arithmetic is exact, in liters per hour and micrometers.
 import big { Integer }
-import ./exceptions { Exception }
-import ./explanations { Explanation }
-import ./jobs { Flow, Head, Job, Lift, Pipes, Pump }
+import ../exceptions { Exception }
+import ../explanations { Explanation }
+import ../jobs { Flow, Head, Job, Lift, Pipes, Pump }
 
 // A fraction in lowest terms, whose bottom is positive.
 data Number { top: Integer, bottom: Integer }

@@ -1,8 +1,8 @@
 // Short ways to write jobs in tests, and to generate them.
-import ./exceptions { Exception }
-import ./explanations { Conditions, Cut, Explanation, Increase }
-import ./fractions { Fraction }
-import ./jobs { Arrangement, Celsius, Flow, Fluid, Head, Job, Lift, Pipes, Point, Pump, Years }
+import ../exceptions { Exception }
+import ../explanations { Conditions, Cut, Explanation, Increase }
+import ../fractions { Fraction }
+import ../jobs { Arrangement, Celsius, Flow, Fluid, Head, Job, Lift, Pipes, Point, Pump, Years }
 
 pub fn pump(points: List<(Flow, Head)>) -> Pump {
   Pump { curve: points.map(((flow, head)) => Point { flow, head }) }

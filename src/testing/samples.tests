@@ -1,6 +1,6 @@
 // Jobs and explanations that the tests of `--explained` share.
-import ./helpers { pipes, pump }
-import ./jobs { Flow, Head, Job, Lift, Pipes, Pump, Years }
+import ./builders { pipes, pump }
+import ../jobs { Flow, Head, Job, Lift, Pipes, Pump, Years }
 
 fn named(model: Str, points: List<(Flow, Head)>) -> Pump { Pump { ..pump(points), model } }
 
