@@ -1,30 +1,25 @@
-import ./testing/builders { job, pipes, reason, strong_pump }
-import ./old_routine { Run }
 import ./trials { Rerun }
-
-fn trial(old_flow: CubicMetersPerHour?, new_flow: Flow?, fired: List<Exception>) -> Trial {
-  any_job = job(:single, [strong_pump()], pipes(10, 10, 500))
-  Trial { job: any_job, old_run: Run { flow: old_flow, fired }, new_flow }
-}
+import ./testing/builders { job, pipes, reason }
+import ./testing/samples { strong_pump, trial }
 
 test "the tolerance is a share of the old flow, and its edge is inside it" {
-  expect matches(trial(100, 102, []), 2) and matches(trial(100, 98, []), 2)
-  expect not matches(trial(100, 102.001, []), 2) and not matches(trial(100, 97.999, []), 2)
-  expect matches(trial(100, 100, []), 0) and not matches(trial(100, 100.001, []), 0)
+  expect matches(trial(100, 102), 2) and matches(trial(100, 98), 2)
+  expect not matches(trial(100, 102.001), 2) and not matches(trial(100, 97.999), 2)
+  expect matches(trial(100, 100), 0) and not matches(trial(100, 100.001), 0)
 }
 
 test "only zero matches zero" {
-  expect matches(trial(0, 0, []), 0) and not matches(trial(0, 0.001, []), 100)
+  expect matches(trial(0, 0), 0) and not matches(trial(0, 0.001), 100)
 }
 
 test "a missing answer never matches" {
-  expect not matches(trial(none, 100, []), 100)
-  expect not matches(trial(100, none, []), 100)
-  expect not matches(trial(none, none, []), 100)
+  expect not matches(trial(none, 100), 100)
+  expect not matches(trial(100, none), 100)
+  expect not matches(trial(none, none), 100)
 }
 
 test "a flow that was saved with the job has to match too" {
-  var agreed = trial(100, 100, [])
+  var agreed = trial(100, 100)
   agreed.job.saved_flow = 101
   expect matches(agreed, 2)
   agreed.job.saved_flow = 110

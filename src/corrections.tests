@@ -1,6 +1,7 @@
 import ./explanations { Conditions, Cut, Increase }
-import ./testing/builders { Remarks, Situation, job, pipes, pump, reason, strong_pump, weak_pump }
 import ./jobs { Years }
+import ./testing/builders { Remarks, Situation, job, pipes, pump, reason }
+import ./testing/samples { strong_pump, weak_pump }
 import ./testing/solver_model { model_corrected }
 
 fn aged(age_years: Years, lift: Lift, loss: Head) -> Job {
@@ -78,8 +79,7 @@ fn outcome(tried: Job, entries: [Explanation]) -> (List<Flow>, List<Exception>) 
   ([crossing.flow] + crossing.duties.map(duty => duty.flow), answer.corrected_for)
 }
 
-// Its curves cross at 500 m3/h.
-fn ordinary() -> Job { aged(0, 10, 10) }
+fn crossing_at_500() -> Job { aged(0, 10, 10) }
 
 test "the crossing is found in the corrected pipes" {
   expect outcome(aged(0, 8, 5), [more_lift(2), more_loss(100)])
@@ -87,30 +87,32 @@ test "the crossing is found in the corrected pipes" {
 }
 
 test "a reason corrects nothing, but a correction of zero counts" {
-  expect outcome(ordinary(), [reason(:old_pipe)]) == ([500, 500], [])
-  expect outcome(ordinary(), [cut(0), more_lift(0), cut(0)])
+  expect outcome(crossing_at_500(), [reason(:old_pipe)]) == ([500, 500], [])
+  expect outcome(crossing_at_500(), [cut(0), more_lift(0), cut(0)])
     == ([500, 500], [:mill_lane, :hot_water])
 }
 
 test "the cuts multiply, and are rounded down only once" {
-  expect outcome(ordinary(), [cut(8), cut(10)]).0 == [414, 414]
-  expect outcome(ordinary(), [cut(100)]).0 == [0, 0]
+  expect outcome(crossing_at_500(), [cut(8), cut(10)]).0 == [414, 414]
+  expect outcome(crossing_at_500(), [cut(100)]).0 == [0, 0]
 
   // They cross at 0.01 m3/h, and rounding after each cut would leave 0.007.
   expect outcome(aged(0, 39.9996, 0), List.filled(3, cut(1))).0 == [0.009, 0.009]
 }
 
 test "a cap applies only to a flow that's above it after the cuts" {
-  expect outcome(ordinary(), [cap(500)]) == ([500, 500], [])
-  expect outcome(ordinary(), [cap(499.999)]) == ([499.999, 499.999], [:kx200])
-  expect outcome(ordinary(), [cap(460), cut(8)]) == ([460, 460], [:hot_water])
-  expect outcome(ordinary(), [cap(400), cut(8)]) == ([400, 400], [:hot_water, :kx200])
+  expect outcome(crossing_at_500(), [cap(500)]) == ([500, 500], [])
+  expect outcome(crossing_at_500(), [cap(499.999)]) == ([499.999, 499.999], [:kx200])
+  expect outcome(crossing_at_500(), [cap(460), cut(8)]) == ([460, 460], [:hot_water])
+  expect outcome(crossing_at_500(), [cap(400), cut(8)]) == ([400, 400], [:hot_water, :kx200])
 }
 
 test "every cap below the flow applies, and the least is the answer" {
   caps = [cap(120), cap(300, :small_pump), cap(600, :dead_head)]
-  expect outcome(ordinary(), each(caps.sorted_by(one => one.max_flow else 0), caps.reversed()))
-    == ([120, 120], [:small_pump, :kx200])
+  expect outcome(
+    crossing_at_500(),
+    each(caps.sorted_by(one => one.max_flow else 0), caps.reversed()),
+  ) == ([120, 120], [:small_pump, :kx200])
 }
 
 test "no answer stays no answer, which is corrected by all but a cap" {

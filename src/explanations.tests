@@ -1,5 +1,6 @@
-import ./testing/builders { job, pipes, strong_pump }
 import ./jobs { Pump }
+import ./testing/builders { job, pipes }
+import ./testing/samples { strong_pump }
 
 // A file with one entry for old-pipe, which has these fields too.
 fn file_with(fields: Str) -> Text {

@@ -1,4 +1,5 @@
-import ./testing/builders { job, pipes, strong_pump }
+import ./testing/builders { job, pipes }
+import ./testing/samples { strong_pump }
 
 const one_pump = `{"curve": [{"flow": 0, "head": 40}, {"flow": 1000, "head": 0}]}`
 const some_pipes = `"pipes": {"lift": 10, "loss": 5, "at_flow": 100}`

@@ -2,13 +2,13 @@
 import json
 import tasks
 import server/scenarios { CommandResult, run_command, start_command }
-import ./testing/builders { Remarks, Situation, pipes }
+import ./testing/builders { Remarks, Situation, pipes, single }
 import ./jobs { Celsius, CubicMetersPerHour, Flow, Fluid, Lift, Pump, Years }
 import ./testing/solver_model { model_corrected, model_flow }
 import ./old_routine { OldRoutine }
 import ./testing/samples {
-  cold_glycol, hot_water, kx200, laundry, linear, mill_lane, motor_trips, old_pipe, single,
-  town_main, victorian_main,
+  at_site, canal_street, cold_glycol, dry_tower, hot_water, kx200, laundry, level_end, linear,
+  mill_lane, motor_trips, old_pipe, town_main, victorian_main,
 }
 
 // The strong pump loses 1 m of head for each 25 m3/h, and so does the weak one, from half as high.
@@ -555,7 +555,7 @@ test "audit shows his reasons, and which exceptions they explain" with scenarios
   saved = [
     town_main(),
     samples.hilltop(),
-    single("Flood bypass", samples.rs400(), 4, 6, 500),
+    samples.flood_bypass(),
     laundry(),
     Job { ..single("Dye works", samples.rs150(), 12, 10, 150), celsius: 82 },
     victorian_main(),
@@ -782,12 +782,6 @@ test "a lift or a loss that's corrected beyond its limits refuses the run" with 
   })
 }
 
-// Its pump has 48 m of head at zero flow, and gives 300 m3/h in the usual pipes.
-fn at_site(site: Str, name: Str, lift: Lift = 28, age_years: Years = 0) -> Job {
-  straight = Pump { ..builders.pump([(0, 48), (600, 24)]), model: "RS-400" }
-  Job { ..single(name, straight, lift, 8, 300, age_years), site }
-}
-
 test "solve shows just the jobs whose site is spelled exactly as asked" with scenarios {
   saved = [
     at_site("Dock", "Dock east"),
@@ -803,9 +797,9 @@ test "solve shows just the jobs whose site is spelled exactly as asked" with sce
       "solve jobs --site Dock --explained why",
       """
         Dock east: 300.000 m3/h at 36.00 m
-          pump 1  RS-400  300.000 m3/h  36.00 m
+          pump 1  Straight  300.000 m3/h  36.00 m
         Dock laundry: 276.000 m3/h at 36.00 m
-          pump 1  RS-400  276.000 m3/h  36.00 m
+          pump 1  Straight  276.000 m3/h  36.00 m
           corrected for hot-water
         """,
     )
@@ -1146,14 +1140,6 @@ fn expect_after_unused(arguments: Str, lines: Str) {
   expect ended.stdout[at..] == "{lines}\n"
 }
 
-fn dry_tower() -> Job {
-  Job { ..at_site("Mill Lane", "Dry tower", lift: 50, age_years: 70), celsius: 90 }
-}
-
-fn canal_street() -> Job {
-  Job { ..single("Canal Street", samples.rs400(), 20, 15, 400, age_years: 27), site: "Canal Basin" }
-}
-
 test "a job in which nothing flows doesn't retire the exceptions that it triggers" with scenarios {
   with_explanations([dry_tower()], [], () => {
     expect_after_unused(
@@ -1329,12 +1315,6 @@ test "the audit is the model's for each correction, on a job with any of the fiv
   }
 }
 
-// The old routine gives up on it, by stepping below the level end of the first pump's curve.
-fn level_end(name: Str, lift: Lift) -> Job {
-  pumps = [builders.pump([(0, 40), (100, 30), (200, 30)]), builders.pump([(0, 45.05), (300, 20)])]
-  Job { name, arrangement: :parallel, pumps, pipes: pipes(lift, 5, 300) }
-}
-
 test "a job that he gives up on protects hot-water and kx200, if they fit it" with scenarios {
   var given_up = Job { ..level_end("Level end", 25), celsius: 90, saved_flow: 120 }
   given_up.pumps[0].model = "KX-200"
@@ -1470,7 +1450,7 @@ test "with a site, an exception that no row holds back says what does" with scen
   saved = [
     canal_street(),
     Job { ..victorian_main(), site: "Old Town" },
-    single("Flood bypass", samples.rs400(), 4, 6, 500),
+    samples.flood_bypass(),
     Job { ..at_site("Canal Basin", "Basin laundry"), celsius: 90 },
     at_site("Mill Lane", "Mill tower", lift: 50),
   ]

@@ -1,8 +1,9 @@
 // These tests call the real C code. Each crossing is worked out by hand.
 import sim
 import tasks
-import ./testing/builders { Situation, job, pipes, pump, strong_pump, weak_pump }
 import ./jobs { Arrangement, Meters, Pipes, Pump }
+import ./testing/builders { Situation, job, pipes, pump }
+import ./testing/samples { ordinary, strong_pump, weak_pump }
 
 fn patched(tried: Job) -> CubicMetersPerHour? { OldRoutine.run(tried, []).flow }
 fn unpatched(tried: Job) -> CubicMetersPerHour? { OldRoutine.run(tried, Exception.all).flow }
@@ -74,9 +75,6 @@ test "end_of_curve" {
   tried = job(:single, [pump([(0, 40), (500, 20)])], pipes(10.1, 0, 100))
   check_exception(:end_of_curve, tried, on: 500, off: 750)
 }
-
-// 40 - 0.04 q = 10.1 + 10 (q / 500)^2 just short of 500, and no exception fires.
-fn ordinary() -> Job { job(:single, [strong_pump()], pipes(10.1, 10, 500)) }
 
 fn fired_by(tried: Job) -> List<Exception> { OldRoutine.run(tried, []).fired }
 
@@ -244,7 +242,7 @@ test "an exception about size starts just where its summary says" {
   expect not fired_by(job(:single, [kx200], pipes(35.201, 0, 100))).has(:kx200)
 }
 
-// These are left as he wrote them. See the open questions in NOTES.md.
+// These are left as he wrote them. NOTES.md says how they bear on what a job triggers.
 test "at an exact tie, his floats decide what fires" {
   stacked = [pump([(0, 1.1), (100, 0)]), pump([(0, 2.2), (100, 0)])]
   expect not fired_by(job(:series, stacked, pipes(3.3, 1, 10))).has(:dead_head)

@@ -1,13 +1,7 @@
-import ./testing/builders { Grain, Sketch, job, pipes, strong_pump }
-import ./jobs { Flow }
-import ./testing/solver_model
 import ./old_routine { Run }
-
-fn ordinary() -> Job { job(:single, [strong_pump()], pipes(10.1, 10, 500)) }
-
-fn trial(old_flow: CubicMetersPerHour?, new_flow: Flow?) -> Trial {
-  Trial { job: ordinary(), old_run: Run { flow: old_flow, fired: [:last_step] }, new_flow }
-}
+import ./testing/builders { Grain, Sketch }
+import ./testing/samples { ordinary, trial }
+import ./testing/solver_model
 
 test "a gap is never rounded into the tolerance" {
   expect show_gap(trial(100, 102)) == "+2.00%"
@@ -53,21 +47,21 @@ test "solve prints the job's flow and head, and then each pump's own" (
 }
 
 test "a remark says why a job didn't match" {
-  expect remark(trial(none, 100), :last_step, 100, 2) == "the old routine gave up"
-  expect remark(trial(90, 100), :last_step, 100, 2) == "differs because of it"
-  expect remark(trial(90, 100), :last_step, 95, 2) == "differs without it too"
+  expect remark(trial(none, 100, [:last_step]), :last_step, 100, 2) == "the old routine gave up"
+  expect remark(trial(90, 100, [:last_step]), :last_step, 100, 2) == "differs because of it"
+  expect remark(trial(90, 100, [:last_step]), :last_step, 95, 2) == "differs without it too"
 
-  var shared = trial(90, 100)
+  var shared = trial(90, 100, [:last_step])
   shared.old_run.fired.push(:hot_water)
   expect remark(shared, :last_step, 95, 2) == "differs without it too (see hot-water)"
 
-  var filed = trial(100, 100)
+  var filed = trial(100, 100, [:last_step])
   filed.job.saved_flow = 90
   expect remark(filed, :last_step, 100, 2) == "differs from the saved flow"
 }
 
 test "a remark names the corrections that a job doesn't trigger, if both solvers answer" {
-  stray = Trial { ..trial(100, 100), corrected_for: [:last_step, :old_pipe, :kx200] }
+  stray = Trial { ..trial(100, 100, [:last_step]), corrected_for: [:last_step, :old_pipe, :kx200] }
   wanted = "corrected for old-pipe, kx200, which it doesn't trigger"
   expect remark(stray, each(:last_step, :kx200), 100, 2) == wanted
   expect remark(Trial { ..stray, job: Job { ..ordinary(), saved_flow: 90 } }, :kx200, 100, 2)
@@ -78,7 +72,7 @@ test "a remark names the corrections that a job doesn't trigger, if both solvers
 }
 
 test "a remark points to a job's corrections, which may be the wrong size" {
-  var both = Trial { ..trial(90, 100), corrected_for: [:old_pipe, :hot_water] }
+  var both = Trial { ..trial(90, 100, [:last_step]), corrected_for: [:old_pipe, :hot_water] }
   both.old_run.fired += [:old_pipe, :hot_water]
   expect remark(both, :old_pipe, each(95, 100), 2)
     == "differs despite its correction (see last-step, hot-water)"

@@ -1,6 +1,7 @@
-import ./testing/builders { Grain, Sketch, job, pipes, pump, strong_pump, weak_pump, whole_units }
-import ./testing/solver_model { model_flow }
 import ./jobs { Arrangement, Lift, Meters }
+import ./testing/builders { Grain, Sketch, job, pipes, pump, whole_units }
+import ./testing/samples { strong_pump, weak_pump }
+import ./testing/solver_model { model_flow }
 
 fn series(pumps: List<Pump>, fed: Pipes) -> Crossing? { solve(job(:series, pumps, fed)) }
 fn parallel(pumps: List<Pump>, fed: Pipes) -> Crossing? { solve(job(:parallel, pumps, fed)) }

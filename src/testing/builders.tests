@@ -14,6 +14,17 @@ pub fn job(arrangement: Arrangement, pumps: List<Pump>, pipes: Pipes) -> Job {
   Job { name: "test", arrangement, pumps, pipes }
 }
 
+pub fn single(
+  name: Str,
+  only: Pump,
+  lift: Lift,
+  loss: Head,
+  at_flow: Flow,
+  age_years: Years = 0,
+) -> Job {
+  Job { name, pumps: [only], pipes: Pipes { ..pipes(lift, loss, at_flow), age_years } }
+}
+
 // An entry that only records a reason, and holds for every job.
 pub fn reason(exception: Exception) -> Explanation { Explanation { exception, why: "He said so." } }
 
@@ -21,10 +32,6 @@ pub fn reason(exception: Exception) -> Explanation { Explanation { exception, wh
 pub fn whole_units(exact: Fraction) -> Int? {
   if exact.rest == 0 { Int(exact.whole) } else { none }
 }
-
-// These two lose 1 m of head for each 25 m3/h.
-pub fn strong_pump() -> Pump { pump([(0, 40), (1000, 0)]) }
-pub fn weak_pump() -> Pump { pump([(0, 20), (500, 0)]) }
 
 // A generated Job seldom has curves that cross, so tests generate a Sketch and make a job from it.
 // Its numbers are small, so that level stretches, ties and crossings at a point are all common.

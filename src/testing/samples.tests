@@ -1,24 +1,29 @@
-// Jobs and explanations that the tests of `--explained` share.
-import ./builders { pipes, pump }
-import ../jobs { Flow, Head, Job, Lift, Pipes, Pump, Years }
+// The pumps, jobs and explanations that the tests share.
+import ../exceptions { Exception }
+import ../jobs { CubicMetersPerHour, Flow, Head, Job, Lift, Pump, Years }
+import ../old_routine { Run }
+import ../trials { Trial }
+import ./builders { job, pipes, pump, single }
 
 fn named(model: Str, points: List<(Flow, Head)>) -> Pump { Pump { ..pump(points), model } }
 
+// These two lose 1 m of head for each 25 m3/h.
+pub fn strong_pump() -> Pump { pump([(0, 40), (1000, 0)]) }
+pub fn weak_pump() -> Pump { pump([(0, 20), (500, 0)]) }
+
 pub fn linear() -> Pump { named("L", [(0, 50), (500, 0)]) }
+pub fn straight() -> Pump { named("Straight", [(0, 48), (600, 24)]) }
 pub fn kx200() -> Pump { named("KX-200", [(0, 40), (200, 20)]) }
 pub fn standby() -> Pump { named("Standby", [(0, 20), (100, 5)]) }
 pub fn rs400() -> Pump { named("RS-400", [(0, 48), (200, 45), (400, 38), (600, 24)]) }
 pub fn rs150() -> Pump { named("RS-150", [(0, 32), (100, 29), (200, 22), (260, 15)]) }
 
-pub fn single(
-  name: Str,
-  only: Pump,
-  lift: Lift,
-  loss: Head,
-  at_flow: Flow,
-  age_years: Years = 0,
-) -> Job {
-  Job { name, pumps: [only], pipes: Pipes { ..pipes(lift, loss, at_flow), age_years } }
+// 40 - 0.04 q = 10.1 + 10 (q / 500)^2 just short of 500, and no exception fires.
+pub fn ordinary() -> Job { job(:single, [strong_pump()], pipes(10.1, 10, 500)) }
+
+// The ordinary job with made-up answers, for which neither solver is run.
+pub fn trial(old_flow: CubicMetersPerHour?, new_flow: Flow?, fired: List<Exception> = []) -> Trial {
+  Trial { job: ordinary(), old_run: Run { flow: old_flow, fired }, new_flow }
 }
 
 pub fn town_main() -> Job {
@@ -39,6 +44,28 @@ pub fn mill_lane_lift() -> Job {
   Job { ..single("Mill Lane lift", rs400(), 38, 4, 300), site: "Mill Lane" }
 }
 
+pub fn flood_bypass() -> Job { single("Flood bypass", rs400(), 4, 6, 500) }
+
+// With the default lift and new pipes, it gives 300 m3/h. At a lift of 48 or more, nothing flows.
+pub fn at_site(site: Str, name: Str, lift: Lift = 28, age_years: Years = 0) -> Job {
+  Job { ..single(name, straight(), lift, 8, 300, age_years), site }
+}
+
+pub fn canal_street() -> Job {
+  Job { ..single("Canal Street", rs400(), 20, 15, 400, age_years: 27), site: "Canal Basin" }
+}
+
+pub fn dry_tower() -> Job {
+  Job { ..at_site("Mill Lane", "Dry tower", lift: 50, age_years: 70), celsius: 90 }
+}
+
+// The old routine gives up on it, by stepping below the level end of the first pump's curve.
+pub fn level_end(name: Str, lift: Lift) -> Job {
+  pumps = [pump([(0, 40), (100, 30), (200, 30)]), pump([(0, 45.05), (300, 20)])]
+  Job { name, arrangement: :parallel, pumps, pipes: pipes(lift, 5, 300) }
+}
+
+// These five entries correct just as his exceptions do.
 pub const old_pipe = `{"exception": "old-pipe", "why": "Cast iron furs up.", `
   + `"when": {"older_than": 25}, "add_loss_per_year": 1.5}`
 
