@@ -1,7 +1,8 @@
 import ./explanations { Conditions, Cut, Increase }
 import ./jobs { Years }
-import ./testing/builders { Remarks, Situation, job, pipes, pump, reason }
+import ./testing/builders { job, pipes, pump, reason }
 import ./testing/samples { strong_pump, weak_pump }
+import ./testing/sketches { ExplanationSketches, Situation }
 import ./testing/solver_model { model_corrected }
 
 fn aged(age_years: Years, lift: Lift, loss: Head) -> Job {
@@ -139,10 +140,10 @@ test "the largest flow can be throttled" {
 
 test "the corrected answer is the model's, in whatever order the entries come" (
   situation: Situation,
-  remarks: Remarks,
+  sketches: ExplanationSketches,
 ) {
   tried = situation.job()
-  entries = remarks.map(remark => remark.explanation(situation.grain))
+  entries = sketches.map(sketch => sketch.explanation(situation.grain))
   wanted = model_corrected(tried, entries) else {
     expect solve(tried, entries) fails BeyondLimits { .. }
     return

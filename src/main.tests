@@ -2,14 +2,21 @@
 import json
 import tasks
 import server/scenarios { CommandResult, run_command, start_command }
-import ./testing/builders { Remarks, Situation, pipes, single }
-import ./jobs { Celsius, CubicMetersPerHour, Flow, Fluid, Lift, Pump, Years }
-import ./testing/solver_model { model_corrected, model_flow }
+import ./jobs { CubicMetersPerHour, Flow, Pump }
 import ./old_routine { OldRoutine }
+import ./testing/builders { pipes, single }
+import ./testing/picks {
+  Amount, Correction, ExplanationPick, ExplanationPicks, JobPick, JobPicks, picked_jobs,
+}
 import ./testing/samples {
   at_site, canal_street, cold_glycol, dry_tower, hot_water, kx200, laundry, level_end, linear,
   mill_lane, motor_trips, old_pipe, town_main, victorian_main,
 }
+import ./testing/sketches {
+  ExplanationSketches, SavedJobSketch, SavedJobSketches, sketched_entries, sketched_jobs,
+  spread_over_sites,
+}
+import ./testing/solver_model { model_corrected }
 
 // The strong pump loses 1 m of head for each 25 m3/h, and so does the weak one, from half as high.
 const saved_jobs = """
@@ -84,20 +91,6 @@ test "audit sorts all twelve exceptions, and shows the jobs behind each" with sc
         """,
     )
   )
-}
-
-// A job, and how many percent its saved flow is from the true one, if it has one.
-data Filed { situation: Situation, error: Percentage? }
-type Percentage = Int where -4 <= it <= 4
-type Cabinet = List<Filed> where it.size <= 5
-
-fn Filed.job(self, name: Str) -> Job {
-  var filed = Job { ..@situation.job(), name }
-  if @error is some(percent) and model_flow(filed) is some(flow) {
-    filed.saved_flow = Flow.of(CubicMetersPerHour.units(flow.units * (100 + percent) / 100))
-  }
-
-  filed
 }
 
 fn corrected(filed: Job, entries: [Explanation]) -> solver_model.Corrected {
@@ -254,7 +247,7 @@ fn read_verdicts(printed: Str) -> List<Verdict> {
       verdicts[verdicts.size - 1].reasons.push(reason)
     } else if line.starts_with("  held back") {
       verdicts[verdicts.size - 1].held_back.push(line)
-    } else if line.starts_with("  site-") {
+    } else if line.starts_with("  job-") {
       verdicts[verdicts.size - 1].rows.push((copy words[..5], words[6..].join(" ")))
     } else if not line.is_empty() and not line.starts_with("  job ") {
       verdicts.push(Verdict { label: line.cut(':').0, group })
@@ -296,9 +289,11 @@ fn expect_models_audit(
   }
 }
 
-test "the printed audit of a generated file is the model's" (cabinet: Cabinet, tolerance: Tolerance)
-    with scenarios {
-  saved = List.filled_by(cabinet.size, i => cabinet[i].job("site-{i}"))
+test "the printed audit of a generated file is the model's" (
+  job_sketches: SavedJobSketches,
+  tolerance: Tolerance,
+) with scenarios {
+  saved = sketched_jobs(job_sketches)
   source = json.encode(saved)
   scenarios.run(main, autostart: false, files: [("jobs", source)], () => {
     printed = run_command("audit jobs --tolerance {tolerance}").stdout
@@ -306,21 +301,14 @@ test "the printed audit of a generated file is the model's" (cabinet: Cabinet, t
   })
 }
 
-// Generated remarks seldom explain anything, so they may come after the five that do.
-fn generated_entries(remarks: Remarks, has_true_ones: Bool) -> List<Explanation> {
-  true_ones: [Str] = [old_pipe, cold_glycol, mill_lane, hot_water, motor_trips]
-  explanations.parse("[{true_ones[..if has_true_ones { 5 } else { 0 }].join(", ")}]")
-    + remarks.map(remark => remark.explanation(:round))
-}
-
 test "the printed audit with generated explanations is the model's" (
-  cabinet: Cabinet,
+  job_sketches: SavedJobSketches,
   tolerance: Tolerance,
-  remarks: Remarks,
+  entry_sketches: ExplanationSketches,
   has_true_ones: Bool,
 ) with scenarios {
-  saved = List.filled_by(cabinet.size, i => cabinet[i].job("site-{i}"))
-  entries = generated_entries(remarks, has_true_ones)
+  saved = sketched_jobs(job_sketches)
+  entries = sketched_entries(entry_sketches, has_true_ones)
   (source, why) = (json.encode(saved), json.encode(entries))
   scenarios.run(main, autostart: false, files: [("jobs", source), ("why", why)], () => {
     ended = run_command("audit jobs --tolerance {tolerance} --explained why")
@@ -987,13 +975,13 @@ test "one site's jobs don't clear an exception that another site depends on" wit
   // By the dock's jobs alone, old-pipe would be unnecessary, hot-water explained and dead-head and
   // end-of-curve unused.
   saved = [
-    at_site("Dock", "site-0", age_years: 26),
-    Job { ..at_site("Dock", "site-1"), celsius: 90 },
-    at_site("Quarry", "site-2", age_years: 80),
-    Job { ..at_site("Quarry", "site-3"), celsius: 90, saved_flow: 200 },
-    at_site("Quarry", "site-4", lift: 50),
-    at_site("", "site-5", lift: -20),
-    Job { ..at_site("Quarry", "site-6"), saved_flow: 200 },
+    at_site("Dock", "job-0", age_years: 26),
+    Job { ..at_site("Dock", "job-1"), celsius: 90 },
+    at_site("Quarry", "job-2", age_years: 80),
+    Job { ..at_site("Quarry", "job-3"), celsius: 90, saved_flow: 200 },
+    at_site("Quarry", "job-4", lift: 50),
+    at_site("", "job-5", lift: -20),
+    Job { ..at_site("Quarry", "job-6"), saved_flow: 200 },
   ]
 
   with_explanations(saved, [hot_water], () => {
@@ -1073,30 +1061,18 @@ test "a bad job refuses the run from another site" with scenarios {
   })
 }
 
-// A job is at the dock if its bit in `at_dock` is set, and otherwise at Mill Lane or at no site.
-// The first always has a site, so that there's one to ask for.
-fn spread_over_sites(first: Filed, cabinet: Cabinet, at_dock: u8) -> List<Job> {
-  all = [first] + cabinet
-  var saved = List.filled_by(all.size, i => all[i].job("site-{i}"))
-  for i, edit one in saved {
-    if ((at_dock >> i) & 1) == 1 or (i == 0 and one.site == "") { one.site = "Dock" }
-  }
-
-  saved
-}
-
 test "a site's audit is the model's for the whole file, less the other sites' rows" (
-  first: Filed,
-  cabinet: Cabinet,
+  first: SavedJobSketch,
+  job_sketches: SavedJobSketches,
   at_dock: u8,
   tolerance: Tolerance,
-  remarks: Remarks,
+  entry_sketches: ExplanationSketches,
   has_true_ones: Bool,
 ) with scenarios {
-  saved = spread_over_sites(first, cabinet, at_dock)
+  saved = spread_over_sites(first, job_sketches, at_dock)
   site = saved[0].site
   left_out = saved.filter(one => one.site != site).map(one => Text(one.name))
-  entries = generated_entries(remarks, has_true_ones)
+  entries = sketched_entries(entry_sketches, has_true_ones)
   (source, why) = (json.encode(saved), json.encode(entries))
   scenarios.run(main, autostart: false, files: [("jobs", source), ("why", why)], () => {
     ended = run_command("audit jobs --tolerance {tolerance} --explained why --site '{site}'")
@@ -1110,16 +1086,16 @@ test "a site's audit is the model's for the whole file, less the other sites' ro
 }
 
 test "solve and replay print for a site what they do for a file of just its jobs" (
-  first: Filed,
-  cabinet: Cabinet,
+  first: SavedJobSketch,
+  job_sketches: SavedJobSketches,
   at_dock: u8,
-  remarks: Remarks,
+  entry_sketches: ExplanationSketches,
   off: Exception,
 ) with scenarios {
-  saved = spread_over_sites(first, cabinet, at_dock)
+  saved = spread_over_sites(first, job_sketches, at_dock)
   site = saved[0].site
   (source, own) = (json.encode(saved), json.encode(saved.filter(one => one.site == site)))
-  why = json.encode(generated_entries(remarks, false))
+  why = json.encode(sketched_entries(entry_sketches, false))
   files: [(Str, [u8])] = [("jobs", source), ("own", own), ("why", why)]
   scenarios.run(main, autostart: false, files: files, () => {
     commands: List<Text> = ["solve --explained why", "replay --explained why --off {off.label()}"]
@@ -1216,67 +1192,10 @@ test "one job that tests an exception can retire it, and one behind a cap can't"
   })
 }
 
-// A job and an entry that are picked from a few of each, so that the audit's rules often overlap.
-data Stock { layout: Layout, age: Choice, liquid: Choice, is_at_mill_lane: Bool, is_kx200: Bool }
-
-type Layout = flowing | trickling | dry | runs_out | given_up | runs_out_and_given_up
-type Choice = Int where 0 <= it <= 3
-type Shelf = List<Stock> where it.size <= 3
-data Guess { about: Subject, amount: Amount }
-type Subject = Int where 0 <= it <= 4
-type Amount = right | too_small | too_large | reason_only
-type Guesses = List<Guess> where it.size <= 4
-
-const stock_ages: List<Years> = [0, 0, 26, 45]
-
-const stock_liquids: List<(Fluid, Celsius)> = [
-  (:water, 79.9),
-  (:water, 80),
-  (:glycol, 0),
-  (:glycol, 80),
-]
-
-fn Stock.job(self, name: Str) -> Job {
-  site = if @is_at_mill_lane { "Mill Lane" } else { "Dock" }
-  var made = match @layout {
-    :flowing => at_site(site, name)
-    :trickling => at_site(site, name, lift: 40)
-    :dry => at_site(site, name, lift: 50)
-    :runs_out => at_site(site, name, lift: -40)
-    :given_up => Job { ..level_end(name, 25), site }
-    :runs_out_and_given_up => Job { ..level_end(name, 10), site }
-  }
-
-  made.pipes.age_years = stock_ages[@age]
-  if @is_kx200 { made.pumps[made.pumps.size - 1].model = "KX-200" }
-  Job { ..made, fluid: stock_liquids[@liquid].0, celsius: stock_liquids[@liquid].1 }
-}
-
-// Each true entry, with its amount, one that's too small and one that's too large.
-const stock_entries: List<(Text, Text, Text, Text)> = [
-  (old_pipe, "1.5", "0.5", "3.75"),
-  (cold_glycol, "35", "10", "75"),
-  (mill_lane, "1.8", "0.5", "4"),
-  (hot_water, "8", "5", "15"),
-  (motor_trips, "120", "125", "110"),
-]
-
-fn Guess.entry(self) -> Explanation {
-  (source, right, small, large) = stock_entries[@about]
-  amount = match @amount {
-    :right | :reason_only => right
-    :too_small => small
-    :too_large => large
-  }
-
-  entry = explanations.parse("[{source.replace(": {right}}", ": {amount}}")}]")[0]
-  if @amount is :reason_only { builders.reason(entry.exception) } else { entry }
-}
-
 // Checks the audit at a few tolerances, for the whole file, and for one site if it has two.
-fn expect_models_audits(stocks: [Stock], guesses: [Guess]) {
-  saved = List.filled_by(stocks.size, i => stocks[i].job("site-{i}"))
-  entries = guesses.map(guess => guess.entry())
+fn expect_models_audits(job_picks: [JobPick], entry_picks: [ExplanationPick]) {
+  saved = picked_jobs(job_picks)
+  entries = entry_picks.map(pick => pick.explanation())
   site = saved[0].site
   left_out = saved.filter(one => one.site != site).map(one => Text(one.name))
   tolerances: List<Tolerance> = [0, 2, 6]
@@ -1291,27 +1210,29 @@ fn expect_models_audits(stocks: [Stock], guesses: [Guess]) {
 }
 
 test "the audit is the model's where its rules overlap" (
-  first: Stock,
-  shelf: Shelf,
-  guesses: Guesses,
+  first: JobPick,
+  others: JobPicks,
+  entry_picks: ExplanationPicks,
 ) {
   set_time_limit(120s)
-  expect_models_audits([first] + shelf, guesses)
+  expect_models_audits([first] + others, entry_picks)
 }
 
 // Generated jobs seldom match through a correction of the wrong size, so these are all tried.
 test "the audit is the model's for each correction, on a job with any of the five" {
   set_time_limit(120s)
-  stock = Stock {
+  pick = JobPick {
     layout: :flowing,
-    age: each(0, 3),
-    liquid: each(0, 1, 2),
+    age: each(:new, :very_old),
+    liquid: each(:warm_water, :hot_water, :cold_glycol),
     is_at_mill_lane: each(false, true),
     is_kx200: each(false, true),
   }
 
-  for about in 0..=4 {
-    for amount in Amount.all { expect_models_audits([stock], [Guess { about, amount }]) }
+  for correction in Correction.all {
+    for amount in Amount.all {
+      expect_models_audits([pick], [ExplanationPick { correction, amount }])
+    }
   }
 }
 

@@ -2,8 +2,9 @@
 import sim
 import tasks
 import ./jobs { Arrangement, Meters, Pipes, Pump }
-import ./testing/builders { Situation, job, pipes, pump }
+import ./testing/builders { job, pipes, pump }
 import ./testing/samples { ordinary, strong_pump, weak_pump }
+import ./testing/sketches { Situation }
 
 fn patched(tried: Job) -> CubicMetersPerHour? { OldRoutine.run(tried, []).flow }
 fn unpatched(tried: Job) -> CubicMetersPerHour? { OldRoutine.run(tried, Exception.all).flow }

@@ -1,6 +1,6 @@
 import ./old_routine { Run }
-import ./testing/builders { Grain, Sketch }
 import ./testing/samples { ordinary, trial }
+import ./testing/sketches { Grain, Sketch }
 import ./testing/solver_model
 
 test "a gap is never rounded into the tolerance" {

@@ -1,6 +1,7 @@
 import ./jobs { Arrangement, Lift, Meters }
-import ./testing/builders { Grain, Sketch, job, pipes, pump, whole_units }
+import ./testing/builders { job, pipes, pump, whole_units }
 import ./testing/samples { strong_pump, weak_pump }
+import ./testing/sketches { Grain, Sketch }
 import ./testing/solver_model { model_flow }
 
 fn series(pumps: List<Pump>, fed: Pipes) -> Crossing? { solve(job(:series, pumps, fed)) }

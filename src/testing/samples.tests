@@ -80,3 +80,5 @@ pub const hot_water = `{"exception": "hot-water", "why": "It cavitates.", `
 
 pub const motor_trips = `{"exception": "kx200", "why": "The motor trips.", `
   + `"when": {"model": "KX-200"}, "max_flow": 120}`
+
+pub const true_entries: List<Text> = [old_pipe, cold_glycol, mill_lane, hot_water, motor_trips]
