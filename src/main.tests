@@ -2,8 +2,9 @@
 import json
 import tasks
 import server/scenarios { CommandResult, run_command, start_command }
-import ./jobs { CubicMetersPerHour, Flow, Pump }
-import ./old_routine { OldRoutine }
+import ./jobs { Pump }
+import ./testing/audit_model { expect_models_audit }
+import ./testing/audit_reader { read_audit }
 import ./testing/builders { pipes, single }
 import ./testing/picks {
   Amount, Correction, ExplanationPick, ExplanationPicks, JobPick, JobPicks, picked_jobs,
@@ -91,202 +92,6 @@ test "audit sorts all twelve exceptions, and shows the jobs behind each" with sc
         """,
     )
   )
-}
-
-fn corrected(filed: Job, entries: [Explanation]) -> solver_model.Corrected {
-  model_corrected(filed, entries) else panic("the run would have been refused")
-}
-
-fn is_near(found: Flow?, wanted: CubicMetersPerHour?, tolerance: Tolerance) -> Bool {
-  (some(actual), some(flow)) = (found, wanted) else return false
-  i128(actual.units - flow.units).abs() * 10_000 <= i128(flow.units).abs() * tolerance.units
-}
-
-fn agrees(filed: Job, tolerance: Tolerance, entries: [Explanation]) -> Bool {
-  old_run = OldRoutine.run(filed, [])
-  wanted = corrected(filed, entries)
-  if wanted.corrected_for.any(exception => not old_run.fired.has(exception)) { return false }
-
-  is_near(wanted.flow, old_run.flow, tolerance)
-    and (filed.saved_flow is none or is_near(wanted.flow, filed.saved_flow, tolerance))
-}
-
-fn cell(flow: CubicMetersPerHour?) -> Text {
-  if flow is some(known) { known.text() } else { "-" }
-}
-
-// What the report says of one exception. A row has a job's name and flows, and its remark.
-data Verdict {
-  label: Text,
-  group: Text,
-  reasons: List<Text> = [],
-  held_back: List<Text> = [],
-  rows: List<(List<Text>, Text)> = [],
-}
-
-fn Verdict.has_holding_row(self) -> Bool { @rows.any(row => row.1 != "matches") }
-
-const the_five: List<Exception> = [:old_pipe, :cold_glycol, :mill_lane, :hot_water, :kx200]
-
-fn is_correction(entry: Explanation) -> Bool {
-  entry != Explanation { exception: entry.exception, why: entry.why, when: entry.when }
-}
-
-fn listed(named: [Exception]) -> Text { named.map(one => one.name.replace("_", "-")).join(", ") }
-
-fn expected_remark(
-  exception: Exception,
-  filed: Job,
-  tolerance: Tolerance,
-  entries: [Explanation],
-) -> Text {
-  (old_run, wanted) = (OldRoutine.run(filed, []), corrected(filed, entries))
-  is_near_without = is_near(wanted.flow, OldRoutine.run(filed, [exception]).flow, tolerance)
-  if agrees(filed, tolerance, entries) {
-    is_masked = the_five.has(exception)
-      and not entries.any(entry => entry.exception == exception and is_correction(entry))
-      and wanted.corrected_for.any(other => other != exception)
-      and not is_near_without
-    return if is_masked { "matches only through another's correction" } else { "matches" }
-  }
-
-  stray = wanted.corrected_for.filter(one => not old_run.fired.has(one))
-  others = old_run.fired.filter(one => one != exception)
-  see = if others.is_empty() { "" } else { " (see {listed(others)})" }
-  if wanted.flow is none {
-    "past the end of a curve"
-  } else if old_run.flow is none {
-    "the old routine gave up"
-  } else if not stray.is_empty() {
-    "corrected for {listed(stray)}, which it doesn't trigger"
-  } else if is_near(wanted.flow, old_run.flow, tolerance) {
-    "differs from the saved flow"
-  } else if wanted.corrected_for.has(exception) {
-    "differs despite its correction{see}"
-  } else if not is_near_without {
-    "differs without it too{see}"
-  } else if wanted.corrected_for.is_empty() {
-    "differs because of it"
-  } else {
-    "differs because of it, or the correction for {listed(wanted.corrected_for)}"
-  }
-}
-
-// The exceptions that a job protects because the old routine gave up on it.
-fn protected_by(filed: Job, entries: [Explanation]) -> List<Exception> {
-  if OldRoutine.run(filed, []).flow is not none { return [] }
-
-  var protected = List<Exception>()
-  if filed.fluid == :water and filed.celsius > 79.9 { protected.push(:hot_water) }
-  if filed.pumps.count(one => one.model == "KX-200") > 0 { protected.push(:kx200) }
-  if corrected(filed, entries).flow is none { protected.push(:end_of_curve) }
-  protected
-}
-
-fn expected_verdict(
-  exception: Exception,
-  saved: [Job],
-  tolerance: Tolerance,
-  entries: [Explanation],
-) -> Verdict {
-  triggering = saved.filter(one => OldRoutine.run(one, []).fired.has(exception))
-  protecting = saved.filter(one => protected_by(one, entries).has(exception))
-  shown = saved.filter(one => {
-    (triggering + protecting).has(one) or corrected(one, entries).corrected_for.has(exception)
-  })
-
-  rows = shown.map(one => {
-    flows: List<CubicMetersPerHour?> = [
-      one.saved_flow,
-      OldRoutine.run(one, []).flow,
-      OldRoutine.run(one, [exception]).flow,
-      corrected(one, entries).flow,
-    ]
-
-    name: List<Text> = [one.name]
-    (name + flows.map(cell), expected_remark(exception, one, tolerance, entries))
-  })
-
-  own = entries.filter(entry => entry.exception == exception)
-  var group = if not protecting.is_empty() {
-    "Still"
-  } else if triggering.is_empty() {
-    "Unused"
-  } else if rows.any(row => row.1 != "matches") {
-    "Still"
-  } else if not own.any(is_correction) {
-    "Made"
-  } else {
-    "Explained"
-  }
-
-  // A row's third and fourth cells are "old" and "without it".
-  var held_back = List<Text>()
-  if group == "Made" and the_five.has(exception) and rows.all(row => row.0[2] == row.0[3]) {
-    group = "Still"
-    held_back.push("  held back, since no job's flow changes without it")
-  }
-
-  Verdict {
-    label: listed([exception]),
-    group,
-    reasons: own.map(entry => Text(entry.why)),
-    held_back,
-    rows,
-  }
-}
-
-// Reads the report as a person does, taking each line to belong to the headings above it.
-fn read_verdicts(printed: Str) -> List<Verdict> {
-  var verdicts = List<Verdict>(), group = ""
-  for line in printed.cut_text("These jobs trigger no").0.lines()[1..] {
-    words = line.words().map(word => Text(word))
-    if line.starts_with("== ") {
-      group = words[1]
-    } else if line.strip_prefix("  why: ") is some(reason) {
-      verdicts[verdicts.size - 1].reasons.push(reason)
-    } else if line.starts_with("  held back") {
-      verdicts[verdicts.size - 1].held_back.push(line)
-    } else if line.starts_with("  job-") {
-      verdicts[verdicts.size - 1].rows.push((copy words[..5], words[6..].join(" ")))
-    } else if not line.is_empty() and not line.starts_with("  job ") {
-      verdicts.push(Verdict { label: line.cut(':').0, group })
-    }
-  }
-
-  verdicts
-}
-
-// The jobs that are named in `left_out` have no rows, and still count toward the groups.
-fn expect_models_audit(
-  printed: Str,
-  saved: [Job],
-  tolerance: Tolerance,
-  entries: [Explanation],
-  left_out: [Text] = [],
-) {
-  var wanted = Exception.all.map(one => expected_verdict(one, saved, tolerance, entries))
-  for edit verdict in wanted {
-    was_held = verdict.has_holding_row()
-    verdict.rows.retain(row => not left_out.has(row.0[0]))
-    if verdict.group == "Still" and was_held and not verdict.has_holding_row() {
-      verdict.held_back.push("  held back by a job outside this site")
-    }
-  }
-
-  // Whatever the model says, he's never asked about an exception without a reason on the page.
-  for verdict in read_verdicts(printed).filter(one => one.group == "Still") {
-    expect verdict.has_holding_row() or not verdict.held_back.is_empty()
-  }
-
-  expect read_verdicts(printed).sorted_by(verdict => verdict.label[..])
-    == wanted.sorted_by(verdict => verdict.label[..])
-
-  others = printed.cut_text("These jobs trigger no").1 else ""
-  for one in saved {
-    is_other = OldRoutine.run(one, []).fired.is_empty() and not agrees(one, tolerance, entries)
-    expect others.contains(one.name) == (is_other and not left_out.has(one.name))
-  }
 }
 
 test "the printed audit of a generated file is the model's" (
@@ -975,23 +780,23 @@ test "one site's jobs don't clear an exception that another site depends on" wit
   // By the dock's jobs alone, old-pipe would be unnecessary, hot-water explained and dead-head and
   // end-of-curve unused.
   saved = [
-    at_site("Dock", "job-0", age_years: 26),
-    Job { ..at_site("Dock", "job-1"), celsius: 90 },
-    at_site("Quarry", "job-2", age_years: 80),
-    Job { ..at_site("Quarry", "job-3"), celsius: 90, saved_flow: 200 },
-    at_site("Quarry", "job-4", lift: 50),
-    at_site("", "job-5", lift: -20),
-    Job { ..at_site("Quarry", "job-6"), saved_flow: 200 },
+    at_site("Dock", "Dock main", age_years: 26),
+    Job { ..at_site("Dock", "Dock laundry"), celsius: 90 },
+    at_site("Quarry", "Quarry main", age_years: 80),
+    Job { ..at_site("Quarry", "Quarry laundry"), celsius: 90, saved_flow: 200 },
+    at_site("Quarry", "Quarry tower", lift: 50),
+    at_site("", "Downhill", lift: -20),
+    Job { ..at_site("Quarry", "Quarry misfiled"), saved_flow: 200 },
   ]
 
   with_explanations(saved, [hot_water], () => {
     printed = run_command("audit jobs --site Dock --explained why").stdout
-    used = read_verdicts(printed).filter(verdict => verdict.group != "Unused")
-    expect used.map(one => "{one.label}: {one.group} {one.rows.map(row => row.1)}") == [
-      "dead-head: Made []",
-      "end-of-curve: Still []",
-      `old-pipe: Still ["matches"]`,
-      `hot-water: Still ["matches"]`,
+    used = read_audit(printed).sections.filter(section => section.heading is not :unused)
+    expect used.map(one => "{one.label}: {one.heading} {one.rows.map(row => row.remark)}") == [
+      "dead-head: unnecessary []",
+      "end-of-curve: unexplained []",
+      `old-pipe: unexplained ["matches"]`,
+      `hot-water: unexplained ["matches"]`,
     ]
 
     expect printed.count("without it") == 2 and not printed.contains("These jobs trigger no")
@@ -1071,7 +876,6 @@ test "a site's audit is the model's for the whole file, less the other sites' ro
 ) with scenarios {
   saved = spread_over_sites(first, job_sketches, at_dock)
   site = saved[0].site
-  left_out = saved.filter(one => one.site != site).map(one => Text(one.name))
   entries = sketched_entries(entry_sketches, has_true_ones)
   (source, why) = (json.encode(saved), json.encode(entries))
   scenarios.run(main, autostart: false, files: [("jobs", source), ("why", why)], () => {
@@ -1079,8 +883,9 @@ test "a site's audit is the model's for the whole file, less the other sites' ro
     if saved.first_where(one => model_corrected(one, entries) is none) is some(beyond) {
       expect ended.exit_code == 2 and ended.stdout == "" and ended.stderr.contains(beyond.name)
     } else {
-      expect ended.stdout.starts_with("Showing {saved.size - left_out.size} of {saved.size} saved")
-      expect_models_audit(ended.stdout, saved, tolerance, entries, left_out)
+      shown = saved.count(one => one.site == site)
+      expect ended.stdout.starts_with("Showing {shown} of {saved.size} saved")
+      expect_models_audit(ended.stdout, saved, tolerance, entries, site)
     }
   })
 }
@@ -1197,15 +1002,14 @@ fn expect_models_audits(job_picks: [JobPick], entry_picks: [ExplanationPick]) {
   saved = picked_jobs(job_picks)
   entries = entry_picks.map(pick => pick.explanation())
   site = saved[0].site
-  left_out = saved.filter(one => one.site != site).map(one => Text(one.name))
   tolerances: List<Tolerance> = [0, 2, 6]
   for tolerance in tolerances {
     findings = Audit.of(saved, tolerance, entries)
     expect_models_audit(report.audit_report(findings), saved, tolerance, entries)
-    if left_out.is_empty() { continue }
+    if saved.all(one => one.site == site) { continue }
 
     printed = report.audit_report(findings, Site(site))
-    expect_models_audit(printed, saved, tolerance, entries, left_out)
+    expect_models_audit(printed, saved, tolerance, entries, site)
   }
 }
 
