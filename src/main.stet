@@ -141,7 +141,7 @@ fn report_error(exit_code: u8, message: Str) -> u8 {
   io.report(exit_code, "pumps: {system.unquoted_line(message)}")
 }
 
-fn main() -> u8 {
+pub fn main() -> u8 {
   command = cli.read<Command>("pumps") catch e { return cli.report(e) }
   run(command) catch failure {
     return match failure {

@@ -1,17 +1,20 @@
 // These tests run the real main on a simulated machine.
 import json
 import tasks
-import server/scenarios { CommandResult, run_command, start_command }
+import server/scenarios { run_command, start_command }
 import ./jobs { Pump }
 import ./testing/audit_model { expect_models_audit }
 import ./testing/audit_reader { read_audit }
 import ./testing/builders { pipes, single }
+import ./testing/commands {
+  expect_after_unused, expect_output, expect_refusal, job_commands, with_files, with_jobs,
+}
 import ./testing/picks {
   Amount, Correction, ExplanationPick, ExplanationPicks, JobPick, JobPicks, picked_jobs,
 }
 import ./testing/samples {
   at_site, canal_street, cold_glycol, dry_tower, hot_water, kx200, laundry, level_end, linear,
-  mill_lane, motor_trips, old_pipe, town_main, victorian_main,
+  mill_lane, motor_trips, old_pipe, three_jobs, town_main, true_entries, victorian_main,
 }
 import ./testing/sketches {
   ExplanationSketches, SavedJobSketch, SavedJobSketches, sketched_entries, sketched_jobs,
@@ -19,37 +22,9 @@ import ./testing/sketches {
 }
 import ./testing/solver_model { model_corrected }
 
-// The strong pump loses 1 m of head for each 25 m3/h, and so does the weak one, from half as high.
-const saved_jobs = """
-  [
-    \{"name": "Pair", "arrangement": "parallel",
-     "pumps": [
-       \{"model": "strong", "curve": [\{"flow": 0, "head": 40}, \{"flow": 1000, "head": 0}]},
-       \{"model": "weak", "curve": [\{"flow": 0, "head": 20}, \{"flow": 500, "head": 0}]}],
-     "pipes": \{"lift": 25.05, "loss": 0, "at_flow": 100}, "saved_flow": 375},
-    \{"name": "Laundry", "celsius": 90,
-     "pumps": [\{"curve": [\{"flow": 0, "head": 40}, \{"flow": 1000, "head": 0}]}],
-     "pipes": \{"lift": 20.1, "loss": 0, "at_flow": 100}},
-    \{"name": "Downhill",
-     "pumps": [\{"curve": [\{"flow": 0, "head": 40}, \{"flow": 1000, "head": 0}]}],
-     "pipes": \{"lift": -4.1, "loss": 0, "at_flow": 100}}
-  ]
-  """
-
-fn with_tool(scene: fn()) {
-  broken = saved_jobs.replace(`"head": 20`, `"head": -20`)
-  files: [(Str, [u8])] = [("jobs", saved_jobs), ("none", "[]"), ("broken", broken)]
-  scenarios.run(main, autostart: false, files: files, scene)
-}
-
-// Checks that a command succeeds, and prints these lines.
-fn expect_output(arguments: Str, lines: Str) {
-  expect run_command(arguments) == CommandResult { stdout: "{lines}\n" }
-}
-
 test "audit sorts all twelve exceptions, and shows the jobs behind each" with scenarios {
-  with_tool(
-    () => expect_output(
+  with_files([("jobs", three_jobs)], () => {
+    expect_output(
       "audit jobs",
       """
         Replayed 3 saved jobs, with a tolerance of 2%. Flows are in m3/h.
@@ -91,7 +66,7 @@ test "audit sorts all twelve exceptions, and shows the jobs behind each" with sc
           Laundry      -  460.000     500.000  497.500  +8.16%  differs because of it
         """,
     )
-  )
+  })
 }
 
 test "the printed audit of a generated file is the model's" (
@@ -99,8 +74,7 @@ test "the printed audit of a generated file is the model's" (
   tolerance: Tolerance,
 ) with scenarios {
   saved = sketched_jobs(job_sketches)
-  source = json.encode(saved)
-  scenarios.run(main, autostart: false, files: [("jobs", source)], () => {
+  with_jobs(saved, scene: () => {
     printed = run_command("audit jobs --tolerance {tolerance}").stdout
     expect_models_audit(printed, saved, tolerance, [])
   })
@@ -114,8 +88,7 @@ test "the printed audit with generated explanations is the model's" (
 ) with scenarios {
   saved = sketched_jobs(job_sketches)
   entries = sketched_entries(entry_sketches, has_true_ones)
-  (source, why) = (json.encode(saved), json.encode(entries))
-  scenarios.run(main, autostart: false, files: [("jobs", source), ("why", why)], () => {
+  with_jobs(saved, entries.map(entry => json.encode(entry)), () => {
     ended = run_command("audit jobs --tolerance {tolerance} --explained why")
     if saved.first_where(one => model_corrected(one, entries) is none) is some(beyond) {
       expect ended.exit_code == 2 and ended.stdout == "" and ended.stderr.contains(beyond.name)
@@ -126,7 +99,7 @@ test "the printed audit with generated explanations is the model's" (
 }
 
 test "audit goes by the tolerance that's stated" with scenarios {
-  with_tool(() => {
+  with_files([("jobs", three_jobs)], () => {
     expect run_command("audit jobs --tolerance 0.33").stdout.contains("Made unnecessary (0)")
     expect run_command("audit jobs --tolerance 0.34").stdout.contains("Made unnecessary (1)")
     expect run_command("audit jobs --tolerance 100").stdout.contains("Made unnecessary (2)")
@@ -135,8 +108,8 @@ test "audit goes by the tolerance that's stated" with scenarios {
 }
 
 test "solve shows what each pump does" with scenarios {
-  with_tool(
-    () => expect_output(
+  with_files([("jobs", three_jobs)], () => {
+    expect_output(
       "solve jobs",
       """
         Pair: 373.750 m3/h at 25.05 m
@@ -147,12 +120,12 @@ test "solve shows what each pump does" with scenarios {
         Downhill: no answer, since a pump would run past the end of its curve
         """,
     )
-  )
+  })
 }
 
 test "replay shows both solvers' answers, and what fired" with scenarios {
-  with_tool(
-    () => expect_output(
+  with_files([("jobs", three_jobs)], () => {
+    expect_output(
       "replay jobs",
       """
         job         saved       old      new  fired
@@ -161,11 +134,11 @@ test "replay shows both solvers' answers, and what fired" with scenarios {
         Downhill        -  1000.000        -  end-of-curve
         """,
     )
-  )
+  })
 }
 
 test "replay switches off just the exceptions that are named" with scenarios {
-  with_tool(() => {
+  with_files([("jobs", three_jobs)], () => {
     expect_output(
       "replay jobs --off check-valve --off end-of-curve",
       """
@@ -180,29 +153,26 @@ test "replay switches off just the exceptions that are named" with scenarios {
 }
 
 test "every exception that's listed can be switched off by that name" with scenarios {
-  with_tool(() => {
+  with_jobs([], scene: () => {
     lines = run_command("exceptions").stdout.lines().map(line => Text(line.cut(' ').0))
     expect lines.size == 12
     for name in lines {
-      expect run_command("replay none --off {name}").exit_code == 0
+      expect run_command("replay jobs --off {name}").exit_code == 0
     }
   })
 }
 
 test "a file that's missing or wrong is refused, with where and why" with scenarios {
-  with_tool(() => {
-    expect run_command("solve x")
-      == CommandResult { exit_code: 2, stderr: "pumps: \"x\": no such file or folder\n" }
-    expect run_command("solve broken") == CommandResult {
-      exit_code: 2,
-      stderr: "pumps: broken: \"[0].pumps[1].curve[0].head\": must be 0 to 10000\n",
-    }
+  broken = three_jobs.replace(`"head": 20`, `"head": -20`)
+  with_files([("broken", broken)], () => {
+    expect_refusal("solve x", `"x": no such file or folder`)
+    expect_refusal("solve broken", `broken: "[0].pumps[1].curve[0].head": must be 0 to 10000`)
   })
 }
 
 // Changes one byte of a valid input, or truncates the input there.
 test "damaged input is refused or solved, and doesn't hang" (position: u16, new_byte: u8?) {
-  var input = copy saved_jobs.bytes
+  var input = copy three_jobs.bytes
   index = Int(position) % input.size
   if new_byte is some(byte) { input[index] = byte } else { input.truncate(index) }
   _ = tasks.isolated(limits: tasks.Limits { cpu: :total(1s), memory: 1 << 28 }, () => {
@@ -212,18 +182,11 @@ test "damaged input is refused or solved, and doesn't hang" (position: u16, new_
 }
 
 test "a reader that goes away ends the tool with 141" with scenarios {
-  with_tool(() => {
+  with_files([("jobs", three_jobs)], () => {
     process = start_command("solve jobs")
     process.close_output()
     expect process.wait_for_exit(1m) == 141
   })
-}
-
-// Saves the jobs in the file `jobs`, and the entries in `why`.
-fn with_explanations(saved: [Job], entries: [Str], scene: fn()) {
-  source = json.encode(saved)
-  why = "[{entries.join(", ")}]"
-  scenarios.run(main, autostart: false, files: [("jobs", source), ("why", why)], scene)
 }
 
 test "solve applies each kind of correction, just where its conditions hold" with scenarios {
@@ -240,7 +203,7 @@ test "solve applies each kind of correction, just where its conditions hold" wit
     single("KX at 150", kx200(), 15, 10, 150),
   ]
 
-  with_explanations(saved, [old_pipe, cold_glycol, mill_lane, hot_water, motor_trips], () => {
+  with_jobs(saved, true_entries, () => {
     expect_output(
       "solve jobs --explained why",
       """
@@ -299,7 +262,7 @@ test "solve combines corrections, and names each once, in the usual order" with 
 
   boiling = `{"exception": "hot-water", "why": "Worse near boiling.", `
     + `"when": {"celsius_from": 95}, "cut_flow": 10}`
-  with_explanations(saved, [motor_trips, hot_water, boiling, cold_glycol, old_pipe], () => {
+  with_jobs(saved, [motor_trips, hot_water, boiling, cold_glycol, old_pipe], () => {
     expect_output(
       "solve jobs --explained why",
       """
@@ -330,7 +293,7 @@ test "solve combines corrections, and names each once, in the usual order" with 
 
 test "replay shows the corrected flow, even for an exception that's switched off" with scenarios {
   saved = [town_main(), laundry(), victorian_main(), single("Car wash", kx200(), 15, 10, 150)]
-  with_explanations(saved, [old_pipe, cold_glycol, mill_lane, hot_water, motor_trips], () => {
+  with_jobs(saved, true_entries, () => {
     expect_output(
       "replay jobs --explained why --off hot-water",
       """
@@ -355,7 +318,7 @@ test "audit shows his reasons, and which exceptions they explain" with scenarios
     samples.mill_lane_lift(),
   ]
 
-  entries: [Str] = [
+  entries: List<Text> = [
     hot_water,
     old_pipe,
     cold_glycol,
@@ -364,7 +327,7 @@ test "audit shows his reasons, and which exceptions they explain" with scenarios
     `{"exception": "hot-water", "why": "Seen at the laundry."}`,
   ]
 
-  with_explanations(saved, entries, () => {
+  with_jobs(saved, entries, () => {
     expect_output(
       "audit jobs --explained why",
       """
@@ -428,7 +391,7 @@ test "audit shows his reasons, and which exceptions they explain" with scenarios
 test "audit shows corrections that reach too far, fall short or are misfiled" with scenarios {
   warm = Job { ..laundry(), name: "Warm rinse", celsius: 70 }
   saved = [laundry(), warm, victorian_main(), samples.mill_lane_lift()]
-  entries: [Str] = [
+  entries: List<Text> = [
     `{"exception": "hot-water", "why": "It cavitates.", "when": {"celsius_from": 60}, `
       + `"cut_flow": 8}`,
     mill_lane.replace("1.8", "0.5"),
@@ -436,7 +399,7 @@ test "audit shows corrections that reach too far, fall short or are misfiled" wi
       + `"when": {"older_than": 25}, "add_loss_per_year": 1.5}`,
   ]
 
-  with_explanations(saved, entries, () => {
+  with_jobs(saved, entries, () => {
     expect_output(
       "audit jobs --explained why",
       """
@@ -496,7 +459,7 @@ test "audit shows corrections that reach too far, fall short or are misfiled" wi
 }
 
 test "audit prints the fourth group even if the file of explanations is empty" with scenarios {
-  with_explanations([samples.hilltop(), laundry()], [], () => {
+  with_jobs([samples.hilltop(), laundry()], [], () => {
     expect_output(
       "audit jobs --explained why --tolerance 10",
       """
@@ -542,16 +505,10 @@ test "audit prints the fourth group even if the file of explanations is empty" w
   })
 }
 
-fn expect_refusal(arguments: Str, message: Str) {
-  expect run_command(arguments) == CommandResult { exit_code: 2, stderr: "pumps: {message}\n" }
-}
-
-const explained_commands: List<Text> = ["solve", "replay", "audit"]
-
 test "explanations that are missing or wrong refuse the run" with scenarios {
-  command = each(explained_commands)
+  command = each(job_commands)
   two_corrections = hot_water.replace(`"cut_flow": 8`, `"cut_flow": 8, "max_flow": 300`)
-  with_explanations([town_main()], [old_pipe, two_corrections], () => {
+  with_jobs([town_main()], [old_pipe, two_corrections], () => {
     expect_refusal("{command} jobs --explained x", `"x": no such file or folder`)
     expect_refusal(
       "{command} jobs --explained why",
@@ -569,8 +526,8 @@ test "a lift or a loss that's corrected beyond its limits refuses the run" with 
     (single("Long main", linear(), 10, 9999, 200, age_years: 26), "Long main: the corrected loss"),
   )
 
-  command = each(explained_commands)
-  with_explanations([town_main(), beyond], [mill_lane, old_pipe], () => {
+  command = each(job_commands)
+  with_jobs([town_main(), beyond], [mill_lane, old_pipe], () => {
     expect_refusal("{command} jobs --explained why", "{message} is beyond a job's limits")
   })
 }
@@ -585,7 +542,7 @@ test "solve shows just the jobs whose site is spelled exactly as asked" with sce
     Job { ..at_site("Dock", "Dock laundry"), celsius: 90 },
   ]
 
-  with_explanations(saved, [hot_water], () => {
+  with_jobs(saved, [hot_water], () => {
     expect_output(
       "solve jobs --site Dock --explained why",
       """
@@ -606,7 +563,7 @@ test "replay shows just the site's jobs, in columns that fit them" with scenario
     Job { ..at_site("Mill Lane", "Mill wash"), celsius: 85 },
   ]
 
-  with_explanations(saved, [], () => {
+  with_jobs(saved, scene: () => {
     expect_output(
       "replay jobs --site Quarry --site 'Mill Lane' --off hot-water",
       """
@@ -628,7 +585,7 @@ test "audit leaves other sites' jobs out of its tables and its last list" with s
     Job { ..at_site("Quarry", "Quarry misfiled"), saved_flow: 200 },
   ]
 
-  with_explanations(saved, [], () => {
+  with_jobs(saved, scene: () => {
     expect_output(
       "audit jobs --site Dock",
       """
@@ -685,7 +642,7 @@ test "audit takes a site together with a tolerance and explanations" with scenar
     at_site("", "Town main"),
   ]
 
-  with_explanations(saved, [old_pipe, `{"exception": "kx200", "why": "The motor trips."}`], () => {
+  with_jobs(saved, [old_pipe, `{"exception": "kx200", "why": "The motor trips."}`], () => {
     expect_output(
       "audit jobs --site Dock --tolerance 5 --explained why",
       """
@@ -734,7 +691,7 @@ test "audit takes a site together with a tolerance and explanations" with scenar
 }
 
 test "audit shows 1 of 1 saved job" with scenarios {
-  with_explanations([at_site("Dock", "Dock tower", lift: 48)], [], () => {
+  with_jobs([at_site("Dock", "Dock tower", lift: 48)], scene: () => {
     expect_output(
       "audit jobs --site Dock",
       """
@@ -789,7 +746,7 @@ test "one site's jobs don't clear an exception that another site depends on" wit
     Job { ..at_site("Quarry", "Quarry misfiled"), saved_flow: 200 },
   ]
 
-  with_explanations(saved, [hot_water], () => {
+  with_jobs(saved, [hot_water], () => {
     printed = run_command("audit jobs --site Dock --explained why").stdout
     used = read_audit(printed).sections.filter(section => section.heading is not :unused)
     expect used.map(one => "{one.label}: {one.heading} {one.rows.map(row => row.remark)}") == [
@@ -803,11 +760,9 @@ test "one site's jobs don't clear an exception that another site depends on" wit
   })
 }
 
-const site_commands: List<Text> = ["solve", "replay", "audit"]
-
 test "a site that no job is at refuses the run, and is named" with scenarios {
-  command = each(site_commands)
-  with_explanations([at_site("Mill Lane", "Mill lift")], [], () => {
+  command = each(job_commands)
+  with_jobs([at_site("Mill Lane", "Mill lift")], scene: () => {
     for name in ["Mill lane", "Mill", "Mill Lane ", "Mill lift"] {
       expect_refusal("{command} jobs --site '{name}'", "no job is at the site \"{name}\"")
     }
@@ -817,13 +772,15 @@ test "a site that no job is at refuses the run, and is named" with scenarios {
 }
 
 test "a file with no jobs has no site" with scenarios {
-  command = each(site_commands)
-  with_tool(() => expect_refusal("{command} none --site Dock", `no job is at the site "Dock"`))
+  command = each(job_commands)
+  with_jobs([], scene: () => {
+    expect_refusal("{command} jobs --site Dock", `no job is at the site "Dock"`)
+  })
 }
 
 test "an empty site is refused, and doesn't pick the jobs that have none" with scenarios {
-  command = each(site_commands)
-  with_explanations([at_site("", "Town main")], [], () => {
+  command = each(job_commands)
+  with_jobs([at_site("", "Town main")], scene: () => {
     ended = run_command("{command} jobs --site ''")
     expect ended.exit_code == 2 and ended.stdout == ""
     expect ended.stderr.contains("--site") and ended.stderr.contains("can't be empty")
@@ -831,8 +788,8 @@ test "an empty site is refused, and doesn't pick the jobs that have none" with s
 }
 
 test "only the last site counts, even if the first would be refused" with scenarios {
-  command = each(site_commands)
-  with_explanations([at_site("Dock", "Dock east"), at_site("Quarry", "Quarry main")], [], () => {
+  command = each(job_commands)
+  with_jobs([at_site("Dock", "Dock east"), at_site("Quarry", "Quarry main")], scene: () => {
     wanted = run_command("{command} jobs --site Dock")
     expect wanted.exit_code == 0
     for first in ["Quarry", "Nowhere", ""] {
@@ -842,26 +799,22 @@ test "only the last site counts, even if the first would be refused" with scenar
 }
 
 test "a correction beyond the limits refuses the run from another site" with scenarios {
-  (command, site) = (each(site_commands), each("Dock", "Nowhere"))
+  (command, site) = (each(job_commands), each("Dock", "Nowhere"))
   slip = `{"exception": "mill-lane", "why": "A slip.", "when": {"site": "Quarry"}, `
     + `"add_lift": 10000}`
-  with_explanations(
-    [at_site("Dock", "Dock east"), at_site("Quarry", "Quarry main")],
-    [slip],
-    () => {
-      expect_refusal(
-        "{command} jobs --site {site} --explained why",
-        "Quarry main: the corrected lift is beyond a job's limits",
-      )
-    },
-  )
+  with_jobs([at_site("Dock", "Dock east"), at_site("Quarry", "Quarry main")], [slip], () => {
+    expect_refusal(
+      "{command} jobs --site {site} --explained why",
+      "Quarry main: the corrected lift is beyond a job's limits",
+    )
+  })
 }
 
 test "a bad job refuses the run from another site" with scenarios {
-  command = each(site_commands)
+  command = each(job_commands)
   saved = [at_site("Dock", "Dock east"), at_site("Quarry", "Quarry main", lift: 9999)]
   broken = json.encode(saved).replace("9999", "10001")
-  scenarios.run(main, autostart: false, files: [("jobs", broken)], () => {
+  with_files([("jobs", broken)], () => {
     expect_refusal("{command} jobs --site Dock", `jobs: "[1].pipes.lift": must be -10000 to 10000`)
   })
 }
@@ -877,8 +830,7 @@ test "a site's audit is the model's for the whole file, less the other sites' ro
   saved = spread_over_sites(first, job_sketches, at_dock)
   site = saved[0].site
   entries = sketched_entries(entry_sketches, has_true_ones)
-  (source, why) = (json.encode(saved), json.encode(entries))
-  scenarios.run(main, autostart: false, files: [("jobs", source), ("why", why)], () => {
+  with_jobs(saved, entries.map(entry => json.encode(entry)), () => {
     ended = run_command("audit jobs --tolerance {tolerance} --explained why --site '{site}'")
     if saved.first_where(one => model_corrected(one, entries) is none) is some(beyond) {
       expect ended.exit_code == 2 and ended.stdout == "" and ended.stderr.contains(beyond.name)
@@ -901,8 +853,7 @@ test "solve and replay print for a site what they do for a file of just its jobs
   site = saved[0].site
   (source, own) = (json.encode(saved), json.encode(saved.filter(one => one.site == site)))
   why = json.encode(sketched_entries(entry_sketches, false))
-  files: [(Str, [u8])] = [("jobs", source), ("own", own), ("why", why)]
-  scenarios.run(main, autostart: false, files: files, () => {
+  with_files([("jobs", source), ("own", own), ("why", why)], () => {
     commands: List<Text> = ["solve --explained why", "replay --explained why --off {off.label()}"]
     for command in commands {
       whole = run_command("{command} jobs")
@@ -912,17 +863,8 @@ test "solve and replay print for a site what they do for a file of just its jobs
   })
 }
 
-// Checks that an audit succeeds, says nothing under any unused exception, and prints these lines
-// after that group.
-fn expect_after_unused(arguments: Str, lines: Str) {
-  ended = run_command(arguments)
-  at = ended.stdout.find_bytes("== Made unnecessary") else panic("it prints every group")
-  expect ended.exit_code == 0 and ended.stderr == "" and not ended.stdout[..at].contains("\n ")
-  expect ended.stdout[at..] == "{lines}\n"
-}
-
 test "a job in which nothing flows doesn't retire the exceptions that it triggers" with scenarios {
-  with_explanations([dry_tower()], [], () => {
+  with_jobs([dry_tower()], scene: () => {
     expect_after_unused(
       "audit jobs",
       """
@@ -956,8 +898,12 @@ test "a job in which nothing flows doesn't retire the exceptions that it trigger
 test "one job that tests an exception can retire it, and one behind a cap can't" with scenarios {
   var capped = Job { ..at_site("", "Capped wash"), celsius: 90 }
   capped.pumps[0].model = "KX-200"
-  entries: [Str] = [mill_lane, motor_trips, `{"exception": "hot-water", "why": "It cavitates."}`]
-  with_explanations([dry_tower(), canal_street(), capped], entries, () => {
+  entries: List<Text> = [
+    mill_lane,
+    motor_trips,
+    `{"exception": "hot-water", "why": "It cavitates."}`,
+  ]
+  with_jobs([dry_tower(), canal_street(), capped], entries, () => {
     expect_after_unused(
       "audit jobs --explained why",
       """
@@ -1044,7 +990,7 @@ test "a job that he gives up on protects hot-water and kx200, if they fit it" wi
   var given_up = Job { ..level_end("Level end", 25), celsius: 90, saved_flow: 120 }
   given_up.pumps[0].model = "KX-200"
   washer = Pump { ..builders.pump([(0, 40), (100, 35), (150, 20)]), model: "KX-200" }
-  with_explanations([given_up, single("Car wash", washer, 10, 19, 121)], [], () => {
+  with_jobs([given_up, single("Car wash", washer, 10, 19, 121)], scene: () => {
     expect_after_unused(
       "audit jobs",
       """
@@ -1081,7 +1027,7 @@ test "a job that neither solver answers protects end-of-curve" with scenarios {
     Job { ..canal_street(), celsius: 90 },
   ]
 
-  with_explanations(saved, [hot_water], () => {
+  with_jobs(saved, [hot_water], () => {
     expect_after_unused(
       "audit jobs --explained why",
       """
@@ -1118,7 +1064,7 @@ test "a job that neither solver answers protects end-of-curve" with scenarios {
 test "one exception's oversized correction doesn't retire another" with scenarios {
   rink = Job { ..at_site("", "Ice rink", age_years: 45), fluid: :glycol, celsius: 0 }
   oversized = old_pipe.replace(`"add_loss_per_year": 1.5`, `"add_loss": 75`)
-  with_explanations([rink], [oversized], () => {
+  with_jobs([rink], [oversized], () => {
     expect_after_unused(
       "audit jobs --explained why",
       """
@@ -1147,7 +1093,7 @@ test "a correction of the wrong size doesn't get another exception blamed" with 
     Job { ..single("Dye works rinse", samples.rs150(), 12, 10, 150), celsius: 82 },
   ]
 
-  with_explanations(saved, [hot_water.replace(`"cut_flow": 8`, `"cut_flow": 5`)], () => {
+  with_jobs(saved, [hot_water.replace(`"cut_flow": 8`, `"cut_flow": 5`)], () => {
     expect_after_unused(
       "audit jobs --explained why",
       """
@@ -1180,7 +1126,7 @@ test "with a site, an exception that no row holds back says what does" with scen
     at_site("Mill Lane", "Mill tower", lift: 50),
   ]
 
-  with_explanations(saved, [], () => {
+  with_jobs(saved, scene: () => {
     expect_after_unused(
       "audit jobs --site 'Canal Basin'",
       """

@@ -82,3 +82,20 @@ pub const motor_trips = `{"exception": "kx200", "why": "The motor trips.", `
   + `"when": {"model": "KX-200"}, "max_flow": 120}`
 
 pub const true_entries: List<Text> = [old_pipe, cold_glycol, mill_lane, hot_water, motor_trips]
+
+// A file as a person would write it, whose jobs have the strong pump and the weak one.
+pub const three_jobs = """
+  [
+    \{"name": "Pair", "arrangement": "parallel",
+     "pumps": [
+       \{"model": "strong", "curve": [\{"flow": 0, "head": 40}, \{"flow": 1000, "head": 0}]},
+       \{"model": "weak", "curve": [\{"flow": 0, "head": 20}, \{"flow": 500, "head": 0}]}],
+     "pipes": \{"lift": 25.05, "loss": 0, "at_flow": 100}, "saved_flow": 375},
+    \{"name": "Laundry", "celsius": 90,
+     "pumps": [\{"curve": [\{"flow": 0, "head": 40}, \{"flow": 1000, "head": 0}]}],
+     "pipes": \{"lift": 20.1, "loss": 0, "at_flow": 100}},
+    \{"name": "Downhill",
+     "pumps": [\{"curve": [\{"flow": 0, "head": 40}, \{"flow": 1000, "head": 0}]}],
+     "pipes": \{"lift": -4.1, "loss": 0, "at_flow": 100}}
+  ]
+  """
