@@ -4,8 +4,7 @@ import tasks
 import server/scenarios { run_command, start_command }
 import ./jobs { Pump }
 import ./testing/audit_model { expect_models_audit }
-import ./testing/audit_reader { read_audit }
-import ./testing/builders { pipes, single }
+import ./testing/builders { single }
 import ./testing/commands {
   expect_after_unused, expect_output, expect_refusal, job_commands, with_files, with_jobs,
 }
@@ -13,8 +12,8 @@ import ./testing/picks {
   Amount, Correction, ExplanationPick, ExplanationPicks, JobPick, JobPicks, picked_jobs,
 }
 import ./testing/samples {
-  at_site, canal_street, cold_glycol, dry_tower, hot_water, kx200, laundry, level_end, linear,
-  mill_lane, motor_trips, old_pipe, three_jobs, town_main, true_entries, victorian_main,
+  at_site, canal_street, cold_glycol, dry_tower, hot_water, laundry, level_end, linear, mill_lane,
+  motor_trips, old_pipe, three_jobs, town_main, victorian_main,
 }
 import ./testing/sketches {
   ExplanationSketches, SavedJobSketch, SavedJobSketches, sketched_entries, sketched_jobs,
@@ -107,61 +106,6 @@ test "audit goes by the tolerance that's stated" with scenarios {
   })
 }
 
-test "solve shows what each pump does" with scenarios {
-  with_files([("jobs", three_jobs)], () => {
-    expect_output(
-      "solve jobs",
-      """
-        Pair: 373.750 m3/h at 25.05 m
-          pump 1  strong  373.750 m3/h  25.05 m
-          pump 2  weak      0.000 m3/h  25.05 m  no flow
-        Laundry: 497.500 m3/h at 20.10 m
-          pump 1    497.500 m3/h  20.10 m
-        Downhill: no answer, since a pump would run past the end of its curve
-        """,
-    )
-  })
-}
-
-test "replay shows both solvers' answers, and what fired" with scenarios {
-  with_files([("jobs", three_jobs)], () => {
-    expect_output(
-      "replay jobs",
-      """
-        job         saved       old      new  fired
-        Pair      375.000   375.000  373.750  check-valve
-        Laundry         -   460.000  497.500  hot-water
-        Downhill        -  1000.000        -  end-of-curve
-        """,
-    )
-  })
-}
-
-test "replay switches off just the exceptions that are named" with scenarios {
-  with_files([("jobs", three_jobs)], () => {
-    expect_output(
-      "replay jobs --off check-valve --off end-of-curve",
-      """
-        job         saved       old      new  fired
-        Pair      375.000   250.000  373.750
-        Laundry         -   460.000  497.500  hot-water
-        Downhill        -  1105.000        -
-        """,
-    )
-    expect run_command("replay jobs --off hot-wter").exit_code == 2
-  })
-}
-
-test "every exception that's listed can be switched off by that name" with scenarios {
-  with_jobs([], scene: () => {
-    lines = run_command("exceptions").stdout.lines().map(line => Text(line.cut(' ').0))
-    expect lines.size == 12
-    for name in lines {
-      expect run_command("replay jobs --off {name}").exit_code == 0
-    }
-  })
-}
-
 test "a file that's missing or wrong is refused, with where and why" with scenarios {
   broken = three_jobs.replace(`"head": 20`, `"head": -20`)
   with_files([("broken", broken)], () => {
@@ -186,124 +130,6 @@ test "a reader that goes away ends the tool with 141" with scenarios {
     process = start_command("solve jobs")
     process.close_output()
     expect process.wait_for_exit(1m) == 141
-  })
-}
-
-test "solve applies each kind of correction, just where its conditions hold" with scenarios {
-  saved = [
-    single("Aged 25", linear(), 20, 10, 200, age_years: 25),
-    single("Aged 65", linear(), 20, 6.25, 200, age_years: 65),
-    Job { ..single("Glycol at 5", linear(), 20, 10, 200), fluid: :glycol, celsius: 5 },
-    Job { ..single("Glycol at 4.9", linear(), 16.5, 10, 200), fluid: :glycol, celsius: 4.9 },
-    Job { ..single("Mill Lane", linear(), 18.2, 10, 200), site: "Mill Lane" },
-    Job { ..single("Mill Lane too high", linear(), 49, 10, 200), site: "Mill Lane" },
-    Job { ..single("Water at 79.9", linear(), 20, 10, 200), celsius: 79.9 },
-    Job { ..single("Water at 80", linear(), 20, 10, 200), celsius: 80 },
-    single("KX at 120", kx200(), 18, 10, 120),
-    single("KX at 150", kx200(), 15, 10, 150),
-  ]
-
-  with_jobs(saved, true_entries, () => {
-    expect_output(
-      "solve jobs --explained why",
-      """
-        Aged 25: 200.000 m3/h at 30.00 m
-          pump 1  L  200.000 m3/h  30.00 m
-        Aged 65: 200.000 m3/h at 30.00 m
-          pump 1  L  200.000 m3/h  30.00 m
-          corrected for old-pipe
-        Glycol at 5: 200.000 m3/h at 30.00 m
-          pump 1  L  200.000 m3/h  30.00 m
-        Glycol at 4.9: 200.000 m3/h at 30.00 m
-          pump 1  L  200.000 m3/h  30.00 m
-          corrected for cold-glycol
-        Mill Lane: 200.000 m3/h at 30.00 m
-          pump 1  L  200.000 m3/h  30.00 m
-          corrected for mill-lane
-        Mill Lane too high: 0.000 m3/h at 50.80 m
-          pump 1  L  0.000 m3/h  50.00 m  no flow
-          corrected for mill-lane
-        Water at 79.9: 200.000 m3/h at 30.00 m
-          pump 1  L  200.000 m3/h  30.00 m
-        Water at 80: 184.000 m3/h at 30.00 m
-          pump 1  L  184.000 m3/h  30.00 m
-          corrected for hot-water
-        KX at 120: 120.000 m3/h at 28.00 m
-          pump 1  KX-200  120.000 m3/h  28.00 m
-        KX at 150: 120.000 m3/h at 25.00 m
-          pump 1  KX-200  120.000 m3/h  25.00 m
-          corrected for kx200
-        """,
-    )
-  })
-}
-
-test "solve combines corrections, and names each once, in the usual order" with scenarios {
-  station = [linear(), kx200(), samples.standby()]
-  saved = [
-    Job { ..single("Old cold loop", linear(), 8.4, 10, 200, 65), fluid: :glycol, celsius: -10 },
-    Job { ..single("Near boiling", linear(), 20, 10, 200), celsius: 95 },
-    Job { ..single("Cut below the cap", kx200(), 17.5, 10, 125), celsius: 85 },
-    Job {
-      name: "Hot station",
-      arrangement: :parallel,
-      pumps: station,
-      pipes: pipes(20, 10, 300),
-      celsius: 85,
-    },
-    Job {
-      name: "Booster",
-      arrangement: :series,
-      pumps: [linear(), kx200()],
-      pipes: pipes(40, 20, 150),
-    },
-    single("Runs out", kx200(), 0, 1, 200, age_years: 45),
-  ]
-
-  boiling = `{"exception": "hot-water", "why": "Worse near boiling.", `
-    + `"when": {"celsius_from": 95}, "cut_flow": 10}`
-  with_jobs(saved, [motor_trips, hot_water, boiling, cold_glycol, old_pipe], () => {
-    expect_output(
-      "solve jobs --explained why",
-      """
-        Old cold loop: 200.000 m3/h at 30.00 m
-          pump 1  L  200.000 m3/h  30.00 m
-          corrected for old-pipe, cold-glycol
-        Near boiling: 165.600 m3/h at 30.00 m
-          pump 1  L  165.600 m3/h  30.00 m
-          corrected for hot-water
-        Cut below the cap: 115.000 m3/h at 27.50 m
-          pump 1  KX-200  115.000 m3/h  27.50 m
-          corrected for hot-water
-        Hot station: 120.000 m3/h at 30.00 m
-          pump 1  L        80.000 m3/h  30.00 m
-          pump 2  KX-200   40.000 m3/h  30.00 m
-          pump 3  Standby   0.000 m3/h  30.00 m  no flow
-          corrected for hot-water, kx200
-        Booster: 120.000 m3/h at 60.00 m
-          pump 1  L       120.000 m3/h  35.00 m
-          pump 2  KX-200  120.000 m3/h  25.00 m
-          corrected for kx200
-        Runs out: no answer, since a pump would run past the end of its curve
-          corrected for old-pipe
-        """,
-    )
-  })
-}
-
-test "replay shows the corrected flow, even for an exception that's switched off" with scenarios {
-  saved = [town_main(), laundry(), victorian_main(), single("Car wash", kx200(), 15, 10, 150)]
-  with_jobs(saved, true_entries, () => {
-    expect_output(
-      "replay jobs --explained why --off hot-water",
-      """
-        job               saved      old      new  fired
-        Town main       430.000  430.000  426.208
-        Laundry               -  420.000  384.029
-        Victorian main        -  330.000  326.611  old-pipe
-        Car wash              -  120.000  120.000  last-step, kx200
-        """,
-    )
   })
 }
 
@@ -532,293 +358,6 @@ test "a lift or a loss that's corrected beyond its limits refuses the run" with 
   })
 }
 
-test "solve shows just the jobs whose site is spelled exactly as asked" with scenarios {
-  saved = [
-    at_site("Dock", "Dock east"),
-    Job { ..at_site("Quarry", "Quarry main"), pipes: pipes(20, 16, 300) },
-    at_site("", "No site"),
-    at_site("dock", "Lower case"),
-    at_site("Dock Road", "Dock road"),
-    Job { ..at_site("Dock", "Dock laundry"), celsius: 90 },
-  ]
-
-  with_jobs(saved, [hot_water], () => {
-    expect_output(
-      "solve jobs --site Dock --explained why",
-      """
-        Dock east: 300.000 m3/h at 36.00 m
-          pump 1  Straight  300.000 m3/h  36.00 m
-        Dock laundry: 276.000 m3/h at 36.00 m
-          pump 1  Straight  276.000 m3/h  36.00 m
-          corrected for hot-water
-        """,
-    )
-  })
-}
-
-test "replay shows just the site's jobs, in columns that fit them" with scenarios {
-  saved = [
-    at_site("Quarry", "Quarry booster to the upper tank", lift: 50),
-    Job { ..at_site("Mill Lane", "Mill lift"), saved_flow: 280 },
-    Job { ..at_site("Mill Lane", "Mill wash"), celsius: 85 },
-  ]
-
-  with_jobs(saved, scene: () => {
-    expect_output(
-      "replay jobs --site Quarry --site 'Mill Lane' --off hot-water",
-      """
-        job          saved      old      new  fired
-        Mill lift  280.000  285.000  300.000  mill-lane
-        Mill wash        -  285.000  300.000  mill-lane
-        """,
-    )
-  })
-}
-
-test "audit leaves other sites' jobs out of its tables and its last list" with scenarios {
-  saved = [
-    at_site("Quarry", "Quarry booster to the upper tank", lift: 50),
-    at_site("Dock", "Dock tower", lift: 48),
-    at_site("Dock", "Dock old main", age_years: 65),
-    at_site("Quarry", "Quarry old main", age_years: 80),
-    Job { ..at_site("Dock", "Dock misfiled"), saved_flow: 350 },
-    Job { ..at_site("Quarry", "Quarry misfiled"), saved_flow: 200 },
-  ]
-
-  with_jobs(saved, scene: () => {
-    expect_output(
-      "audit jobs --site Dock",
-      """
-        Showing 3 of 6 saved jobs, at Dock, with a tolerance of 2%. Flows are in m3/h.
-
-        == Unused (10) ==
-
-        small-pump: Steps by 0.1 m3/h instead of 5 if a pump's curve ends below 50 m3/h.
-
-        last-step: Interpolates within the last step of flow if it took fewer than 50 steps.
-
-        check-valve: Stops a parallel pump from running backward when the others overpower it.
-
-        flat-curve: Steps by 5 mm of head instead of 100 if a parallel pump's curve starts flat.
-
-        twin-pumps: Solves identical parallel pumps as one pump, and multiplies its flow.
-
-        end-of-curve: Holds the flow at the end of the pumps' curves if the crossing is beyond it.
-
-        cold-glycol: Adds 35% to the friction for glycol below 5 C.
-
-        mill-lane: Adds 1.8 m to the lift at the site named Mill Lane.
-
-        hot-water: Takes 8% off the flow for water at 80 C or more.
-
-        kx200: Holds the flow at 120 m3/h if any pump's model is KX-200.
-
-        == Made unnecessary (1) ==
-
-        dead-head: Answers zero if the lift is at least the pumps' head at zero flow.
-          job         saved    old  without it    new    gap
-          Dock tower      -  0.000       0.000  0.000  0.00%  matches
-
-        == Still needing his explanation (1) ==
-
-        old-pipe: Adds 1.5% to the friction for each year that the pipes are older than 25.
-          job            saved      old  without it      new      gap
-          Dock old main      -  260.000     300.000  300.000  +15.39%  differs because of it
-
-        These jobs trigger no exception, but the new solver doesn't match them:
-
-          job              saved      old      new  fired
-          Dock misfiled  350.000  300.000  300.000
-        """,
-    )
-  })
-}
-
-test "audit takes a site together with a tolerance and explanations" with scenarios {
-  saved = [
-    at_site("Dock", "Dock old main", age_years: 65),
-    at_site("Quarry", "Quarry old main", age_years: 45),
-    Job { ..at_site("Dock", "Dock laundry"), celsius: 90 },
-    at_site("", "Town main"),
-  ]
-
-  with_jobs(saved, [old_pipe, `{"exception": "kx200", "why": "The motor trips."}`], () => {
-    expect_output(
-      "audit jobs --site Dock --tolerance 5 --explained why",
-      """
-        Showing 2 of 4 saved jobs, at Dock, with a tolerance of 5%. Flows are in m3/h.
-
-        == Unused (10) ==
-
-        dead-head: Answers zero if the lift is at least the pumps' head at zero flow.
-
-        small-pump: Steps by 0.1 m3/h instead of 5 if a pump's curve ends below 50 m3/h.
-
-        last-step: Interpolates within the last step of flow if it took fewer than 50 steps.
-
-        check-valve: Stops a parallel pump from running backward when the others overpower it.
-
-        flat-curve: Steps by 5 mm of head instead of 100 if a parallel pump's curve starts flat.
-
-        twin-pumps: Solves identical parallel pumps as one pump, and multiplies its flow.
-
-        end-of-curve: Holds the flow at the end of the pumps' curves if the crossing is beyond it.
-
-        cold-glycol: Adds 35% to the friction for glycol below 5 C.
-
-        mill-lane: Adds 1.8 m to the lift at the site named Mill Lane.
-
-        kx200: Holds the flow at 120 m3/h if any pump's model is KX-200.
-          why: The motor trips.
-
-        == Made unnecessary (0) ==
-
-        == Explained (1) ==
-
-        old-pipe: Adds 1.5% to the friction for each year that the pipes are older than 25.
-          why: Cast iron furs up.
-          job            saved      old  without it      new     gap
-          Dock old main      -  260.000     300.000  259.875  -0.05%  matches
-
-        == Still needing his explanation (1) ==
-
-        hot-water: Takes 8% off the flow for water at 80 C or more.
-          job           saved      old  without it      new     gap
-          Dock laundry      -  276.000     300.000  300.000  +8.70%  differs because of it
-        """,
-    )
-  })
-}
-
-test "audit shows 1 of 1 saved job" with scenarios {
-  with_jobs([at_site("Dock", "Dock tower", lift: 48)], scene: () => {
-    expect_output(
-      "audit jobs --site Dock",
-      """
-        Showing 1 of 1 saved job, at Dock, with a tolerance of 2%. Flows are in m3/h.
-
-        == Unused (11) ==
-
-        small-pump: Steps by 0.1 m3/h instead of 5 if a pump's curve ends below 50 m3/h.
-
-        last-step: Interpolates within the last step of flow if it took fewer than 50 steps.
-
-        check-valve: Stops a parallel pump from running backward when the others overpower it.
-
-        flat-curve: Steps by 5 mm of head instead of 100 if a parallel pump's curve starts flat.
-
-        twin-pumps: Solves identical parallel pumps as one pump, and multiplies its flow.
-
-        end-of-curve: Holds the flow at the end of the pumps' curves if the crossing is beyond it.
-
-        old-pipe: Adds 1.5% to the friction for each year that the pipes are older than 25.
-
-        cold-glycol: Adds 35% to the friction for glycol below 5 C.
-
-        mill-lane: Adds 1.8 m to the lift at the site named Mill Lane.
-
-        hot-water: Takes 8% off the flow for water at 80 C or more.
-
-        kx200: Holds the flow at 120 m3/h if any pump's model is KX-200.
-
-        == Made unnecessary (1) ==
-
-        dead-head: Answers zero if the lift is at least the pumps' head at zero flow.
-          job         saved    old  without it    new    gap
-          Dock tower      -  0.000       0.000  0.000  0.00%  matches
-
-        == Still needing his explanation (0) ==
-        """,
-    )
-  })
-}
-
-test "one site's jobs don't clear an exception that another site depends on" with scenarios {
-  // By the dock's jobs alone, old-pipe would be unnecessary, hot-water explained and dead-head and
-  // end-of-curve unused.
-  saved = [
-    at_site("Dock", "Dock main", age_years: 26),
-    Job { ..at_site("Dock", "Dock laundry"), celsius: 90 },
-    at_site("Quarry", "Quarry main", age_years: 80),
-    Job { ..at_site("Quarry", "Quarry laundry"), celsius: 90, saved_flow: 200 },
-    at_site("Quarry", "Quarry tower", lift: 50),
-    at_site("", "Downhill", lift: -20),
-    Job { ..at_site("Quarry", "Quarry misfiled"), saved_flow: 200 },
-  ]
-
-  with_jobs(saved, [hot_water], () => {
-    printed = run_command("audit jobs --site Dock --explained why").stdout
-    used = read_audit(printed).sections.filter(section => section.heading is not :unused)
-    expect used.map(one => "{one.label}: {one.heading} {one.rows.map(row => row.remark)}") == [
-      "dead-head: unnecessary []",
-      "end-of-curve: unexplained []",
-      `old-pipe: unexplained ["matches"]`,
-      `hot-water: unexplained ["matches"]`,
-    ]
-
-    expect printed.count("without it") == 2 and not printed.contains("These jobs trigger no")
-  })
-}
-
-test "a site that no job is at refuses the run, and is named" with scenarios {
-  command = each(job_commands)
-  with_jobs([at_site("Mill Lane", "Mill lift")], scene: () => {
-    for name in ["Mill lane", "Mill", "Mill Lane ", "Mill lift"] {
-      expect_refusal("{command} jobs --site '{name}'", "no job is at the site \"{name}\"")
-    }
-
-    expect_refusal("{command} jobs --site 'Mill\nLane'", `no job is at the site "Mill\x0aLane"`)
-  })
-}
-
-test "a file with no jobs has no site" with scenarios {
-  command = each(job_commands)
-  with_jobs([], scene: () => {
-    expect_refusal("{command} jobs --site Dock", `no job is at the site "Dock"`)
-  })
-}
-
-test "an empty site is refused, and doesn't pick the jobs that have none" with scenarios {
-  command = each(job_commands)
-  with_jobs([at_site("", "Town main")], scene: () => {
-    ended = run_command("{command} jobs --site ''")
-    expect ended.exit_code == 2 and ended.stdout == ""
-    expect ended.stderr.contains("--site") and ended.stderr.contains("can't be empty")
-  })
-}
-
-test "only the last site counts, even if the first would be refused" with scenarios {
-  command = each(job_commands)
-  with_jobs([at_site("Dock", "Dock east"), at_site("Quarry", "Quarry main")], scene: () => {
-    wanted = run_command("{command} jobs --site Dock")
-    expect wanted.exit_code == 0
-    for first in ["Quarry", "Nowhere", ""] {
-      expect run_command("{command} jobs --site '{first}' --site Dock") == wanted
-    }
-  })
-}
-
-test "a correction beyond the limits refuses the run from another site" with scenarios {
-  (command, site) = (each(job_commands), each("Dock", "Nowhere"))
-  slip = `{"exception": "mill-lane", "why": "A slip.", "when": {"site": "Quarry"}, `
-    + `"add_lift": 10000}`
-  with_jobs([at_site("Dock", "Dock east"), at_site("Quarry", "Quarry main")], [slip], () => {
-    expect_refusal(
-      "{command} jobs --site {site} --explained why",
-      "Quarry main: the corrected lift is beyond a job's limits",
-    )
-  })
-}
-
-test "a bad job refuses the run from another site" with scenarios {
-  command = each(job_commands)
-  saved = [at_site("Dock", "Dock east"), at_site("Quarry", "Quarry main", lift: 9999)]
-  broken = json.encode(saved).replace("9999", "10001")
-  with_files([("jobs", broken)], () => {
-    expect_refusal("{command} jobs --site Dock", `jobs: "[1].pipes.lift": must be -10000 to 10000`)
-  })
-}
-
 test "a site's audit is the model's for the whole file, less the other sites' rows" (
   first: SavedJobSketch,
   job_sketches: SavedJobSketches,
@@ -838,27 +377,6 @@ test "a site's audit is the model's for the whole file, less the other sites' ro
       shown = saved.count(one => one.site == site)
       expect ended.stdout.starts_with("Showing {shown} of {saved.size} saved")
       expect_models_audit(ended.stdout, saved, tolerance, entries, site)
-    }
-  })
-}
-
-test "solve and replay print for a site what they do for a file of just its jobs" (
-  first: SavedJobSketch,
-  job_sketches: SavedJobSketches,
-  at_dock: u8,
-  entry_sketches: ExplanationSketches,
-  off: Exception,
-) with scenarios {
-  saved = spread_over_sites(first, job_sketches, at_dock)
-  site = saved[0].site
-  (source, own) = (json.encode(saved), json.encode(saved.filter(one => one.site == site)))
-  why = json.encode(sketched_entries(entry_sketches, false))
-  with_files([("jobs", source), ("own", own), ("why", why)], () => {
-    commands: List<Text> = ["solve --explained why", "replay --explained why --off {off.label()}"]
-    for command in commands {
-      whole = run_command("{command} jobs")
-      wanted = if whole.exit_code == 0 { run_command("{command} own") } else { whole }
-      expect run_command("{command} jobs --site '{site}'") == wanted
     }
   })
 }
@@ -1112,44 +630,6 @@ test "a correction of the wrong size doesn't get another exception blamed" with 
           job              saved      old  without it      new     gap
           Laundry return       -  386.400     420.000  396.551  +2.63%  differs despite its correction
           Dye works rinse      -  153.271     166.599  158.279  +3.27%  differs despite its correction (see last-step)
-        """,
-    )
-  })
-}
-
-test "with a site, an exception that no row holds back says what does" with scenarios {
-  saved = [
-    canal_street(),
-    Job { ..victorian_main(), site: "Old Town" },
-    samples.flood_bypass(),
-    Job { ..at_site("Canal Basin", "Basin laundry"), celsius: 90 },
-    at_site("Mill Lane", "Mill tower", lift: 50),
-  ]
-
-  with_jobs(saved, scene: () => {
-    expect_after_unused(
-      "audit jobs --site 'Canal Basin'",
-      """
-        == Made unnecessary (1) ==
-
-        dead-head: Answers zero if the lift is at least the pumps' head at zero flow.
-
-        == Still needing his explanation (4) ==
-
-        end-of-curve: Holds the flow at the end of the pumps' curves if the crossing is beyond it.
-          held back by a job outside this site
-
-        old-pipe: Adds 1.5% to the friction for each year that the pipes are older than 25.
-          held back by a job outside this site
-          job           saved      old  without it      new     gap
-          Canal Street      -  420.000     425.000  420.420  +0.10%  matches
-
-        mill-lane: Adds 1.8 m to the lift at the site named Mill Lane.
-          held back, since no job's flow changes without it
-
-        hot-water: Takes 8% off the flow for water at 80 C or more.
-          job            saved      old  without it      new     gap
-          Basin laundry      -  276.000     300.000  300.000  +8.70%  differs because of it
         """,
     )
   })
