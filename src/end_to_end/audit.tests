@@ -2,7 +2,7 @@
 import server/scenarios { run_command }
 import ../jobs { Job }
 import ../testing/builders { single }
-import ../testing/commands { expect_after_unused, expect_output, with_files, with_jobs }
+import ../testing/commands { expect_audit, expect_output, with_files, with_jobs }
 import ../testing/samples {
   cold_glycol, hot_water, laundry, mill_lane, old_pipe, three_jobs, town_main, victorian_main,
 }
@@ -84,25 +84,15 @@ test "audit shows his reasons, and which exceptions they explain" with scenarios
   ]
 
   with_jobs(saved, entries, () => {
-    expect_output(
+    expect_audit(
       "audit jobs --explained why",
       """
         Replayed 7 saved jobs, with a tolerance of 2%. Flows are in m3/h.
 
         == Unused (6) ==
 
-        small-pump: Steps by 0.1 m3/h instead of 5 if a pump's curve ends below 50 m3/h.
-
-        check-valve: Stops a parallel pump from running backward when the others overpower it.
-
-        flat-curve: Steps by 5 mm of head instead of 100 if a parallel pump's curve starts flat.
-
-        twin-pumps: Solves identical parallel pumps as one pump, and multiplies its flow.
-
         cold-glycol: Adds 35% to the friction for glycol below 5 C.
           why: It thickens.
-
-        kx200: Holds the flow at 120 m3/h if any pump's model is KX-200.
 
         == Made unnecessary (2) ==
 
@@ -156,28 +146,12 @@ test "audit shows corrections that reach too far, fall short or are misfiled" wi
   ]
 
   with_jobs(saved, entries, () => {
-    expect_output(
+    expect_audit(
       "audit jobs --explained why",
       """
         Replayed 4 saved jobs, with a tolerance of 2%. Flows are in m3/h.
 
         == Unused (9) ==
-
-        dead-head: Answers zero if the lift is at least the pumps' head at zero flow.
-
-        small-pump: Steps by 0.1 m3/h instead of 5 if a pump's curve ends below 50 m3/h.
-
-        last-step: Interpolates within the last step of flow if it took fewer than 50 steps.
-
-        check-valve: Stops a parallel pump from running backward when the others overpower it.
-
-        flat-curve: Steps by 5 mm of head instead of 100 if a parallel pump's curve starts flat.
-
-        twin-pumps: Solves identical parallel pumps as one pump, and multiplies its flow.
-
-        end-of-curve: Holds the flow at the end of the pumps' curves if the crossing is beyond it.
-
-        cold-glycol: Adds 35% to the friction for glycol below 5 C.
 
         kx200: Holds the flow at 120 m3/h if any pump's model is KX-200.
           why: Filed under the wrong name.
@@ -216,32 +190,12 @@ test "audit shows corrections that reach too far, fall short or are misfiled" wi
 
 test "audit prints the fourth group even if the file of explanations is empty" with scenarios {
   with_jobs([samples.hilltop(), laundry()], [], () => {
-    expect_output(
+    expect_audit(
       "audit jobs --explained why --tolerance 10",
       """
         Replayed 2 saved jobs, with a tolerance of 10%. Flows are in m3/h.
 
         == Unused (10) ==
-
-        small-pump: Steps by 0.1 m3/h instead of 5 if a pump's curve ends below 50 m3/h.
-
-        last-step: Interpolates within the last step of flow if it took fewer than 50 steps.
-
-        check-valve: Stops a parallel pump from running backward when the others overpower it.
-
-        flat-curve: Steps by 5 mm of head instead of 100 if a parallel pump's curve starts flat.
-
-        twin-pumps: Solves identical parallel pumps as one pump, and multiplies its flow.
-
-        end-of-curve: Holds the flow at the end of the pumps' curves if the crossing is beyond it.
-
-        old-pipe: Adds 1.5% to the friction for each year that the pipes are older than 25.
-
-        cold-glycol: Adds 35% to the friction for glycol below 5 C.
-
-        mill-lane: Adds 1.8 m to the lift at the site named Mill Lane.
-
-        kx200: Holds the flow at 120 m3/h if any pump's model is KX-200.
 
         == Made unnecessary (2) ==
 
@@ -268,9 +222,13 @@ test "a correction of the wrong size doesn't get another exception blamed" with 
   ]
 
   with_jobs(saved, [hot_water.replace(`"cut_flow": 8`, `"cut_flow": 5`)], () => {
-    expect_after_unused(
+    expect_audit(
       "audit jobs --explained why",
       """
+        Replayed 2 saved jobs, with a tolerance of 2%. Flows are in m3/h.
+
+        == Unused (10) ==
+
         == Made unnecessary (0) ==
 
         == Explained (0) ==

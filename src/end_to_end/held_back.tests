@@ -2,16 +2,20 @@
 import server/scenarios
 import ../jobs { Job, Pump }
 import ../testing/builders { single }
-import ../testing/commands { expect_after_unused, with_jobs }
+import ../testing/commands { expect_audit, with_jobs }
 import ../testing/samples {
   at_site, canal_street, dry_tower, hot_water, level_end, mill_lane, motor_trips, old_pipe,
 }
 
 test "a job in which nothing flows doesn't retire the exceptions that it triggers" with scenarios {
   with_jobs([dry_tower()], scene: () => {
-    expect_after_unused(
+    expect_audit(
       "audit jobs",
       """
+        Replayed 1 saved job, with a tolerance of 2%. Flows are in m3/h.
+
+        == Unused (8) ==
+
         == Made unnecessary (1) ==
 
         dead-head: Answers zero if the lift is at least the pumps' head at zero flow.
@@ -48,9 +52,13 @@ test "one job that tests an exception can retire it, and one behind a cap can't"
     `{"exception": "hot-water", "why": "It cavitates."}`,
   ]
   with_jobs([dry_tower(), canal_street(), capped], entries, () => {
-    expect_after_unused(
+    expect_audit(
       "audit jobs --explained why",
       """
+        Replayed 3 saved jobs, with a tolerance of 2%. Flows are in m3/h.
+
+        == Unused (7) ==
+
         == Made unnecessary (2) ==
 
         dead-head: Answers zero if the lift is at least the pumps' head at zero flow.
@@ -91,9 +99,13 @@ test "one exception's oversized correction doesn't retire another" with scenario
   rink = Job { ..at_site("", "Ice rink", age_years: 45), fluid: :glycol, celsius: 0 }
   oversized = old_pipe.replace(`"add_loss_per_year": 1.5`, `"add_loss": 75`)
   with_jobs([rink], [oversized], () => {
-    expect_after_unused(
+    expect_audit(
       "audit jobs --explained why",
       """
+        Replayed 1 saved job, with a tolerance of 2%. Flows are in m3/h.
+
+        == Unused (10) ==
+
         == Made unnecessary (0) ==
 
         == Explained (1) ==
@@ -118,9 +130,13 @@ test "a job that he gives up on protects hot-water and kx200, if they fit it" wi
   given_up.pumps[0].model = "KX-200"
   washer = Pump { ..builders.pump([(0, 40), (100, 35), (150, 20)]), model: "KX-200" }
   with_jobs([given_up, single("Car wash", washer, 10, 19, 121)], scene: () => {
-    expect_after_unused(
+    expect_audit(
       "audit jobs",
       """
+        Replayed 2 saved jobs, with a tolerance of 2%. Flows are in m3/h.
+
+        == Unused (9) ==
+
         == Made unnecessary (1) ==
 
         last-step: Interpolates within the last step of flow if it took fewer than 50 steps.
@@ -155,9 +171,13 @@ test "a job that neither solver answers protects end-of-curve" with scenarios {
   ]
 
   with_jobs(saved, [hot_water], () => {
-    expect_after_unused(
+    expect_audit(
       "audit jobs --explained why",
       """
+        Replayed 3 saved jobs, with a tolerance of 2%. Flows are in m3/h.
+
+        == Unused (9) ==
+
         == Made unnecessary (1) ==
 
         old-pipe: Adds 1.5% to the friction for each year that the pipes are older than 25.

@@ -6,7 +6,7 @@ import ../jobs { Job }
 import ../testing/audit_reader { read_audit }
 import ../testing/builders { pipes }
 import ../testing/commands {
-  expect_after_unused, expect_output, expect_refusal, job_commands, with_files, with_jobs,
+  expect_audit, expect_output, expect_refusal, job_commands, with_files, with_jobs,
 }
 import ../testing/samples { at_site, canal_street, hot_water, old_pipe, victorian_main }
 import ../testing/sketches {
@@ -88,32 +88,12 @@ test "audit leaves other sites' jobs out of its tables and its last list" with s
   ]
 
   with_jobs(saved, scene: () => {
-    expect_output(
+    expect_audit(
       "audit jobs --site Dock",
       """
         Showing 3 of 6 saved jobs, at Dock, with a tolerance of 2%. Flows are in m3/h.
 
         == Unused (10) ==
-
-        small-pump: Steps by 0.1 m3/h instead of 5 if a pump's curve ends below 50 m3/h.
-
-        last-step: Interpolates within the last step of flow if it took fewer than 50 steps.
-
-        check-valve: Stops a parallel pump from running backward when the others overpower it.
-
-        flat-curve: Steps by 5 mm of head instead of 100 if a parallel pump's curve starts flat.
-
-        twin-pumps: Solves identical parallel pumps as one pump, and multiplies its flow.
-
-        end-of-curve: Holds the flow at the end of the pumps' curves if the crossing is beyond it.
-
-        cold-glycol: Adds 35% to the friction for glycol below 5 C.
-
-        mill-lane: Adds 1.8 m to the lift at the site named Mill Lane.
-
-        hot-water: Takes 8% off the flow for water at 80 C or more.
-
-        kx200: Holds the flow at 120 m3/h if any pump's model is KX-200.
 
         == Made unnecessary (1) ==
 
@@ -145,30 +125,12 @@ test "audit takes a site together with a tolerance and explanations" with scenar
   ]
 
   with_jobs(saved, [old_pipe, `{"exception": "kx200", "why": "The motor trips."}`], () => {
-    expect_output(
+    expect_audit(
       "audit jobs --site Dock --tolerance 5 --explained why",
       """
         Showing 2 of 4 saved jobs, at Dock, with a tolerance of 5%. Flows are in m3/h.
 
         == Unused (10) ==
-
-        dead-head: Answers zero if the lift is at least the pumps' head at zero flow.
-
-        small-pump: Steps by 0.1 m3/h instead of 5 if a pump's curve ends below 50 m3/h.
-
-        last-step: Interpolates within the last step of flow if it took fewer than 50 steps.
-
-        check-valve: Stops a parallel pump from running backward when the others overpower it.
-
-        flat-curve: Steps by 5 mm of head instead of 100 if a parallel pump's curve starts flat.
-
-        twin-pumps: Solves identical parallel pumps as one pump, and multiplies its flow.
-
-        end-of-curve: Holds the flow at the end of the pumps' curves if the crossing is beyond it.
-
-        cold-glycol: Adds 35% to the friction for glycol below 5 C.
-
-        mill-lane: Adds 1.8 m to the lift at the site named Mill Lane.
 
         kx200: Holds the flow at 120 m3/h if any pump's model is KX-200.
           why: The motor trips.
@@ -194,34 +156,12 @@ test "audit takes a site together with a tolerance and explanations" with scenar
 
 test "audit shows 1 of 1 saved job" with scenarios {
   with_jobs([at_site("Dock", "Dock tower", lift: 48)], scene: () => {
-    expect_output(
+    expect_audit(
       "audit jobs --site Dock",
       """
         Showing 1 of 1 saved job, at Dock, with a tolerance of 2%. Flows are in m3/h.
 
         == Unused (11) ==
-
-        small-pump: Steps by 0.1 m3/h instead of 5 if a pump's curve ends below 50 m3/h.
-
-        last-step: Interpolates within the last step of flow if it took fewer than 50 steps.
-
-        check-valve: Stops a parallel pump from running backward when the others overpower it.
-
-        flat-curve: Steps by 5 mm of head instead of 100 if a parallel pump's curve starts flat.
-
-        twin-pumps: Solves identical parallel pumps as one pump, and multiplies its flow.
-
-        end-of-curve: Holds the flow at the end of the pumps' curves if the crossing is beyond it.
-
-        old-pipe: Adds 1.5% to the friction for each year that the pipes are older than 25.
-
-        cold-glycol: Adds 35% to the friction for glycol below 5 C.
-
-        mill-lane: Adds 1.8 m to the lift at the site named Mill Lane.
-
-        hot-water: Takes 8% off the flow for water at 80 C or more.
-
-        kx200: Holds the flow at 120 m3/h if any pump's model is KX-200.
 
         == Made unnecessary (1) ==
 
@@ -272,9 +212,13 @@ test "with a site, an exception that no row holds back says what does" with scen
   ]
 
   with_jobs(saved, scene: () => {
-    expect_after_unused(
+    expect_audit(
       "audit jobs --site 'Canal Basin'",
       """
+        Showing 2 of 5 saved jobs, at Canal Basin, with a tolerance of 2%. Flows are in m3/h.
+
+        == Unused (7) ==
+
         == Made unnecessary (1) ==
 
         dead-head: Answers zero if the lift is at least the pumps' head at zero flow.

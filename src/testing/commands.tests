@@ -1,6 +1,7 @@
 // Runs the real main on a simulated machine, and checks what it prints.
 import json
 import server/scenarios { CommandResult, run_command }
+import ../exceptions { Exception }
 import ../jobs { Job }
 import ../main
 
@@ -27,11 +28,24 @@ pub fn expect_refusal(arguments: Str, message: Str) {
   expect run_command(arguments) == CommandResult { exit_code: 2, stderr: "pumps: {message}\n" }
 }
 
-// Checks that an audit succeeds, says nothing under any unused exception, and prints these lines
-// after that group.
-pub fn expect_after_unused(arguments: Str, lines: Str) {
-  ended = run_command(arguments)
-  at = ended.stdout.find_bytes("== Made unnecessary") else panic("it prints every group")
-  expect ended.exit_code == 0 and ended.stderr == "" and not ended.stdout[..at].contains("\n ")
-  expect ended.stdout[at..] == "{lines}\n"
+// Checks all that an audit prints. `lines` leaves out each unused exception that has nothing under
+// it, so any exception that it doesn't name has to be printed as unused, with just its summary.
+pub fn expect_audit(arguments: Str, lines: Str) {
+  paragraphs = lines.split_text("\n\n")
+  end = paragraphs.find_where(one => one.starts_with("== Made unnecessary"))
+    else panic("an audit has every group")
+
+  var unused = List<Text>()
+  for exception in Exception.all {
+    start = "{exception.label()}: "
+    if paragraphs.find_where(one => one.starts_with(start)) is some(at) {
+      if at < end { unused.push(paragraphs[at]) }
+    } else {
+      unused.push(start + exception.summary)
+    }
+  }
+
+  // The first two paragraphs are the first line and the heading of the unused.
+  parts = [paragraphs[..2].join("\n\n"), unused.join("\n\n"), paragraphs[end..].join("\n\n")]
+  expect_output(arguments, parts.join("\n\n"))
 }
