@@ -1,10 +1,11 @@
 // What `audit` prints, with and without his explanations.
 import server/scenarios { run_command }
 import ../jobs { Job }
-import ../testing/builders { single }
+import ../testing/builders { pipes, single, station }
 import ../testing/commands { expect_audit, expect_output, with_files, with_jobs }
 import ../testing/samples {
-  cold_glycol, hot_water, laundry, mill_lane, old_pipe, three_jobs, town_main, victorian_main,
+  at_site, cold_glycol, hot_water, laundry, mill_lane, old_pipe, strong_pump, three_jobs, town_main,
+  victorian_main,
 }
 
 test "audit sorts all twelve exceptions, and shows the jobs behind each" with scenarios {
@@ -60,6 +61,62 @@ test "audit goes by the tolerance that's stated" with scenarios {
     expect run_command("audit jobs --tolerance 0.34").stdout.contains("Made unnecessary (1)")
     expect run_command("audit jobs --tolerance 100").stdout.contains("Made unnecessary (2)")
     expect run_command("audit jobs --tolerance {each("-1", "101", "nan")}").exit_code == 2
+  })
+}
+
+test "with no jobs, every exception is unused" with scenarios {
+  with_jobs([], scene: () => {
+    expect_audit(
+      "audit jobs",
+      """
+        Replayed 0 saved jobs, with a tolerance of 2%. Flows are in m3/h.
+
+        == Unused (12) ==
+
+        == Made unnecessary (0) ==
+
+        == Still needing his explanation (0) ==
+        """,
+    )
+  })
+}
+
+test "audit says when a job differs for some other reason than the exception" with scenarios {
+  saved = [
+    station("Twins", :parallel, [strong_pump(), strong_pump()], pipes(30.1, 0, 100)),
+    Job { ..single("Misfiled tower", strong_pump(), 42, 0, 100), saved_flow: 5 },
+    Job { ..at_site("Mill Lane", "Mill wash", lift: 28.1), celsius: 85 },
+  ]
+
+  with_jobs(saved, scene: () => {
+    expect_audit(
+      "audit jobs --tolerance 1",
+      """
+        Replayed 3 saved jobs, with a tolerance of 1%. Flows are in m3/h.
+
+        == Unused (8) ==
+
+        == Made unnecessary (1) ==
+
+        twin-pumps: Solves identical parallel pumps as one pump, and multiplies its flow.
+          job    saved      old  without it      new     gap
+          Twins      -  500.000     495.000  495.000  -1.00%  matches
+
+        == Still needing his explanation (3) ==
+
+        dead-head: Answers zero if the lift is at least the pumps' head at zero flow.
+          job             saved    old  without it    new    gap
+          Misfiled tower  5.000  0.000     -50.000  0.000  0.00%  differs from the saved flow
+
+        mill-lane: Adds 1.8 m to the lift at the site named Mill Lane.
+          job        saved      old  without it      new      gap
+          Mill wash      -  257.600     276.000  298.927  +16.05%  differs without it too (see hot-water)
+
+        hot-water: Takes 8% off the flow for water at 80 C or more.
+          job        saved      old  without it      new      gap
+          Mill wash      -  257.600     280.000  298.927  +16.05%  differs without it too (see mill-lane)
+        """,
+    )
   })
 }
 

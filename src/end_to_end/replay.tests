@@ -1,8 +1,11 @@
 // What `replay` prints.
 import server/scenarios { run_command }
-import ../testing/builders { single }
+import ../jobs { Job }
+import ../testing/builders { pipes, pump, single, station }
 import ../testing/commands { expect_output, with_files, with_jobs }
-import ../testing/samples { kx200, laundry, three_jobs, town_main, true_entries, victorian_main }
+import ../testing/samples {
+  kx200, laundry, strong_pump, three_jobs, town_main, true_entries, victorian_main, weak_pump,
+}
 
 test "replay shows both solvers' answers, and what fired" with scenarios {
   with_files([("jobs", three_jobs)], () => {
@@ -33,13 +36,26 @@ test "replay switches off just the exceptions that are named" with scenarios {
   })
 }
 
-test "every exception that's listed can be switched off by that name" with scenarios {
-  with_jobs([], scene: () => {
-    lines = run_command("exceptions").stdout.lines().map(line => Text(line.cut(' ').0))
-    expect lines.size == 12
-    for name in lines {
-      expect run_command("replay jobs --off {name}").exit_code == 0
-    }
+test "replay shows an old flow that's backward, past the curve or missing" with scenarios {
+  pair = station("Pair", :parallel, [strong_pump(), weak_pump()], pipes(25.05, 0, 100))
+  saved = [
+    Job { ..pair, saved_flow: 375 },
+    single("Hilltop", strong_pump(), 42, 0, 100),
+    Job { ..single("Downhill", strong_pump(), -4.1, 0, 100), celsius: 90 },
+    single("Tie", pump([(0, 10), (0.2, 0.4), (10, 0.4), (20, 0)]), 0.4, 0, 10),
+  ]
+
+  with_jobs(saved, scene: () => {
+    expect_output(
+      "replay jobs --off check-valve --off dead-head --off end-of-curve",
+      """
+        job         saved       old      new  fired
+        Pair      375.000   250.000  373.750
+        Hilltop         -   -50.000    0.000  last-step
+        Downhill        -  1016.600        -  hot-water
+        Tie             -         -   10.000  small-pump, last-step
+        """,
+    )
   })
 }
 

@@ -4,11 +4,13 @@ import server/scenarios { run_command }
 import ../exceptions { Exception }
 import ../jobs { Job }
 import ../testing/audit_reader { read_audit }
-import ../testing/builders { pipes }
+import ../testing/builders { pipes, pump, single }
 import ../testing/commands {
   expect_audit, expect_output, expect_refusal, job_commands, with_files, with_jobs,
 }
-import ../testing/samples { at_site, canal_street, hot_water, old_pipe, victorian_main }
+import ../testing/samples {
+  at_site, canal_street, hot_water, level_end, mill_lane, old_pipe, victorian_main,
+}
 import ../testing/sketches {
   ExplanationSketches, SavedJobSketch, SavedJobSketches, sketched_entries, spread_over_sites,
 }
@@ -244,6 +246,51 @@ test "with a site, an exception that no row holds back says what does" with scen
   })
 }
 
+test "a job that he gives up on holds exceptions back from another site" with scenarios {
+  tower = Job { ..at_site("Dock", "Dock tower", lift: 50), fluid: :glycol, celsius: 0 }
+  var given_up = Job { ..level_end("Quarry pair", 25), site: "Quarry", celsius: 90 }
+  given_up.pumps[0].model = "KX-200"
+  entries: List<Text> = [
+    `{"exception": "hot-water", "why": "It cavitates."}`,
+    `{"exception": "cold-glycol", "why": "It thickens."}`,
+  ]
+
+  // Only the last file of explanations is read.
+  with_jobs([tower, given_up], entries, () => {
+    expect_audit(
+      "audit jobs --site Dock --explained missing --explained why",
+      """
+        Showing 1 of 2 saved jobs, at Dock, with a tolerance of 2%. Flows are in m3/h.
+
+        == Unused (8) ==
+
+        == Made unnecessary (1) ==
+
+        dead-head: Answers zero if the lift is at least the pumps' head at zero flow.
+          job         saved    old  without it    new    gap
+          Dock tower      -  0.000     -49.261  0.000  0.00%  matches
+
+        == Explained (0) ==
+
+        == Still needing his explanation (3) ==
+
+        cold-glycol: Adds 35% to the friction for glycol below 5 C.
+          why: It thickens.
+          held back, since no job's flow changes without it
+          job         saved    old  without it    new    gap
+          Dock tower      -  0.000       0.000  0.000  0.00%  matches
+
+        hot-water: Takes 8% off the flow for water at 80 C or more.
+          why: It cavitates.
+          held back by a job outside this site
+
+        kx200: Holds the flow at 120 m3/h if any pump's model is KX-200.
+          held back by a job outside this site
+        """,
+    )
+  })
+}
+
 test "a site that no job is at refuses the run, and is named" with scenarios {
   command = each(job_commands)
   with_jobs([at_site("Mill Lane", "Mill lift")], scene: () => {
@@ -294,11 +341,35 @@ test "a correction beyond the limits refuses the run from another site" with sce
   })
 }
 
+test "a correction beyond the limits is reported ahead of a site that no job is at" with scenarios {
+  command = each(job_commands)
+  saved = [at_site("Dock", "Dock east"), at_site("Mill Lane", "Deep shaft", lift: 9999)]
+  with_jobs(saved, [mill_lane], () => {
+    expect_refusal(
+      "{command} jobs --site Nowhere --explained why",
+      "Deep shaft: the corrected lift is beyond a job's limits",
+    )
+  })
+}
+
 test "a bad job refuses the run from another site" with scenarios {
   command = each(job_commands)
   saved = [at_site("Dock", "Dock east"), at_site("Quarry", "Quarry main", lift: 9999)]
   broken = json.encode(saved).replace("9999", "10001")
   with_files([("jobs", broken)], () => {
     expect_refusal("{command} jobs --site Dock", `jobs: "[1].pipes.lift": must be -10000 to 10000`)
+  })
+}
+
+test "a curve with a hump refuses the run from another site" with scenarios {
+  (command, site) = (each(job_commands), each("Dock", "Nowhere"))
+  falling = single("Hump", pump([(0, 40), (100, 39.5), (300, 20)]), 28, 8, 300)
+  saved = [at_site("Dock", "Dock east"), Job { ..falling, site: "Quarry" }]
+  broken = json.encode(saved).replace("39.5", "41.0")
+  with_files([("jobs", broken)], () => {
+    expect_refusal(
+      "{command} jobs --site {site}",
+      `jobs: "[1].pumps[0].curve": can't gain head as the flow rises`,
+    )
   })
 }

@@ -1,10 +1,11 @@
 // What `solve` prints.
 import server/scenarios
-import ../jobs { Job }
-import ../testing/builders { pipes, single }
+import ../jobs { Job, Pump }
+import ../testing/builders { named_pump, pipes, single, station }
 import ../testing/commands { expect_output, with_files, with_jobs }
 import ../testing/samples {
-  cold_glycol, hot_water, kx200, linear, motor_trips, old_pipe, three_jobs, true_entries,
+  cold_glycol, hot_water, kx200, linear, motor_trips, old_pipe, strong_pump, three_jobs,
+  true_entries, weak_pump,
 }
 
 test "solve shows what each pump does" with scenarios {
@@ -18,6 +19,48 @@ test "solve shows what each pump does" with scenarios {
         Laundry: 497.500 m3/h at 20.10 m
           pump 1    497.500 m3/h  20.10 m
         Downhill: no answer, since a pump would run past the end of its curve
+        """,
+    )
+  })
+}
+
+test "solve shares the flow among parallel pumps, and the head among series ones" with scenarios {
+  pair = [Pump { ..strong_pump(), model: "Strong" }, Pump { ..weak_pump(), model: "Weak" }]
+  level = [
+    named_pump("Narrow", [(0, 20), (100, 20), (200, 0)]),
+    named_pump("Wide", [(0, 20), (300, 20), (400, 0)]),
+  ]
+
+  thirds = [named_pump("A", [(0, 40), (100, 10)]), named_pump("B", [(0, 40), (200, 10)])]
+  saved = [
+    station("Pair", :parallel, pair, pipes(20, 4, 400)),
+    station("Level", :parallel, level, pipes(10, 10, 200)),
+    station("Thirds", :parallel, thirds, pipes(20, 10, 100)),
+    station("Booster", :series, pair, pipes(48, 4, 100)),
+    station("Too high", :series, pair, pipes(61, 4, 100)),
+    station("Runs out", :series, pair, pipes(10, 0, 100)),
+  ]
+
+  with_jobs(saved, scene: () => {
+    expect_output(
+      "solve jobs",
+      """
+        Pair: 400.000 m3/h at 24.00 m
+          pump 1  Strong  400.000 m3/h  24.00 m
+          pump 2  Weak      0.000 m3/h  24.00 m  no flow
+        Level: 200.000 m3/h at 20.00 m
+          pump 1  Narrow   50.000 m3/h  20.00 m
+          pump 2  Wide    150.000 m3/h  20.00 m
+        Thirds: 100.000 m3/h at 30.00 m
+          pump 1  A  33.333 m3/h  30.00 m
+          pump 2  B  66.666 m3/h  30.00 m
+        Booster: 100.000 m3/h at 52.00 m
+          pump 1  Strong  100.000 m3/h  36.00 m
+          pump 2  Weak    100.000 m3/h  16.00 m
+        Too high: 0.000 m3/h at 61.00 m
+          pump 1  Strong  0.000 m3/h  40.00 m  no flow
+          pump 2  Weak    0.000 m3/h  20.00 m  no flow
+        Runs out: no answer, since a pump would run past the end of its curve
         """,
     )
   })
@@ -73,7 +116,7 @@ test "solve applies each kind of correction, just where its conditions hold" wit
 }
 
 test "solve combines corrections, and names each once, in the usual order" with scenarios {
-  station = [linear(), kx200(), samples.standby()]
+  hot_pumps = [linear(), kx200(), samples.standby()]
   saved = [
     Job { ..single("Old cold loop", linear(), 8.4, 10, 200, 65), fluid: :glycol, celsius: -10 },
     Job { ..single("Near boiling", linear(), 20, 10, 200), celsius: 95 },
@@ -81,7 +124,7 @@ test "solve combines corrections, and names each once, in the usual order" with 
     Job {
       name: "Hot station",
       arrangement: :parallel,
-      pumps: station,
+      pumps: hot_pumps,
       pipes: pipes(20, 10, 300),
       celsius: 85,
     },

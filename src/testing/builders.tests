@@ -8,6 +8,8 @@ pub fn pump(points: List<(Flow, Head)>) -> Pump {
   Pump { curve: points.map(((flow, head)) => Point { flow, head }) }
 }
 
+pub fn named_pump(model: Str, points: List<(Flow, Head)>) -> Pump { Pump { ..pump(points), model } }
+
 pub fn pipes(lift: Lift, loss: Head, at_flow: Flow) -> Pipes { Pipes { lift, loss, at_flow } }
 
 pub fn job(arrangement: Arrangement, pumps: List<Pump>, pipes: Pipes) -> Job {
@@ -23,6 +25,10 @@ pub fn single(
   age_years: Years = 0,
 ) -> Job {
   Job { name, pumps: [only], pipes: Pipes { ..pipes(lift, loss, at_flow), age_years } }
+}
+
+pub fn station(name: Str, arrangement: Arrangement, pumps: List<Pump>, pipes: Pipes) -> Job {
+  Job { name, arrangement, pumps, pipes }
 }
 
 // An entry that only records a reason, and holds for every job.

@@ -1,22 +1,26 @@
 // The pumps, jobs and explanations that the tests share.
 import ../exceptions { Exception }
-import ../jobs { CubicMetersPerHour, Flow, Head, Job, Lift, Pump, Years }
+import ../jobs { CubicMetersPerHour, Flow, Job, Lift, Pump, Years }
 import ../old_routine { Run }
 import ../trials { Trial }
-import ./builders { job, pipes, pump, single }
-
-fn named(model: Str, points: List<(Flow, Head)>) -> Pump { Pump { ..pump(points), model } }
+import ./builders { job, named_pump, pipes, pump, single }
 
 // These two lose 1 m of head for each 25 m3/h.
 pub fn strong_pump() -> Pump { pump([(0, 40), (1000, 0)]) }
 pub fn weak_pump() -> Pump { pump([(0, 20), (500, 0)]) }
 
-pub fn linear() -> Pump { named("L", [(0, 50), (500, 0)]) }
-pub fn straight() -> Pump { named("Straight", [(0, 48), (600, 24)]) }
-pub fn kx200() -> Pump { named("KX-200", [(0, 40), (200, 20)]) }
-pub fn standby() -> Pump { named("Standby", [(0, 20), (100, 5)]) }
-pub fn rs400() -> Pump { named("RS-400", [(0, 48), (200, 45), (400, 38), (600, 24)]) }
-pub fn rs150() -> Pump { named("RS-150", [(0, 32), (100, 29), (200, 22), (260, 15)]) }
+pub fn linear() -> Pump { named_pump("L", [(0, 50), (500, 0)]) }
+pub fn straight() -> Pump { named_pump("Straight", [(0, 48), (600, 24)]) }
+pub fn kx200() -> Pump { named_pump("KX-200", [(0, 40), (200, 20)]) }
+pub fn standby() -> Pump { named_pump("Standby", [(0, 20), (100, 5)]) }
+
+pub fn rs400() -> Pump {
+  named_pump("RS-400", [(0, 48), (200, 45), (400, 38), (600, 24)])
+}
+
+pub fn rs150() -> Pump {
+  named_pump("RS-150", [(0, 32), (100, 29), (200, 22), (260, 15)])
+}
 
 // 40 - 0.04 q = 10.1 + 10 (q / 500)^2 just short of 500, and no exception fires.
 pub fn ordinary() -> Job { job(:single, [strong_pump()], pipes(10.1, 10, 500)) }
