@@ -1,11 +1,11 @@
 // Sorts the exceptions into groups, by what happened when the saved jobs were replayed.
 import ./corrections
-import ./exceptions { Exception }
+import ./exceptions { Exception, is_one_of_five }
 import ./explanations { Explanation }
 import ./jobs { CubicMetersPerHour, Flow, Job, Percent }
 import ./old_routine { OldRoutine, is_confirmed }
 import ./solver
-import ./trials { Trial }
+import ./trials { Trial, gave_up_before, is_in_table }
 
 pub type Tolerance = Percent where 0 <= it <= 100
 
@@ -42,28 +42,8 @@ pub fn matches(trial: Trial, tolerance: Tolerance) -> Bool {
     and trial.stray_corrections().is_empty()
 }
 
-// The old routine gave up on the job, and so never came to an exception that fits it.
-spec fn is_unreached(trial: Trial, exception: Exception) -> Bool {
-  trial.old_run.flow is none
-    and ((exception is :hot_water and trial.job.fluid is :water and trial.job.celsius >= 80)
-      or (exception is :kx200 and any pump in trial.job.pumps { pump.model == "KX-200" })
-      or (exception is :end_of_curve and trial.new_flow is none))
-}
-
-// The job is in the exception's table.
-pub spec fn is_evidence(trial: Trial, exception: Exception) -> Bool {
-  trial.old_run.fired.has(exception)
-    or trial.corrected_for.has(exception)
-    or is_unreached(trial, exception)
-}
-
 spec fn has_correction(entries: [Explanation], exception: Exception) -> Bool {
   any entry in entries { entry.exception == exception and entry.has_correction() }
-}
-
-// The five for which the new solver has nothing of its own.
-spec fn is_one_of_five(exception: Exception) -> Bool {
-  exception is :old_pipe | :cold_glycol | :mill_lane | :hot_water | :kx200
 }
 
 // It's one of the five, and no job's old flow changes without it. A missing flow is a change.
@@ -93,7 +73,7 @@ pub spec fn is_holding_back(
   tolerance: Tolerance,
   entries: [Explanation],
 ) -> Bool {
-  (is_evidence(trial, exception) and not is_match(trial, tolerance))
+  (is_in_table(trial, exception) and not is_match(trial, tolerance))
     or (leans_on_correction(trial, exception, tolerance) and not has_correction(entries, exception))
 }
 
@@ -109,11 +89,11 @@ pub fn holds_back(
 ) -> Bool {
   claim result == is_holding_back(trial, exception, tolerance, entries)
 
-  if not trial.bears_on(exception) { return false }
+  if not trial.is_in_table(exception) { return false }
   if not matches(trial, tolerance) { return true }
 
   // It may match only through another's correction.
-  exception.is_unmodeled()
+  exception.is_one_of_five()
     and not trial.corrected_for.is_empty()
     and trial.reruns.any(rerun => {
       rerun.without == exception and not is_close(trial.new_flow, rerun.flow, tolerance)
@@ -150,7 +130,7 @@ pub type Audit {
   // is corrected for it.**
   claim every exception in @explained {
     every trial in @trials {
-      if is_evidence(trial, exception) { is_match(trial, @tolerance) }
+      if is_in_table(trial, exception) { is_match(trial, @tolerance) }
     }
   }
 
@@ -172,14 +152,14 @@ pub type Audit {
   // **An exception that fits a job that he gave up on still needs his explanation.**
   claim every exception: Exception {
     every trial in @trials {
-      if is_unreached(trial, exception) { @unexplained.has(exception) }
+      if gave_up_before(trial, exception) { @unexplained.has(exception) }
     }
   }
 
   // Any other is unused just when no job triggers it.
   claim every exception: Exception {
     @unused.has(exception) == not any trial in @trials {
-      trial.old_run.fired.has(exception) or is_unreached(trial, exception)
+      trial.old_run.fired.has(exception) or gave_up_before(trial, exception)
     }
   }
 
@@ -205,7 +185,7 @@ fn group_of(
   if is_corrected(exception, entries) { return :explained }
 
   // A job that it doesn't affect would match whatever it did.
-  is_tested = not exception.is_unmodeled() or replayed.any(trial => trial.tests(exception))
+  is_tested = not exception.is_one_of_five() or replayed.any(trial => trial.tests(exception))
   if is_tested { :unnecessary } else { :unexplained }
 }
 

@@ -22,7 +22,13 @@ pub Exception is Json { casing = :kebab }
 // The name as it's written on the command line, such as dead-head.
 pub fn Exception.label(self) -> Text { @name.replace("_", "-") }
 
-// Says whether it's one of "the five", for which the new solver has nothing of its own.
-pub fn Exception.is_unmodeled(self) -> Bool {
+// "The five" are the exceptions for which the new solver has nothing of its own.
+pub spec fn is_one_of_five(exception: Exception) -> Bool {
+  exception is :old_pipe | :cold_glycol | :mill_lane | :hot_water | :kx200
+}
+
+pub fn Exception.is_one_of_five(self) -> Bool {
+  claim result == is_one_of_five(self)
+
   self is :old_pipe | :cold_glycol | :mill_lane | :hot_water | :kx200
 }

@@ -1,4 +1,4 @@
-// What the engineer has said about his exceptions, and which jobs each remark is about.
+// What the engineer has said about his exceptions, and which jobs each entry is about.
 import json { Json }
 import ./exceptions { Exception }
 import ./jobs { Celsius, Flow, Fluid, Job, Lift, Name, Percent, Years }

@@ -1,8 +1,7 @@
 // The text that each command prints.
 import unicode
 import ./audit {
-  Audit, Tolerance, holds_back, is_close, is_evidence, is_holding_back, is_match, is_untested,
-  matches,
+  Audit, Tolerance, holds_back, is_close, is_holding_back, is_match, is_untested, matches,
 }
 import ./corrections
 import ./exceptions { Exception }
@@ -10,7 +9,7 @@ import ./explanations { Explanation }
 import ./fractions { Fraction }
 import ./jobs { CubicMetersPerHour, Job, Meters, Percent, Site, is_covered }
 import ./solver
-import ./trials { Trial }
+import ./trials { Trial, is_in_table }
 
 part proofs/report
 
@@ -240,7 +239,8 @@ fn held_back(findings: Audit, exception: Exception, site: Site?) -> List<Line> {
   ["  held back, since no job's flow changes without it"]
 }
 
-// Shows each job at the site that bears on the exception, and what happens when it's switched off.
+// Shows each job at the site that's in the exception's table, and what happens when it's switched
+// off.
 fn evidence(findings: Audit, exception: Exception, site: Site?) -> List<Line> {
   claim outline(result).is_empty()
 
@@ -254,11 +254,11 @@ fn evidence(findings: Audit, exception: Exception, site: Site?) -> List<Line> {
 fn evidence_rows(findings: Audit, exception: Exception, site: Site?) -> List<List<Text>> {
   // There's a row for each of those jobs, in order, and for no other.
   spec bearing =
-    findings.trials.filter(trial => is_evidence(trial, exception) and is_covered(trial.job, site))
+    findings.trials.filter(trial => is_in_table(trial, exception) and is_covered(trial.job, site))
   claim result.size == bearing.size
   claim every i, row in result { shows(row, bearing[i], exception, findings) }
 
-  shown = findings.trials.filter(trial => trial.bears_on(exception) and trial.job.is_at(site))
+  shown = findings.trials.filter(trial => trial.is_in_table(exception) and trial.job.is_at(site))
   shown.map(trial => {
     evidence_row(trial, exception, trial.flow_without(exception), findings)
   })
@@ -301,7 +301,7 @@ fn evidence_row(
   ]
 }
 
-fn entry(exception: Exception) -> Line { Line("{exception.label()}: {exception.summary}") }
+fn exception_line(exception: Exception) -> Line { Line("{exception.label()}: {exception.summary}") }
 
 // All that's printed under an exception.
 fn details(findings: Audit, exception: Exception, site: Site?) -> List<Line> {
@@ -315,7 +315,7 @@ fn details(findings: Audit, exception: Exception, site: Site?) -> List<Line> {
 // A group's heading, and a line for each exception in it.
 spec fn listing(title: Str, members: [Exception]) -> [[u8]] {
   heading: [u8] = "== " + title + " (" + signed_decimal(members.size) + ") =="
-  [heading] + members.map(exception => entry(exception).bytes)
+  [heading] + members.map(exception => exception_line(exception).bytes)
 }
 
 fn group(findings: Audit, title: Line, members: [Exception], site: Site?) -> List<Line> {
@@ -325,8 +325,8 @@ fn group(findings: Audit, title: Line, members: [Exception], site: Site?) -> Lis
   for at, exception in members {
     invariant outline(lines) == listing(title, members)[..at + 1]
 
-    proof entry_is_at_margin(exception)
-    lines += ["", entry(exception)]
+    proof exception_line_is_at_margin(exception)
+    lines += ["", exception_line(exception)]
     lines += details(findings, exception, site)
   }
 

@@ -41,9 +41,19 @@ pub fn Trial.of(job: Job, switched_off: [Exception], entries: [Explanation]) -> 
 
 pub fn Trial.triggers(self, exception: Exception) -> Bool { @old_run.fired.has(exception) }
 
+// The old routine gave up on the job, and so never came to an exception that fits it.
+pub spec fn gave_up_before(trial: Trial, exception: Exception) -> Bool {
+  trial.old_run.flow is none
+    and ((exception is :hot_water and trial.job.fluid is :water and trial.job.celsius >= 80)
+      or (exception is :kx200 and any pump in trial.job.pumps { pump.model == "KX-200" })
+      or (exception is :end_of_curve and trial.new_flow is none))
+}
+
 // The old routine only comes to these three once it has a flow. So if it gave up, they may fit the
 // job though it triggers none of them.
 pub fn Trial.gave_up_before(self, exception: Exception) -> Bool {
+  claim result == gave_up_before(self, exception)
+
   if @old_run.flow is not none { return false }
 
   match exception {
@@ -54,8 +64,16 @@ pub fn Trial.gave_up_before(self, exception: Exception) -> Bool {
   }
 }
 
-// Says whether the job belongs in the exception's table.
-pub fn Trial.bears_on(self, exception: Exception) -> Bool {
+// The job is in the exception's table.
+pub spec fn is_in_table(trial: Trial, exception: Exception) -> Bool {
+  trial.old_run.fired.has(exception)
+    or trial.corrected_for.has(exception)
+    or gave_up_before(trial, exception)
+}
+
+pub fn Trial.is_in_table(self, exception: Exception) -> Bool {
+  claim result == is_in_table(self, exception)
+
   @triggers(exception) or @corrected_for.has(exception) or @gave_up_before(exception)
 }
 
@@ -75,11 +93,11 @@ pub fn Trial.with_reruns(take self) -> Trial {
 
   claim every exception: Exception {
     (any rerun in result.reruns { rerun.without == exception })
-      == (exception.is_unmodeled() and result.triggers(exception))
+      == (exception.is_one_of_five() and result.triggers(exception))
   }
 
-  unmodeled = @old_run.fired.filter(exception => exception.is_unmodeled())
-  reruns = unmodeled.map(without => Rerun { without, flow: OldRoutine.run(@job, [without]).flow })
+  of_five = @old_run.fired.filter(exception => exception.is_one_of_five())
+  reruns = of_five.map(without => Rerun { without, flow: OldRoutine.run(@job, [without]).flow })
   Trial { ..self, reruns }
 }
 

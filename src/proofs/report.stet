@@ -7,8 +7,8 @@ proof fn one_more_line(text: [u8], line: Line) {
   }
 }
 
-proof fn entry_is_at_margin(exception: Exception) {
-  claim entry(exception).size > 0 and entry(exception)[0] != ' '
+proof fn exception_line_is_at_margin(exception: Exception) {
+  claim exception_line(exception).size > 0 and exception_line(exception)[0] != ' '
 }
 
 proof fn outline_of_both(first: [[u8]], second: [[u8]]) {
