@@ -7,7 +7,10 @@ import ./corrections { BeyondLimits }
 import ./exceptions { Exception }
 import ./explanations { Explanation }
 import ./jobs { Job, Site }
-import ./report
+import ./report/audit_report
+import ./report/exceptions_report
+import ./report/replay_report
+import ./report/solve_report
 import ./trials { Trial }
 
 // Finds which of the old pump routine's exceptions still carry knowledge worth keeping.
@@ -84,11 +87,11 @@ fn run(command: Command) {
         audited == saved
           and tolerance == options.tolerance
           and read_explanations(options.explained) returned entries
-          and any report.audit_report(reported, site) returned text {
+          and any audit_report.render(reported, site) returned text {
             reported == findings
               and site == options.site
               and io.printed() == text
-              and report.reports(text, findings, site)
+              and audit_report.reports(text, findings, site)
           }
       }
     }
@@ -99,7 +102,7 @@ fn run(command: Command) {
     any read_jobs(_) returned saved {
       any read_explanations(named) returned entries {
         named == options.explained
-          and report.solutions(saved, entries else [], options.site) returned io.printed()
+          and solve_report.render(saved, entries else [], options.site) returned io.printed()
       }
     }
   }
@@ -109,12 +112,12 @@ fn run(command: Command) {
       saved = read_jobs(file)
       findings = Audit.of(saved, options.tolerance, read_explanations(options.explained))
       check_site(saved, options.site)
-      report.audit_report(findings, options.site)
+      audit_report.render(findings, options.site)
     }
     :solve(file, options) => {
       saved = read_jobs(file)
       entries = read_explanations(options.explained) else []
-      text = report.solutions(saved, entries, options.site)
+      text = solve_report.render(saved, entries, options.site)
       check_site(saved, options.site)
       text
     }
@@ -126,9 +129,9 @@ fn run(command: Command) {
       var replayed = saved.map(job => Trial.of(job, options.off, entries))
       check_site(saved, options.site)
       replayed.retain(trial => trial.job.is_at(options.site))
-      report.replay(replayed)
+      replay_report.render(replayed)
     }
-    :exceptions => report.exception_list()
+    :exceptions => exceptions_report.render()
   }
 
   io.with_stdout(add => add(output)) catch e {

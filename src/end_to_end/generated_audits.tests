@@ -3,7 +3,7 @@ import json
 import server/scenarios { run_command }
 import ../audit { Audit, Tolerance }
 import ../jobs { Site }
-import ../report
+import ../report/audit_report
 import ../testing/audit_model { expect_models_audit }
 import ../testing/commands { with_jobs }
 import ../testing/picks {
@@ -75,10 +75,10 @@ fn expect_models_audits(job_picks: [JobPick], entry_picks: [ExplanationPick]) {
   tolerances: List<Tolerance> = [0, 2, 6]
   for tolerance in tolerances {
     findings = Audit.of(saved, tolerance, entries)
-    expect_models_audit(report.audit_report(findings), saved, tolerance, entries)
+    expect_models_audit(audit_report.render(findings), saved, tolerance, entries)
     if saved.all(one => one.site == site) { continue }
 
-    printed = report.audit_report(findings, Site(site))
+    printed = audit_report.render(findings, Site(site))
     expect_models_audit(printed, saved, tolerance, entries, site)
   }
 }
