@@ -4,6 +4,7 @@ import ./exceptions { Exception, is_one_of_five }
 import ./explanations { Explanation }
 import ./jobs { CubicMetersPerHour, Flow, Job, Percent }
 import ./old_routine { OldRoutine, is_confirmed }
+import ./reruns { AuditTrial }
 import ./solver
 import ./trials { Trial, gave_up_before, is_in_table }
 
@@ -47,34 +48,39 @@ spec fn has_correction(entries: [Explanation], exception: Exception) -> Bool {
 }
 
 // It's one of the five, and no job's old flow changes without it. A missing flow is a change.
-pub spec fn is_untested(exception: Exception, replayed: [Trial]) -> Bool {
-  is_one_of_five(exception) and every trial in replayed {
-    every rerun in trial.reruns {
-      if rerun.without == exception { rerun.flow == trial.old_run.flow }
+pub spec fn is_untested(exception: Exception, replayed: [AuditTrial]) -> Bool {
+  is_one_of_five(exception) and every audited in replayed {
+    every rerun in audited.reruns {
+      if rerun.without == exception { rerun.flow == audited.trial.old_run.flow }
     }
   }
 }
 
 // The job is corrected, and its new flow isn't close to what he gets without this exception. So the
 // correction may be doing the exception's work, if it's one of the five.
-spec fn leans_on_correction(trial: Trial, exception: Exception, tolerance: Tolerance) -> Bool {
+spec fn leans_on_correction(
+  audited: AuditTrial,
+  exception: Exception,
+  tolerance: Tolerance,
+) -> Bool {
   is_one_of_five(exception)
-    and trial.old_run.fired.has(exception)
-    and not trial.corrected_for.is_empty()
-    and any rerun in trial.reruns {
-      rerun.without == exception and not is_close(trial.new_flow, rerun.flow, tolerance)
+    and audited.trial.old_run.fired.has(exception)
+    and not audited.trial.corrected_for.is_empty()
+    and any rerun in audited.reruns {
+      rerun.without == exception and not is_close(audited.trial.new_flow, rerun.flow, tolerance)
     }
 }
 
 // The job's remark in the exception's table is anything but plain "matches".
 pub spec fn is_holding_back(
-  trial: Trial,
+  audited: AuditTrial,
   exception: Exception,
   tolerance: Tolerance,
   entries: [Explanation],
 ) -> Bool {
-  (is_in_table(trial, exception) and not is_match(trial, tolerance))
-    or (leans_on_correction(trial, exception, tolerance) and not has_correction(entries, exception))
+  (is_in_table(audited.trial, exception) and not is_match(audited.trial, tolerance))
+    or (leans_on_correction(audited, exception, tolerance)
+      and not has_correction(entries, exception))
 }
 
 fn is_corrected(exception: Exception, entries: [Explanation]) -> Bool {
@@ -82,29 +88,27 @@ fn is_corrected(exception: Exception, entries: [Explanation]) -> Bool {
 }
 
 pub fn holds_back(
-  trial: Trial,
+  audited: AuditTrial,
   exception: Exception,
   tolerance: Tolerance,
   entries: [Explanation],
 ) -> Bool {
-  claim result == is_holding_back(trial, exception, tolerance, entries)
+  claim result == is_holding_back(audited, exception, tolerance, entries)
 
-  if not trial.is_in_table(exception) { return false }
-  if not matches(trial, tolerance) { return true }
+  if not audited.trial.is_in_table(exception) { return false }
+  if not matches(audited.trial, tolerance) { return true }
 
   // It may match only through another's correction.
-  exception.is_one_of_five()
-    and not trial.corrected_for.is_empty()
-    and trial.reruns.any(rerun => {
-      rerun.without == exception and not is_close(trial.new_flow, rerun.flow, tolerance)
-    })
+  not audited.trial.corrected_for.is_empty()
+    and audited.kept_rerun(exception) is some(rerun)
+    and not is_close(audited.trial.new_flow, rerun.flow, tolerance)
     and not is_corrected(exception, entries)
 }
 
 pub type Audit {
   pub readonly tolerance: Tolerance,
   pub readonly entries: List<Explanation>?,  // It's none if no file of explanations was given.
-  pub readonly trials: List<Trial>,
+  pub readonly trials: List<AuditTrial>,
   pub readonly unused: List<Exception>,
   pub readonly unnecessary: List<Exception>,
   pub readonly explained: List<Exception>,
@@ -121,16 +125,16 @@ pub type Audit {
 
   // **An exception is unnecessary only if the new solver matches every job that triggers it.**
   claim every exception in @unnecessary {
-    every trial in @trials {
-      if trial.old_run.fired.has(exception) { is_match(trial, @tolerance) }
+    every audited in @trials {
+      if audited.trial.old_run.fired.has(exception) { is_match(audited.trial, @tolerance) }
     }
   }
 
   // **An exception is explained only if the corrected solver matches every job that triggers it or
   // is corrected for it.**
   claim every exception in @explained {
-    every trial in @trials {
-      if is_in_table(trial, exception) { is_match(trial, @tolerance) }
+    every audited in @trials {
+      if is_in_table(audited.trial, exception) { is_match(audited.trial, @tolerance) }
     }
   }
 
@@ -144,30 +148,30 @@ pub type Audit {
   // **No job holds back an exception that's unnecessary,** as one that matches only through
   // another's correction would.
   claim every exception in @unnecessary {
-    every trial in @trials {
-      not is_holding_back(trial, exception, @tolerance, @entries else [])
+    every audited in @trials {
+      not is_holding_back(audited, exception, @tolerance, @entries else [])
     }
   }
 
   // **An exception that fits a job that he gave up on still needs his explanation.**
   claim every exception: Exception {
-    every trial in @trials {
-      if gave_up_before(trial, exception) { @unexplained.has(exception) }
+    every audited in @trials {
+      if gave_up_before(audited.trial, exception) { @unexplained.has(exception) }
     }
   }
 
   // Any other is unused just when no job triggers it.
   claim every exception: Exception {
-    @unused.has(exception) == not any trial in @trials {
-      trial.old_run.fired.has(exception) or gave_up_before(trial, exception)
+    @unused.has(exception) == not any audited in @trials {
+      audited.trial.old_run.fired.has(exception) or gave_up_before(audited.trial, exception)
     }
   }
 
   // He's only asked about an exception if there's a job to show him, or it has no correction and no
   // job tests it.
   claim every exception in @unexplained {
-    (any trial in @trials {
-      is_holding_back(trial, exception, @tolerance, @entries else [])
+    (any audited in @trials {
+      is_holding_back(audited, exception, @tolerance, @entries else [])
     }) or (is_untested(exception, @trials) and not has_correction(@entries else [], exception))
   }
 
@@ -175,23 +179,26 @@ type Group = unused | unnecessary | explained | unexplained
 
 fn group_of(
   exception: Exception,
-  replayed: [Trial],
+  replayed: [AuditTrial],
   tolerance: Tolerance,
   entries: [Explanation],
 ) -> Group {
-  if replayed.any(trial => trial.gave_up_before(exception)) { return :unexplained }
-  if not replayed.any(trial => trial.triggers(exception)) { return :unused }
-  if replayed.any(trial => holds_back(trial, exception, tolerance, entries)) { return :unexplained }
+  if replayed.any(audited => audited.trial.gave_up_before(exception)) { return :unexplained }
+  if not replayed.any(audited => audited.trial.triggers(exception)) { return :unused }
+  if replayed.any(audited => holds_back(audited, exception, tolerance, entries)) {
+    return :unexplained
+  }
+
   if is_corrected(exception, entries) { return :explained }
 
   // A job that it doesn't affect would match whatever it did.
-  is_tested = not exception.is_one_of_five() or replayed.any(trial => trial.tests(exception))
+  is_tested = not exception.is_one_of_five() or replayed.any(audited => audited.tests(exception))
   if is_tested { :unnecessary } else { :unexplained }
 }
 
 fn members(
   group: Group,
-  replayed: [Trial],
+  replayed: [AuditTrial],
   tolerance: Tolerance,
   entries: [Explanation],
 ) -> List<Exception> {
@@ -219,7 +226,7 @@ fn members(
 }
 
 fn Audit.of_trials(
-  take replayed: List<Trial>,
+  take replayed: List<AuditTrial>,
   tolerance: Tolerance,
   entries: List<Explanation>? = none,
 ) -> Audit {
@@ -242,41 +249,37 @@ pub fn Audit.of(saved: [Job], tolerance: Tolerance, entries: List<Explanation>? 
   // No job is left out, and each is replayed with every exception switched on.
   claim if succeeds { result.trials.size == saved.size }
   claim if succeeds {
-    every i, trial in result.trials {
-      trial.job == saved[i]
-        and corrections.is_answer(saved[i], entries else [], trial.new_flow, trial.corrected_for)
-        and if entries is none { solver.is_crossing(saved[i], trial.new_flow) }
+    every i, audited in result.trials {
+      audited.trial.job == saved[i]
+        and corrections.is_answer(
+          saved[i],
+          entries else [],
+          audited.trial.new_flow,
+          audited.trial.corrected_for,
+        )
+        and if entries is none { solver.is_crossing(saved[i], audited.trial.new_flow) }
     }
   }
 
   claim if succeeds {
-    every trial in result.trials {
+    every audited in result.trials {
       any OldRoutine.run(job, off) returned run {
-        job == trial.job and off.is_empty() and run == trial.old_run
+        job == audited.trial.job and off.is_empty() and run == audited.trial.old_run
       }
     }
   }
 
   // Switching off all that a job isn't said to trigger leaves its answer as it was.
   claim if succeeds {
-    every trial in result.trials { is_confirmed(trial.job, trial.old_run) }
+    every audited in result.trials { is_confirmed(audited.trial.job, audited.trial.old_run) }
   }
 
-  // Each job is rerun without each of the five that it triggers, and with no other switched off.
+  // Each rerun is the old routine's own, with just that one exception switched off.
   claim if succeeds {
-    every trial in result.trials {
-      every exception: Exception {
-        (any rerun in trial.reruns { rerun.without == exception })
-          == (is_one_of_five(exception) and trial.old_run.fired.has(exception))
-      }
-    }
-  }
-
-  claim if succeeds {
-    every trial in result.trials {
-      every rerun in trial.reruns {
+    every audited in result.trials {
+      every rerun in audited.reruns {
         any OldRoutine.run(job, off) returned run {
-          job == trial.job and off == [rerun.without] and run.flow == rerun.flow
+          job == audited.trial.job and off == [rerun.without] and run.flow == rerun.flow
         }
       }
     }
@@ -286,9 +289,11 @@ pub fn Audit.of(saved: [Job], tolerance: Tolerance, entries: List<Explanation>? 
   claim if succeeds {
     every exception in result.unnecessary {
       if is_one_of_five(exception) {
-        any trial in result.trials {
+        any audited in result.trials {
           any OldRoutine.run(job, off) returned run {
-            job == trial.job and off == [exception] and run.flow != trial.old_run.flow
+            job == audited.trial.job
+              and off == [exception]
+              and run.flow != audited.trial.old_run.flow
           }
         }
       }
@@ -296,5 +301,5 @@ pub fn Audit.of(saved: [Job], tolerance: Tolerance, entries: List<Explanation>? 
   }
 
   given = entries else []
-  Audit.of_trials(saved.map(job => Trial.of(job, [], given).with_reruns()), tolerance, entries)
+  Audit.of_trials(saved.map(job => AuditTrial.of(Trial.of(job, [], given))), tolerance, entries)
 }

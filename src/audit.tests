@@ -1,6 +1,5 @@
-import ./trials { Rerun }
 import ./testing/builders { job, pipes, reason }
-import ./testing/samples { strong_pump, trial }
+import ./testing/samples { strong_pump, trial, with_reruns }
 
 test "the tolerance is a share of the old flow, and its edge is inside it" {
   expect matches(trial(100, 102), 2) and matches(trial(100, 98), 2)
@@ -30,8 +29,8 @@ test "a flow that was saved with the job has to match too" {
 }
 
 test "one job that differs keeps every exception that it triggers" {
-  close = trial(100, 101, [:dead_head, :old_pipe])
-  far = trial(100, 120, [:old_pipe, :last_step])
+  close = with_reruns(trial(100, 101, [:dead_head, :old_pipe]), [(:old_pipe, 110)])
+  far = with_reruns(trial(100, 120, [:old_pipe, :last_step]))
   sorted = Audit.of_trials(each([close, close, far], [far, close, close]), 2)
   expect sorted.unnecessary == [:dead_head]
   expect sorted.unexplained == [:last_step, :old_pipe]
@@ -64,13 +63,13 @@ test "a job that's corrected for an exception that it doesn't trigger never matc
 test "an exception whose jobs match is explained if it has a correction, used or not" {
   close = corrected(trial(100, 101, [:dead_head, :last_step, :old_pipe, :kx200]), [:old_pipe])
   entries = [reason(:last_step), reason(:old_pipe), correction(:old_pipe), correction(:kx200)]
-  sorted = Audit.of_trials([close], 2, entries.reversed())
+  sorted = Audit.of_trials([with_reruns(close)], 2, entries.reversed())
   expect sorted.unnecessary == [:dead_head, :last_step] and sorted.explained == [:old_pipe, :kx200]
 }
 
 test "a correction that reaches too far keeps its exception, unless no job triggers that" {
-  close = corrected(trial(100, 100, [:hot_water]), [:hot_water])
-  stray = corrected(trial(100, 100, [:last_step]), [:hot_water, :kx200])
+  close = with_reruns(corrected(trial(100, 100, [:hot_water]), [:hot_water]))
+  stray = with_reruns(corrected(trial(100, 100, [:last_step]), [:hot_water, :kx200]))
   entries: List<Explanation> = [correction(:hot_water), correction(:kx200)]
   expect Audit.of_trials([close], 2, entries).explained == [:hot_water]
 
@@ -78,26 +77,22 @@ test "a correction that reaches too far keeps its exception, unless no job trigg
   expect sorted.unexplained == [:last_step, :hot_water] and sorted.unused.has(:kx200)
 }
 
-fn rerun(take replayed: Trial, without: Exception, flow: CubicMetersPerHour?) -> Trial {
-  Trial { ..replayed, reruns: replayed.reruns + [Rerun { without, flow }] }
-}
-
 test "a job tests an exception if its flow changes at all without it, or goes missing" {
-  both = rerun(trial(100, 100, [:old_pipe, :kx200]), :kx200, 100)
-  idle = rerun(both, :old_pipe, 100)
+  both = trial(100, 100, [:old_pipe, :kx200])
+  idle = with_reruns(both)
   expect Audit.of_trials([idle], 2).unexplained == [:old_pipe, :kx200]
 
-  sorted = Audit.of_trials([idle, rerun(both, :old_pipe, each(100.001, none))], 2)
+  sorted = Audit.of_trials([idle, with_reruns(both, [(:old_pipe, each(100.001, none))])], 2)
   expect sorted.unnecessary == [:old_pipe] and sorted.unexplained == [:kx200]
 }
 
 test "a corrected job holds back another of the five, unless it matches without that too" {
   hot = corrected(trial(100, 102, [:last_step, :old_pipe, :hot_water]), [:hot_water])
   entries: List<Explanation> = [correction(:hot_water), reason(:old_pipe)]
-  expect Audit.of_trials([rerun(hot, :old_pipe, 104.081)], 2, entries).unnecessary
+  expect Audit.of_trials([with_reruns(hot, [(:old_pipe, 104.081)])], 2, entries).unnecessary
     == [:last_step, :old_pipe]
 
-  masked = rerun(hot, :old_pipe, each(104.082, none))
+  masked = with_reruns(hot, [(:old_pipe, each(104.082, none))])
   sorted = Audit.of_trials([masked], 2, entries)
   expect sorted.unnecessary == [:last_step] and sorted.unexplained == [:old_pipe]
   expect Audit.of_trials([masked], 2, entries + [correction(:old_pipe)]).explained

@@ -2,7 +2,7 @@
 import ./corrections
 import ./exceptions { Exception }
 import ./explanations { Explanation }
-import ./jobs { CubicMetersPerHour, Flow, Job }
+import ./jobs { Flow, Job }
 import ./old_routine { OldRoutine, Run, checked_run, is_confirmed }
 import ./solver
 
@@ -11,11 +11,7 @@ pub data Trial {
   old_run: Run,
   new_flow: Flow?,  // The corrected answer, which is none if the curves don't cross.
   corrected_for: List<Exception> = [],
-  reruns: List<Rerun> = [],  // Only an audit fills these in, by `with_reruns`.
 }
-
-// The old routine's flow for the job, with one exception switched off.
-pub data Rerun { without: Exception, flow: CubicMetersPerHour? }
 
 pub fn Trial.of(job: Job, switched_off: [Exception], entries: [Explanation]) -> Trial {
   claim succeeds == corrections.is_within_limits(job, entries)
@@ -80,39 +76,4 @@ pub fn Trial.is_in_table(self, exception: Exception) -> Bool {
 // The exceptions that the job is corrected for, and doesn't trigger.
 pub fn Trial.stray_corrections(self) -> List<Exception> {
   @corrected_for.filter(exception => not @triggers(exception))
-}
-
-// Replays the job without each of the five that it triggers, since their groups depend on that.
-pub fn Trial.with_reruns(take self) -> Trial {
-  claim result == Trial { ..old self, reruns: result.reruns }
-  claim every rerun in result.reruns {
-    any OldRoutine.run(job, off) returned run {
-      job == result.job and off == [rerun.without] and run.flow == rerun.flow
-    }
-  }
-
-  claim every exception: Exception {
-    (any rerun in result.reruns { rerun.without == exception })
-      == (exception.is_one_of_five() and result.triggers(exception))
-  }
-
-  of_five = @old_run.fired.filter(exception => exception.is_one_of_five())
-  reruns = of_five.map(without => Rerun { without, flow: OldRoutine.run(@job, [without]).flow })
-  Trial { ..self, reruns }
-}
-
-// The old routine's flow with this one exception switched off.
-pub fn Trial.flow_without(self, exception: Exception) -> CubicMetersPerHour? {
-  claim @reruns.has(Rerun { without: exception, flow: result })
-    or any OldRoutine.run(job, off) returned run {
-      job == @job and off == [exception] and result == run.flow
-    }
-
-  if @reruns.first_where(rerun => rerun.without == exception) is some(rerun) { return rerun.flow }
-  OldRoutine.run(@job, [exception]).flow
-}
-
-// Says whether a rerun shows that the old flow depends on the exception.
-pub fn Trial.tests(self, exception: Exception) -> Bool {
-  @reruns.any(rerun => rerun.without == exception and rerun.flow != @old_run.flow)
 }

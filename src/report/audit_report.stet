@@ -43,7 +43,7 @@ fn introduction(findings: Audit, site: Site?) -> Line {
   job_count = findings.trials.size.with_noun("saved job", "saved jobs")
   tolerance = findings.tolerance.text().without_trailing_zeros()
   scope = if site is some(name) {
-    shown = findings.trials.count(trial => trial.job.is_at(site))
+    shown = findings.trials.count(audited => audited.trial.job.is_at(site))
     "Showing {shown.with_commas()} of {job_count}, at {name}"
   } else {
     "Replayed {job_count}"
@@ -103,16 +103,16 @@ fn held_back(findings: Audit, exception: Exception, site: Site?) -> List<Line> {
   // **Whenever he's still needed, a row or a line says why.** There's a line just if no row does.
   claim result.is_empty()
     == if findings.unexplained.has(exception) {
-      any trial in findings.trials {
-        is_covered(trial.job, site)
-          and is_holding_back(trial, exception, findings.tolerance, findings.entries else [])
+      any audited in findings.trials {
+        is_covered(audited.trial.job, site)
+          and is_holding_back(audited, exception, findings.tolerance, findings.entries else [])
       }
     }
 
   // The line gives the true reason.
   claim every line in result {
-    if any trial in findings.trials {
-      is_holding_back(trial, exception, findings.tolerance, findings.entries else [])
+    if any audited in findings.trials {
+      is_holding_back(audited, exception, findings.tolerance, findings.entries else [])
     } {
       line == "  held back by a job outside this site"
     } else {
@@ -124,9 +124,9 @@ fn held_back(findings: Audit, exception: Exception, site: Site?) -> List<Line> {
   if not findings.unexplained.has(exception) { return [] }
 
   var is_held = false
-  for trial in findings.trials {
-    if not holds_back(trial, exception, findings.tolerance, findings.entries else []) { continue }
-    if trial.job.is_at(site) { return [] }
+  for audited in findings.trials {
+    if not holds_back(audited, exception, findings.tolerance, findings.entries else []) { continue }
+    if audited.trial.job.is_at(site) { return [] }
     is_held = true
   }
 
@@ -138,10 +138,10 @@ const others_heading: Line =
   "These jobs trigger no exception, but the new solver doesn't match them:"
 
 spec fn has_other_differences(findings: Audit, site: Site?) -> Bool {
-  any trial in findings.trials {
-    trial.old_run.fired.is_empty()
-      and not is_match(trial, findings.tolerance)
-      and is_covered(trial.job, site)
+  any audited in findings.trials {
+    audited.trial.old_run.fired.is_empty()
+      and not is_match(audited.trial, findings.tolerance)
+      and is_covered(audited.trial.job, site)
   }
 }
 
@@ -149,17 +149,17 @@ spec fn has_other_differences(findings: Audit, site: Site?) -> Bool {
 fn other_differences(findings: Audit, site: Site? = none) -> List<Line> {
   claim outline(result) == if has_other_differences(findings, site) { [others_heading] } else { [] }
 
-  differing = findings.trials.filter(trial => {
-    trial.old_run.fired.is_empty()
-      and not matches(trial, findings.tolerance)
-      and trial.job.is_at(site)
+  differing = findings.trials.filter(audited => {
+    audited.trial.old_run.fired.is_empty()
+      and not matches(audited.trial, findings.tolerance)
+      and audited.trial.job.is_at(site)
   })
 
   if differing.is_empty() { return [] }
 
   // It's indented so that no job's name can pass for a heading or an exception.
   heading: List<Line> = ["", others_heading, ""]
-  rows = indented(replay_report.render(differing))
+  rows = indented(replay_report.render(differing.map(audited => audited.trial)))
   prove has_other_differences(findings, site) by { prove findings.trials.has(differing[0]) }
   prove outline(heading) == [others_heading]
   heading + rows

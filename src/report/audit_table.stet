@@ -3,6 +3,7 @@ import ../audit { Audit, Tolerance, holds_back, is_close, is_holding_back, is_ma
 import ../exceptions { Exception }
 import ../explanations { Explanation }
 import ../jobs { CubicMetersPerHour, Percent, Site, is_covered }
+import ../reruns { AuditTrial }
 import ../trials { Trial, is_in_table }
 import ./cells { show_flow, show_labels, shows_flow }
 import ./lines { Line, indented_table, outline }
@@ -21,47 +22,50 @@ pub fn render(findings: Audit, exception: Exception, site: Site?) -> List<Line> 
 
 fn evidence_rows(findings: Audit, exception: Exception, site: Site?) -> List<List<Text>> {
   // There's a row for each of those jobs, in order, and for no other.
-  spec bearing =
-    findings.trials.filter(trial => is_in_table(trial, exception) and is_covered(trial.job, site))
+  spec bearing = findings.trials.filter(
+    audited => is_in_table(audited.trial, exception) and is_covered(audited.trial.job, site)
+  )
   claim result.size == bearing.size
   claim every i, row in result { shows(row, bearing[i], exception, findings) }
 
-  shown = findings.trials.filter(trial => trial.is_in_table(exception) and trial.job.is_at(site))
-  shown.map(trial => {
-    evidence_row(trial, exception, trial.flow_without(exception), findings)
+  shown = findings.trials.filter(
+    audited => audited.trial.is_in_table(exception) and audited.trial.job.is_at(site)
+  )
+  shown.map(audited => {
+    evidence_row(audited, exception, audited.flow_without(exception), findings)
   })
 }
 
 // The row has the job's own flows in their columns. It says "matches" just if it does, and goes on
 // just if the job holds the exception back all the same.
-spec fn shows(row: [Text], trial: Trial, exception: Exception, findings: Audit) -> Bool {
-  is_holding = is_holding_back(trial, exception, findings.tolerance, findings.entries else [])
+spec fn shows(row: [Text], audited: AuditTrial, exception: Exception, findings: Audit) -> Bool {
+  is_holding = is_holding_back(audited, exception, findings.tolerance, findings.entries else [])
   row.size == 7
-    and row[0] == trial.job.name
-    and shows_flow(row[1], trial.job.saved_flow)
-    and shows_flow(row[2], trial.old_run.flow)
-    and shows_flow(row[4], trial.new_flow)
-    and (row[6] == "matches") == (is_match(trial, findings.tolerance) and not is_holding)
+    and row[0] == audited.trial.job.name
+    and shows_flow(row[1], audited.trial.job.saved_flow)
+    and shows_flow(row[2], audited.trial.old_run.flow)
+    and shows_flow(row[4], audited.trial.new_flow)
+    and (row[6] == "matches") == (is_match(audited.trial, findings.tolerance) and not is_holding)
     and (row[6] == "matches only through another's correction")
-      == (is_match(trial, findings.tolerance) and is_holding)
+      == (is_match(audited.trial, findings.tolerance) and is_holding)
 }
 
 fn evidence_row(
-  trial: Trial,
+  audited: AuditTrial,
   exception: Exception,
   without: CubicMetersPerHour?,
   findings: Audit,
 ) -> List<Text> {
-  claim shows(result, trial, exception, findings) and shows_flow(result[3], without)
+  claim shows(result, audited, exception, findings) and shows_flow(result[3], without)
 
   [
-    trial.job.name,
-    show_flow(trial.job.saved_flow),
-    show_flow(trial.old_run.flow),
+    audited.trial.job.name,
+    show_flow(audited.trial.job.saved_flow),
+    show_flow(audited.trial.old_run.flow),
     show_flow(without),
-    show_flow(trial.new_flow),
-    show_gap(trial),
-    remark(trial, exception, without, findings.tolerance, findings.entries else []),
+    show_flow(audited.trial.new_flow),
+    show_gap(audited.trial),
+    remark(audited, exception, without, findings.tolerance, findings.entries else []),
   ]
 }
 
@@ -80,7 +84,7 @@ fn show_gap(trial: Trial) -> Text {
 // Says whether a job matched, and if it didn't, whether this exception is the cause. `without` is
 // the old routine's flow when the exception is switched off.
 fn remark(
-  trial: Trial,
+  audited: AuditTrial,
   exception: Exception,
   without: CubicMetersPerHour?,
   tolerance: Tolerance,
@@ -88,13 +92,14 @@ fn remark(
 ) -> Text {
   // **A corrected job never puts the blame on an exception alone,** and never clears one that it's
   // corrected for, since the correction may be the wrong size.
-  claim if not trial.corrected_for.is_empty() { result != "differs because of it" }
-  claim if trial.corrected_for.has(exception) {
+  claim if not audited.trial.corrected_for.is_empty() { result != "differs because of it" }
+  claim if audited.trial.corrected_for.has(exception) {
     not result.starts_with("differs because of it") and not result.starts_with("differs without it")
   }
 
+  trial = audited.trial
   if matches(trial, tolerance) {
-    is_masked = holds_back(trial, exception, tolerance, entries)
+    is_masked = holds_back(audited, exception, tolerance, entries)
     return if is_masked { "matches only through another's correction" } else { "matches" }
   }
 

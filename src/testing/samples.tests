@@ -1,7 +1,8 @@
 // The pumps, jobs and explanations that the tests share.
 import ../exceptions { Exception }
 import ../jobs { CubicMetersPerHour, Flow, Job, Lift, Pump, Years }
-import ../old_routine { Run }
+import ../old_routine { OldRoutine, Run }
+import ../reruns { AuditTrial }
 import ../trials { Trial }
 import ./builders { job, named_pump, pipes, pump, single }
 
@@ -28,6 +29,28 @@ pub fn ordinary() -> Job { job(:single, [strong_pump()], pipes(10.1, 10, 500)) }
 // The ordinary job with made-up answers, for which neither solver is run.
 pub fn trial(old_flow: CubicMetersPerHour?, new_flow: Flow?, fired: List<Exception> = []) -> Trial {
   Trial { job: ordinary(), old_run: Run { flow: old_flow, fired }, new_flow }
+}
+
+type MadeUpRoutine {
+  usual_flow: CubicMetersPerHour?,
+  without: List<(Exception, CubicMetersPerHour?)>,
+}
+
+MadeUpRoutine is OldRoutine {
+  fn run(self, _job: Job, switched_off: [Exception]) -> Run {
+    listed = @without.first_where(one => switched_off.has(one.0))
+    Run { flow: if listed is some(one) { one.1 } else { @usual_flow }, fired: [] }
+  }
+}
+
+// Adds made-up reruns, which have these flows without these exceptions, and otherwise the old flow.
+pub fn with_reruns(
+  take made_up: Trial,
+  without: List<(Exception, CubicMetersPerHour?)> = [],
+) -> AuditTrial {
+  with OldRoutine = MadeUpRoutine { usual_flow: made_up.old_run.flow, without } {
+    AuditTrial.of(made_up)
+  }
 }
 
 pub fn town_main() -> Job {
