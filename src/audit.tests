@@ -1,49 +1,23 @@
+import ./explanations { Explanation }
 import ./testing/builders { job, pipes, reason }
 import ./testing/samples { strong_pump, trial, with_reruns }
-
-test "the tolerance is a share of the old flow, and its edge is inside it" {
-  expect matches(trial(100, 102), 2) and matches(trial(100, 98), 2)
-  expect not matches(trial(100, 102.001), 2) and not matches(trial(100, 97.999), 2)
-  expect matches(trial(100, 100), 0) and not matches(trial(100, 100.001), 0)
-}
-
-test "only zero matches zero" {
-  expect matches(trial(0, 0), 0) and not matches(trial(0, 0.001), 100)
-}
-
-test "a missing answer never matches" {
-  expect not matches(trial(none, 100), 100)
-  expect not matches(trial(100, none), 100)
-  expect not matches(trial(none, none), 100)
-}
-
-test "a flow that was saved with the job has to match too" {
-  var agreed = trial(100, 100)
-  agreed.job.saved_flow = 101
-  expect matches(agreed, 2)
-  agreed.job.saved_flow = 110
-  expect not matches(agreed, 2)
-
-  agreed.new_flow = 110
-  expect not matches(agreed, 2)
-}
 
 test "one job that differs keeps every exception that it triggers" {
   close = with_reruns(trial(100, 101, [:dead_head, :old_pipe]), [(:old_pipe, 110)])
   far = with_reruns(trial(100, 120, [:old_pipe, :last_step]))
-  sorted = Audit.of_trials(each([close, close, far], [far, close, close]), 2)
+  sorted = Audit.of_trials(each([close, close, far], [far, close, close]), Terms.of(2))
   expect sorted.unnecessary == [:dead_head]
   expect sorted.unexplained == [:last_step, :old_pipe]
   expect sorted.unused.size == 9
 }
 
-expect Audit.of([], 2).unused == Exception.all
+expect Audit.of([], Terms.of(2)).unused == Exception.all
 
 test "a wider tolerance lets an exception go" {
   // The old routine answers 460, and the new solver 500, which is 8.696% more.
   hot = Job { ..job(:single, [strong_pump()], pipes(10, 10, 500)), celsius: 90 }
-  expect Audit.of([hot], 8.69).unexplained == [:hot_water]
-  expect Audit.of([hot], 8.7).unnecessary == [:hot_water]
+  expect Audit.of([hot], Terms.of(8.69)).unexplained == [:hot_water]
+  expect Audit.of([hot], Terms.of(8.7)).unnecessary == [:hot_water]
 }
 
 fn corrected(take replayed: Trial, corrected_for: List<Exception>) -> Trial {
@@ -54,16 +28,10 @@ fn correction(exception: Exception) -> Explanation {
   Explanation { ..reason(exception), cut_flow: 0 }
 }
 
-test "a job that's corrected for an exception that it doesn't trigger never matches" {
-  exact = trial(100, 100, [:old_pipe])
-  expect matches(corrected(exact, [:old_pipe]), 0)
-  expect not matches(corrected(exact, [:old_pipe, :kx200]), 100)
-}
-
 test "an exception whose jobs match is explained if it has a correction, used or not" {
   close = corrected(trial(100, 101, [:dead_head, :last_step, :old_pipe, :kx200]), [:old_pipe])
   entries = [reason(:last_step), reason(:old_pipe), correction(:old_pipe), correction(:kx200)]
-  sorted = Audit.of_trials([with_reruns(close)], 2, entries.reversed())
+  sorted = Audit.of_trials([with_reruns(close)], Terms.of(2, entries.reversed()))
   expect sorted.unnecessary == [:dead_head, :last_step] and sorted.explained == [:old_pipe, :kx200]
 }
 
@@ -71,30 +39,33 @@ test "a correction that reaches too far keeps its exception, unless no job trigg
   close = with_reruns(corrected(trial(100, 100, [:hot_water]), [:hot_water]))
   stray = with_reruns(corrected(trial(100, 100, [:last_step]), [:hot_water, :kx200]))
   entries: List<Explanation> = [correction(:hot_water), correction(:kx200)]
-  expect Audit.of_trials([close], 2, entries).explained == [:hot_water]
+  expect Audit.of_trials([close], Terms.of(2, entries)).explained == [:hot_water]
 
-  sorted = Audit.of_trials([close, stray], 2, entries)
+  sorted = Audit.of_trials([close, stray], Terms.of(2, entries))
   expect sorted.unexplained == [:last_step, :hot_water] and sorted.unused.has(:kx200)
 }
 
 test "a job tests an exception if its flow changes at all without it, or goes missing" {
   both = trial(100, 100, [:old_pipe, :kx200])
   idle = with_reruns(both)
-  expect Audit.of_trials([idle], 2).unexplained == [:old_pipe, :kx200]
+  expect Audit.of_trials([idle], Terms.of(2)).unexplained == [:old_pipe, :kx200]
 
-  sorted = Audit.of_trials([idle, with_reruns(both, [(:old_pipe, each(100.001, none))])], 2)
+  sorted =
+    Audit.of_trials([idle, with_reruns(both, [(:old_pipe, each(100.001, none))])], Terms.of(2))
   expect sorted.unnecessary == [:old_pipe] and sorted.unexplained == [:kx200]
 }
 
 test "a corrected job holds back another of the five, unless it matches without that too" {
   hot = corrected(trial(100, 102, [:last_step, :old_pipe, :hot_water]), [:hot_water])
   entries: List<Explanation> = [correction(:hot_water), reason(:old_pipe)]
-  expect Audit.of_trials([with_reruns(hot, [(:old_pipe, 104.081)])], 2, entries).unnecessary
-    == [:last_step, :old_pipe]
+  expect Audit.of_trials(
+    [with_reruns(hot, [(:old_pipe, 104.081)])],
+    Terms.of(2, entries),
+  ).unnecessary == [:last_step, :old_pipe]
 
   masked = with_reruns(hot, [(:old_pipe, each(104.082, none))])
-  sorted = Audit.of_trials([masked], 2, entries)
+  sorted = Audit.of_trials([masked], Terms.of(2, entries))
   expect sorted.unnecessary == [:last_step] and sorted.unexplained == [:old_pipe]
-  expect Audit.of_trials([masked], 2, entries + [correction(:old_pipe)]).explained
+  expect Audit.of_trials([masked], Terms.of(2, entries + [correction(:old_pipe)])).explained
     == [:old_pipe, :hot_water]
 }

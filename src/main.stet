@@ -2,11 +2,12 @@
 import cli
 import io
 import system
-import ./audit { Audit, Tolerance }
+import ./audit { Audit }
 import ./corrections { BeyondLimits }
 import ./exceptions { Exception }
 import ./explanations { Explanation }
 import ./jobs { Job, Site }
+import ./matching { Terms, Tolerance }
 import ./report/audit_report
 import ./report/exceptions_report
 import ./report/replay_report
@@ -83,10 +84,11 @@ fn run(command: Command) {
   // tolerance that was stated. **The site picks its rows, and has no say in its groups.**
   claim if succeeds and command is :audit(_, options) {
     any read_jobs(_) returned saved {
-      any Audit.of(audited, tolerance, entries) returned findings {
+      any Audit.of(audited, terms) returned findings {
         audited == saved
-          and tolerance == options.tolerance
-          and read_explanations(options.explained) returned entries
+          and (any read_explanations(named) returned entries {
+            named == options.explained and terms == Terms.of(options.tolerance, entries)
+          })
           and any audit_report.render(reported, site) returned text {
             reported == findings
               and site == options.site
@@ -110,7 +112,7 @@ fn run(command: Command) {
   output = match command {
     :audit(file, options) => {
       saved = read_jobs(file)
-      findings = Audit.of(saved, options.tolerance, read_explanations(options.explained))
+      findings = Audit.of(saved, Terms.of(options.tolerance, read_explanations(options.explained)))
       check_site(saved, options.site)
       audit_report.render(findings, options.site)
     }

@@ -1,8 +1,9 @@
 // Compares the printed audits of generated files with the model's.
 import json
 import server/scenarios { run_command }
-import ../audit { Audit, Tolerance }
+import ../audit { Audit }
 import ../jobs { Site }
+import ../matching { Terms, Tolerance }
 import ../report/audit_report
 import ../testing/audit_model { expect_models_audit }
 import ../testing/commands { with_jobs }
@@ -74,7 +75,7 @@ fn expect_models_audits(job_picks: [JobPick], entry_picks: [ExplanationPick]) {
   site = saved[0].site
   tolerances: List<Tolerance> = [0, 2, 6]
   for tolerance in tolerances {
-    findings = Audit.of(saved, tolerance, entries)
+    findings = Audit.of(saved, Terms.of(tolerance, entries))
     expect_models_audit(audit_report.render(findings), saved, tolerance, entries)
     if saved.all(one => one.site == site) { continue }
 

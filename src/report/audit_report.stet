@@ -1,7 +1,8 @@
 // What `audit` prints: the groups, and why each exception is in its own.
-import ../audit { Audit, holds_back, is_holding_back, is_match, is_untested, matches }
+import ../audit { Audit, is_untested }
 import ../exceptions { Exception }
 import ../jobs { Site, is_covered }
+import ../matching { holds_back, is_holding_back, is_match, matches }
 import ./audit_table
 import ./lines { Line, indented, outline, outline_of_both, under }
 import ./replay_report
@@ -11,7 +12,11 @@ pub spec fn reports(text: [u8], findings: Audit, site: Site?) -> Bool {
   outline(text.parts('\n')[1..])
     == listing("Unused", findings.unused)
       + listing("Made unnecessary", findings.unnecessary)
-      + (if findings.entries is none { [] } else { listing("Explained", findings.explained) })
+      + (if not findings.terms.has_explanations_file {
+        []
+      } else {
+        listing("Explained", findings.explained)
+      })
       + listing("Still needing his explanation", findings.unexplained)
       + if has_other_differences(findings, site) { [others_heading] } else { [] }
 }
@@ -24,7 +29,7 @@ pub fn render(findings: Audit, site: Site? = none) -> Text {
 
   unused = group(findings, "Unused", findings.unused, site)
   unnecessary = group(findings, "Made unnecessary", findings.unnecessary, site)
-  explained: List<Line> = if findings.entries is none {
+  explained: List<Line> = if not findings.terms.has_explanations_file {
     []
   } else {
     group(findings, "Explained", findings.explained, site)
@@ -41,7 +46,7 @@ pub fn render(findings: Audit, site: Site? = none) -> Text {
 
 fn introduction(findings: Audit, site: Site?) -> Line {
   job_count = findings.trials.size.with_noun("saved job", "saved jobs")
-  tolerance = findings.tolerance.text().without_trailing_zeros()
+  tolerance = findings.terms.tolerance.text().without_trailing_zeros()
   scope = if site is some(name) {
     shown = findings.trials.count(audited => audited.trial.job.is_at(site))
     "Showing {shown.with_commas()} of {job_count}, at {name}"
@@ -92,7 +97,7 @@ fn details(findings: Audit, exception: Exception, site: Site?) -> List<Line> {
 fn reasons(findings: Audit, exception: Exception) -> List<Line> {
   claim outline(result).is_empty()
 
-  said = (findings.entries else []).filter(one => one.exception == exception)
+  said = findings.terms.entries.filter(one => one.exception == exception)
   said.map(one => Line("  why: {one.why}"))
 }
 
@@ -104,16 +109,13 @@ fn held_back(findings: Audit, exception: Exception, site: Site?) -> List<Line> {
   claim result.is_empty()
     == if findings.unexplained.has(exception) {
       any audited in findings.trials {
-        is_covered(audited.trial.job, site)
-          and is_holding_back(audited, exception, findings.tolerance, findings.entries else [])
+        is_covered(audited.trial.job, site) and is_holding_back(audited, exception, findings.terms)
       }
     }
 
   // The line gives the true reason.
   claim every line in result {
-    if any audited in findings.trials {
-      is_holding_back(audited, exception, findings.tolerance, findings.entries else [])
-    } {
+    if any audited in findings.trials { is_holding_back(audited, exception, findings.terms) } {
       line == "  held back by a job outside this site"
     } else {
       line == "  held back, since no job's flow changes without it"
@@ -125,7 +127,8 @@ fn held_back(findings: Audit, exception: Exception, site: Site?) -> List<Line> {
 
   var is_held = false
   for audited in findings.trials {
-    if not holds_back(audited, exception, findings.tolerance, findings.entries else []) { continue }
+    if not holds_back(audited, exception, findings.terms) { continue }
+
     if audited.trial.job.is_at(site) { return [] }
     is_held = true
   }
@@ -140,7 +143,7 @@ const others_heading: Line =
 spec fn has_other_differences(findings: Audit, site: Site?) -> Bool {
   any audited in findings.trials {
     audited.trial.old_run.fired.is_empty()
-      and not is_match(audited.trial, findings.tolerance)
+      and not is_match(audited.trial, findings.terms.tolerance)
       and is_covered(audited.trial.job, site)
   }
 }
@@ -151,7 +154,7 @@ fn other_differences(findings: Audit, site: Site? = none) -> List<Line> {
 
   differing = findings.trials.filter(audited => {
     audited.trial.old_run.fired.is_empty()
-      and not matches(audited.trial, findings.tolerance)
+      and not matches(audited.trial, findings.terms.tolerance)
       and audited.trial.job.is_at(site)
   })
 

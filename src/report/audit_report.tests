@@ -1,18 +1,20 @@
-import ../audit { Tolerance }
 import ../explanations { Explanation }
 import ../jobs { Job }
+import ../matching { Terms, Tolerance }
 import ../testing/samples { ordinary }
 import ../testing/solver_model
 import ./solve_report { solution }
 
 test "a job that differs with no exception to blame is still shown" {
-  expect other_differences(Audit.of([ordinary()], 2)).is_empty()
-  expect other_differences(Audit.of([ordinary()], 0.1)).last() == "  test      -  500.000  498.749"
+  expect other_differences(Audit.of([ordinary()], Terms.of(2))).is_empty()
+  expect other_differences(Audit.of([ordinary()], Terms.of(0.1))).last()
+    == "  test      -  500.000  498.749"
 }
 
 test "a job's name can't pass for an exception in the last group" {
   forged = Job { ..ordinary(), name: "kx200: ask him" }
-  expect render(Audit.of([forged], 0)).lines().count(line => line.starts_with("kx200: ")) == 1
+  expect render(Audit.of([forged], Terms.of(0))).lines().count(line => line.starts_with("kx200: "))
+    == 1
 }
 
 test "any explanations that are accepted can be used, unless they go beyond the limits" (
@@ -24,10 +26,10 @@ test "any explanations that are accepted can be used, unless they go beyond the 
   if solved.is_empty() { return }
 
   expect solved.starts_with(tried.name)
-  expect render(Audit.of([tried], 2, entries)).contains("\n== Explained (")
+  expect render(Audit.of([tried], Terms.of(2, entries))).contains("\n== Explained (")
 }
 
 test "any job that's accepted can be audited and solved" (tried: Job, tolerance: Tolerance) {
-  expect render(Audit.of([tried], tolerance)).starts_with("Replayed 1 saved job,")
+  expect render(Audit.of([tried], Terms.of(tolerance))).starts_with("Replayed 1 saved job,")
   expect solution(tried, []).starts_with(tried.name)
 }

@@ -1,8 +1,8 @@
 // The table of jobs that `audit` prints under an exception.
-import ../audit { Audit, Tolerance, holds_back, is_close, is_holding_back, is_match, matches }
+import ../audit { Audit }
 import ../exceptions { Exception }
-import ../explanations { Explanation }
 import ../jobs { CubicMetersPerHour, Percent, Site, is_covered }
+import ../matching { Outcome, Tolerance, is_close, is_holding_back, is_match, outcome_of }
 import ../reruns { AuditTrial }
 import ../trials { Trial, is_in_table }
 import ./cells { show_flow, show_labels, shows_flow }
@@ -39,15 +39,16 @@ fn evidence_rows(findings: Audit, exception: Exception, site: Site?) -> List<Lis
 // The row has the job's own flows in their columns. It says "matches" just if it does, and goes on
 // just if the job holds the exception back all the same.
 spec fn shows(row: [Text], audited: AuditTrial, exception: Exception, findings: Audit) -> Bool {
-  is_holding = is_holding_back(audited, exception, findings.tolerance, findings.entries else [])
+  is_holding = is_holding_back(audited, exception, findings.terms)
   row.size == 7
     and row[0] == audited.trial.job.name
     and shows_flow(row[1], audited.trial.job.saved_flow)
     and shows_flow(row[2], audited.trial.old_run.flow)
     and shows_flow(row[4], audited.trial.new_flow)
-    and (row[6] == "matches") == (is_match(audited.trial, findings.tolerance) and not is_holding)
+    and (row[6] == "matches")
+      == (is_match(audited.trial, findings.terms.tolerance) and not is_holding)
     and (row[6] == "matches only through another's correction")
-      == (is_match(audited.trial, findings.tolerance) and is_holding)
+      == (is_match(audited.trial, findings.terms.tolerance) and is_holding)
 }
 
 fn evidence_row(
@@ -65,7 +66,13 @@ fn evidence_row(
     show_flow(without),
     show_flow(audited.trial.new_flow),
     show_gap(audited.trial),
-    remark(audited, exception, without, findings.tolerance, findings.entries else []),
+    remark(
+      audited.trial,
+      exception,
+      outcome_of(audited, exception, findings.terms),
+      without,
+      findings.terms.tolerance,
+    ),
   ]
 }
 
@@ -84,25 +91,21 @@ fn show_gap(trial: Trial) -> Text {
 // Says whether a job matched, and if it didn't, whether this exception is the cause. `without` is
 // the old routine's flow when the exception is switched off.
 fn remark(
-  audited: AuditTrial,
+  trial: Trial,
   exception: Exception,
+  outcome: Outcome,
   without: CubicMetersPerHour?,
   tolerance: Tolerance,
-  entries: [Explanation] = [],
 ) -> Text {
   // **A corrected job never puts the blame on an exception alone,** and never clears one that it's
   // corrected for, since the correction may be the wrong size.
-  claim if not audited.trial.corrected_for.is_empty() { result != "differs because of it" }
-  claim if audited.trial.corrected_for.has(exception) {
+  claim if not trial.corrected_for.is_empty() { result != "differs because of it" }
+  claim if trial.corrected_for.has(exception) {
     not result.starts_with("differs because of it") and not result.starts_with("differs without it")
   }
 
-  trial = audited.trial
-  if matches(trial, tolerance) {
-    is_masked = holds_back(audited, exception, tolerance, entries)
-    return if is_masked { "matches only through another's correction" } else { "matches" }
-  }
-
+  if outcome is :matches { return "matches" }
+  if outcome is :matches_through_another { return "matches only through another's correction" }
   if trial.new_flow is none { return "past the end of a curve" }
   if trial.old_run.flow is none { return "the old routine gave up" }
 

@@ -1,4 +1,5 @@
 import ../jobs { Job }
+import ../matching { Terms }
 import ../old_routine { Run }
 import ../testing/samples { ordinary, trial, with_reruns }
 
@@ -14,7 +15,7 @@ test "there's no gap from nothing" {
 }
 
 fn remark_on(made_up: Trial, exception: Exception, without: CubicMetersPerHour?) -> Text {
-  remark(with_reruns(made_up), exception, without, 2)
+  remark(made_up, exception, outcome_of(with_reruns(made_up), exception, Terms.of(2)), without, 2)
 }
 
 test "a remark says why a job didn't match" {

@@ -1,10 +1,10 @@
 // A slow model of the audit, written from its rules. It shares no code with the audit, and takes
 // its new flows from the solver's model. It asks the C routine again for each old flow that it
 // needs.
-import ../audit { Tolerance }
 import ../exceptions { Exception }
 import ../explanations { Explanation }
 import ../jobs { CubicMetersPerHour, Flow, Job }
+import ../matching { Tolerance }
 import ../old_routine { OldRoutine }
 import ./audit_reader { Heading, PrintedRow, Section, read_audit }
 import ./solver_model { Corrected, model_corrected }
