@@ -17,113 +17,115 @@ pub spec fn is_untested(exception: Exception, replayed: [AuditTrial]) -> Bool {
   }
 }
 
+pub type Group = unused | unnecessary | explained | unexplained
+
+// An exception's group, and the reason if it still needs his explanation.
+pub table Verdict | group: Group {
+  unused          | :unused
+  unnecessary     | :unnecessary
+  explained       | :explained
+  held_by_job     | :unexplained
+  untested        | :unexplained
+}
+
+fn verdict_on(exception: Exception, replayed: [AuditTrial], terms: Terms) -> Verdict {
+  if replayed.any(audited => audited.trial.gave_up_before(exception)) { return :held_by_job }
+  if not replayed.any(audited => audited.trial.triggers(exception)) { return :unused }
+  if replayed.any(audited => holds_back(audited, exception, terms)) { return :held_by_job }
+  if terms.has_correction(exception) { return :explained }
+
+  // A job that it doesn't affect would match whatever it did.
+  is_tested = not exception.is_one_of_five() or replayed.any(audited => audited.tests(exception))
+  if is_tested { :unnecessary } else { :untested }
+}
+
 pub type Audit {
   pub readonly terms: Terms,
   pub readonly trials: List<AuditTrial>,
-  pub readonly unused: List<Exception>,
-  pub readonly unnecessary: List<Exception>,
-  pub readonly explained: List<Exception>,
-  pub readonly unexplained: List<Exception>,
+  verdicts: List<Verdict>,  // In the order of `Exception.all`.
 }
-  // **Each exception lands in exactly one group,** and is listed there once.
-  claim every exception: Exception {
-    @unused.count(one => one == exception)
-        + @unnecessary.count(one => one == exception)
-        + @explained.count(one => one == exception)
-        + @unexplained.count(one => one == exception)
-      == 1
-  }
+  claim @verdicts.size == Exception.all.size
 
   // **An exception is unnecessary only if the new solver matches every job that triggers it.**
-  claim every exception in @unnecessary {
-    every audited in @trials {
-      if audited.trial.old_run.fired.has(exception) { is_match(audited.trial, @terms.tolerance) }
+  claim every exception: Exception {
+    if @verdicts[Int(exception)] is :unnecessary {
+      every audited in @trials {
+        if audited.trial.old_run.fired.has(exception) { is_match(audited.trial, @terms.tolerance) }
+      }
     }
   }
 
-  // **An exception is explained only if the corrected solver matches every job that triggers it or
-  // is corrected for it.**
-  claim every exception in @explained {
-    every audited in @trials {
-      if is_in_table(audited.trial, exception) { is_match(audited.trial, @terms.tolerance) }
+  // **Nor is it if it has a correction, or if it's one of the five and no job tests it. And no job
+  // may hold it back,** as one that matches only through another's correction would.
+  claim every exception: Exception {
+    if @verdicts[Int(exception)] is :unnecessary {
+      not has_correction(@terms, exception)
+        and not is_untested(exception, @trials)
+        and every audited in @trials { not is_holding_back(audited, exception, @terms) }
     }
   }
 
-  // **One that has a correction is never unnecessary,** and only such a one is explained.
-  claim every exception in @unnecessary { not has_correction(@terms, exception) }
-  claim every exception in @explained { has_correction(@terms, exception) }
-
-  // **An exception that no job tests is never unnecessary,** if it's one of the five.
-  claim every exception in @unnecessary { not is_untested(exception, @trials) }
-
-  // **No job holds back an exception that's unnecessary,** as one that matches only through
-  // another's correction would.
-  claim every exception in @unnecessary {
-    every audited in @trials { not is_holding_back(audited, exception, @terms) }
+  // **An exception is explained only if it has a correction, and the corrected solver matches every
+  // job that triggers it or is corrected for it.**
+  claim every exception: Exception {
+    if @verdicts[Int(exception)] is :explained {
+      has_correction(@terms, exception) and every audited in @trials {
+        if is_in_table(audited.trial, exception) { is_match(audited.trial, @terms.tolerance) }
+      }
+    }
   }
 
   // **An exception that fits a job that he gave up on still needs his explanation.**
   claim every exception: Exception {
     every audited in @trials {
-      if gave_up_before(audited.trial, exception) { @unexplained.has(exception) }
+      if gave_up_before(audited.trial, exception) { @verdicts[Int(exception)] is :held_by_job }
     }
   }
 
   // Any other is unused just when no job triggers it.
   claim every exception: Exception {
-    @unused.has(exception) == not any audited in @trials {
+    (@verdicts[Int(exception)] is :unused) == not any audited in @trials {
       audited.trial.old_run.fired.has(exception) or gave_up_before(audited.trial, exception)
     }
   }
 
-  // He's only asked about an exception if there's a job to show him, or it has no correction and no
-  // job tests it.
-  claim every exception in @unexplained {
-    (any audited in @trials { is_holding_back(audited, exception, @terms) })
-      or (is_untested(exception, @trials) and not has_correction(@terms, exception))
-  }
-
-type Group = unused | unnecessary | explained | unexplained
-
-fn group_of(exception: Exception, replayed: [AuditTrial], terms: Terms) -> Group {
-  if replayed.any(audited => audited.trial.gave_up_before(exception)) { return :unexplained }
-  if not replayed.any(audited => audited.trial.triggers(exception)) { return :unused }
-  if replayed.any(audited => holds_back(audited, exception, terms)) { return :unexplained }
-  if terms.has_correction(exception) { return :explained }
-
-  // A job that it doesn't affect would match whatever it did.
-  is_tested = not exception.is_one_of_five() or replayed.any(audited => audited.tests(exception))
-  if is_tested { :unnecessary } else { :unexplained }
-}
-
-fn members(group: Group, replayed: [AuditTrial], terms: Terms) -> List<Exception> {
+  // He's only asked about an exception if there's a job to show him, or else if it has no
+  // correction and no job tests it.
   claim every exception: Exception {
-    result.count(one => one == exception)
-      == if group_of(exception, replayed, terms) == group { 1 } else { 0 }
-  }
-
-  all = Exception.all
-  var found = List<Exception>()
-  for at, candidate in all {
-    invariant every exception: Exception {
-      found.count(one => one == exception)
-        == if Int(exception) < at and group_of(exception, replayed, terms) == group { 1 } else { 0 }
+    if @verdicts[Int(exception)] is :held_by_job {
+      any audited in @trials { is_holding_back(audited, exception, @terms) }
     }
-
-    if group_of(candidate, replayed, terms) == group { found.push(candidate) }
   }
 
-  found
+  claim every exception: Exception {
+    if @verdicts[Int(exception)] is :untested {
+      is_untested(exception, @trials)
+        and not has_correction(@terms, exception)
+        and every audited in @trials { not is_holding_back(audited, exception, @terms) }
+    }
+  }
+
+pub fn Audit.verdict(self, exception: Exception) -> Verdict { @verdicts[Int(exception)] }
+
+pub fn Audit.members(self, group: Group) -> List<Exception> {
+  // **Each exception lands in exactly one group,** its verdict's, and is listed there once.
+  claim every exception: Exception {
+    result.count(one => one == exception) == match @verdict(exception) {
+      :unused => if group is :unused { 1 } else { 0 }
+      :unnecessary => if group is :unnecessary { 1 } else { 0 }
+      :explained => if group is :explained { 1 } else { 0 }
+      :held_by_job | :untested => if group is :unexplained { 1 } else { 0 }
+    }
+  }
+
+  Exception.all.filter(exception => @verdict(exception).group == group)
 }
 
-fn Audit.of_trials(take replayed: List<AuditTrial>, terms: Terms) -> Audit {
-  claim result.trials == old replayed and result.terms == terms
+fn Audit.of_trials(take replayed: List<AuditTrial>, take terms: Terms) -> Audit {
+  claim result.trials == old replayed and result.terms == old terms
 
-  unused = members(:unused, replayed, terms)
-  unnecessary = members(:unnecessary, replayed, terms)
-  explained = members(:explained, replayed, terms)
-  unexplained = members(:unexplained, replayed, terms)
-  Audit { terms, trials: replayed, unused, unnecessary, explained, unexplained }
+  verdicts = Exception.all.map(exception => verdict_on(exception, replayed, terms))
+  Audit { terms, trials: replayed, verdicts }
 }
 
 pub fn Audit.of(saved: [Job], terms: Terms) -> Audit {
@@ -171,8 +173,8 @@ pub fn Audit.of(saved: [Job], terms: Terms) -> Audit {
 
   // **One of the five is unnecessary only if switching it off changes some job's old flow.**
   claim if succeeds {
-    every exception in result.unnecessary {
-      if is_one_of_five(exception) {
+    every exception: Exception {
+      if is_one_of_five(exception) and result.verdict(exception) is :unnecessary {
         any audited in result.trials {
           any OldRoutine.run(job, off) returned run {
             job == audited.trial.job

@@ -10,14 +10,14 @@ import ./replay_report
 // After its first line, the text has these lines at the margin, and no others.
 pub spec fn reports(text: [u8], findings: Audit, site: Site?) -> Bool {
   outline(text.parts('\n')[1..])
-    == listing("Unused", findings.unused)
-      + listing("Made unnecessary", findings.unnecessary)
+    == listing("Unused", findings.members(:unused))
+      + listing("Made unnecessary", findings.members(:unnecessary))
       + (if not findings.terms.has_explanations_file {
         []
       } else {
-        listing("Explained", findings.explained)
+        listing("Explained", findings.members(:explained))
       })
-      + listing("Still needing his explanation", findings.unexplained)
+      + listing("Still needing his explanation", findings.members(:unexplained))
       + if has_other_differences(findings, site) { [others_heading] } else { [] }
 }
 
@@ -27,15 +27,16 @@ pub fn render(findings: Audit, site: Site? = none) -> Text {
   // **Each exception is printed under its own group's heading, and nowhere else.**
   claim reports(result, findings, site)
 
-  unused = group(findings, "Unused", findings.unused, site)
-  unnecessary = group(findings, "Made unnecessary", findings.unnecessary, site)
+  unused = group(findings, "Unused", findings.members(:unused), site)
+  unnecessary = group(findings, "Made unnecessary", findings.members(:unnecessary), site)
   explained: List<Line> = if not findings.terms.has_explanations_file {
     []
   } else {
-    group(findings, "Explained", findings.explained, site)
+    group(findings, "Explained", findings.members(:explained), site)
   }
 
-  unexplained = group(findings, "Still needing his explanation", findings.unexplained, site)
+  unexplained =
+    group(findings, "Still needing his explanation", findings.members(:unexplained), site)
   others = other_differences(findings, site)
   proof outline_of_both(unused, unnecessary)
   proof outline_of_both(unused + unnecessary, explained)
@@ -107,7 +108,7 @@ fn held_back(findings: Audit, exception: Exception, site: Site?) -> List<Line> {
 
   // **Whenever he's still needed, a row or a line says why.** There's a line just if no row does.
   claim result.is_empty()
-    == if findings.unexplained.has(exception) {
+    == if findings.verdict(exception).group is :unexplained {
       any audited in findings.trials {
         is_covered(audited.trial.job, site) and is_holding_back(audited, exception, findings.terms)
       }
@@ -123,18 +124,16 @@ fn held_back(findings: Audit, exception: Exception, site: Site?) -> List<Line> {
     }
   }
 
-  if not findings.unexplained.has(exception) { return [] }
-
-  var is_held = false
-  for audited in findings.trials {
-    if not holds_back(audited, exception, findings.terms) { continue }
-
-    if audited.trial.job.is_at(site) { return [] }
-    is_held = true
+  match findings.verdict(exception) {
+    :unused | :unnecessary | :explained => []
+    :untested => ["  held back, since no job's flow changes without it"]
+    :held_by_job => {
+      is_shown = findings.trials.any(
+        audited => audited.trial.job.is_at(site) and holds_back(audited, exception, findings.terms)
+      )
+      if is_shown { [] } else { ["  held back by a job outside this site"] }
+    }
   }
-
-  if is_held { return ["  held back by a job outside this site"] }
-  ["  held back, since no job's flow changes without it"]
 }
 
 const others_heading: Line =
