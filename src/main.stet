@@ -5,6 +5,7 @@ import system
 import ./audit { Audit }
 import ./corrections { BeyondLimits }
 import ./exceptions { Exception }
+import ./excerpts
 import ./explanations { Explanation }
 import ./jobs { Job, Site }
 import ./matching { Terms, Tolerance }
@@ -89,12 +90,8 @@ fn run(command: Command) {
           and (any read_explanations(named) returned entries {
             named == options.explained and terms == Terms.of(options.tolerance, entries)
           })
-          and any audit_report.render(reported, site) returned text {
-            reported == findings
-              and site == options.site
-              and io.printed() == text
-              and audit_report.reports(text, findings, site)
-          }
+          and io.printed() is some(text)
+          and audit_report.reports(text, findings, options.site)
       }
     }
   }
@@ -114,7 +111,7 @@ fn run(command: Command) {
       saved = read_jobs(file)
       findings = Audit.of(saved, Terms.of(options.tolerance, read_explanations(options.explained)))
       check_site(saved, options.site)
-      audit_report.render(findings, options.site)
+      audit_report.render(excerpts.of_audit(findings, options.site))
     }
     :solve(file, options) => {
       saved = read_jobs(file)

@@ -2,6 +2,7 @@
 import json
 import server/scenarios { run_command }
 import ../audit { Audit }
+import ../excerpts
 import ../jobs { Site }
 import ../matching { Terms, Tolerance }
 import ../report/audit_report
@@ -76,10 +77,10 @@ fn expect_models_audits(job_picks: [JobPick], entry_picks: [ExplanationPick]) {
   tolerances: List<Tolerance> = [0, 2, 6]
   for tolerance in tolerances {
     findings = Audit.of(saved, Terms.of(tolerance, entries))
-    expect_models_audit(audit_report.render(findings), saved, tolerance, entries)
+    expect_models_audit(audit_report.render(excerpts.of_audit(findings)), saved, tolerance, entries)
     if saved.all(one => one.site == site) { continue }
 
-    printed = audit_report.render(findings, Site(site))
+    printed = audit_report.render(excerpts.of_audit(findings, Site(site)))
     expect_models_audit(printed, saved, tolerance, entries, site)
   }
 }

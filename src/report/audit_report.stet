@@ -1,8 +1,9 @@
 // What `audit` prints: the groups, and why each exception is in its own.
 import ../audit { Audit, is_untested }
 import ../exceptions { Exception }
+import ../excerpts { AuditExcerpt, has_other_differences }
 import ../jobs { Site, is_covered }
-import ../matching { holds_back, is_holding_back, is_match, matches }
+import ../matching { is_holding_back }
 import ./audit_table
 import ./lines { Line, indented, outline, outline_of_both, under }
 import ./replay_report
@@ -12,47 +13,44 @@ pub spec fn reports(text: [u8], findings: Audit, site: Site?) -> Bool {
   outline(text.parts('\n')[1..])
     == listing("Unused", findings.members(:unused))
       + listing("Made unnecessary", findings.members(:unnecessary))
-      + (if not findings.terms.has_explanations_file {
-        []
-      } else {
+      + (if findings.terms.has_explanations_file {
         listing("Explained", findings.members(:explained))
+      } else {
+        []
       })
       + listing("Still needing his explanation", findings.members(:unexplained))
       + if has_other_differences(findings, site) { [others_heading] } else { [] }
 }
 
-// Only the site's jobs are shown, but the groups are the whole file's. By one site's jobs alone, an
-// exception could be called unused or unnecessary while another site depends on it.
-pub fn render(findings: Audit, site: Site? = none) -> Text {
+pub fn render(shown: AuditExcerpt) -> Text uses nothing {
   // **Each exception is printed under its own group's heading, and nowhere else.**
-  claim reports(result, findings, site)
+  claim reports(result, shown.findings, shown.site)
 
-  unused = group(findings, "Unused", findings.members(:unused), site)
-  unnecessary = group(findings, "Made unnecessary", findings.members(:unnecessary), site)
-  explained: List<Line> = if not findings.terms.has_explanations_file {
-    []
+  findings = shown.findings
+  unused = group(shown, "Unused", findings.members(:unused))
+  unnecessary = group(shown, "Made unnecessary", findings.members(:unnecessary))
+  explained: List<Line> = if findings.terms.has_explanations_file {
+    group(shown, "Explained", findings.members(:explained))
   } else {
-    group(findings, "Explained", findings.members(:explained), site)
+    []
   }
 
-  unexplained =
-    group(findings, "Still needing his explanation", findings.members(:unexplained), site)
-  others = other_differences(findings, site)
+  unexplained = group(shown, "Still needing his explanation", findings.members(:unexplained))
+  others = last_list(shown)
   proof outline_of_both(unused, unnecessary)
   proof outline_of_both(unused + unnecessary, explained)
   proof outline_of_both(unused + unnecessary + explained, unexplained)
   proof outline_of_both(unused + unnecessary + explained + unexplained, others)
-  under(introduction(findings, site), unused + unnecessary + explained + unexplained + others)
+  under(introduction(shown), unused + unnecessary + explained + unexplained + others)
 }
 
-fn introduction(findings: Audit, site: Site?) -> Line {
-  job_count = findings.trials.size.with_noun("saved job", "saved jobs")
-  tolerance = findings.terms.tolerance.text().without_trailing_zeros()
-  scope = if site is some(name) {
-    shown = findings.trials.count(audited => audited.trial.job.is_at(site))
-    "Showing {shown.with_commas()} of {job_count}, at {name}"
+fn introduction(shown: AuditExcerpt) -> Line {
+  all_jobs = shown.findings.trials.size.with_noun("saved job", "saved jobs")
+  tolerance = shown.findings.terms.tolerance.text().without_trailing_zeros()
+  scope = if shown.site is some(name) {
+    "Showing {shown.job_count.with_commas()} of {all_jobs}, at {name}"
   } else {
-    "Replayed {job_count}"
+    "Replayed {all_jobs}"
   }
 
   Line("{scope}, with a tolerance of {tolerance}%. Flows are in m3/h.")
@@ -64,7 +62,7 @@ spec fn listing(title: Str, members: [Exception]) -> [[u8]] {
   [heading] + members.map(exception => exception_line(exception).bytes)
 }
 
-fn group(findings: Audit, title: Line, members: [Exception], site: Site?) -> List<Line> {
+fn group(shown: AuditExcerpt, title: Line, members: [Exception]) -> List<Line> {
   claim outline(result) == listing(title, members)
 
   var lines: List<Line> = ["", Line("== {title} ({members.size}) ==")]
@@ -73,7 +71,7 @@ fn group(findings: Audit, title: Line, members: [Exception], site: Site?) -> Lis
 
     proof exception_line_is_at_margin(exception)
     lines += ["", exception_line(exception)]
-    lines += details(findings, exception, site)
+    lines += details(shown, exception)
   }
 
   lines
@@ -86,12 +84,12 @@ proof fn exception_line_is_at_margin(exception: Exception) {
 }
 
 // All that's printed under an exception.
-fn details(findings: Audit, exception: Exception, site: Site?) -> List<Line> {
+fn details(shown: AuditExcerpt, exception: Exception) -> List<Line> {
   claim outline(result).is_empty()
 
-  reasons(findings, exception)
-    + held_back(findings, exception, site)
-    + audit_table.render(findings, exception, site)
+  reasons(shown.findings, exception)
+    + held_back(shown, exception)
+    + audit_table.render(shown, exception)
 }
 
 // Shows what he has said about the exception, in the file's order.
@@ -103,14 +101,17 @@ fn reasons(findings: Audit, exception: Exception) -> List<Line> {
 }
 
 // Says why an exception still needs his explanation, if no row of its table does.
-fn held_back(findings: Audit, exception: Exception, site: Site?) -> List<Line> {
+fn held_back(shown: AuditExcerpt, exception: Exception) -> List<Line> {
   claim outline(result).is_empty()
+
+  spec findings = shown.findings
 
   // **Whenever he's still needed, a row or a line says why.** There's a line just if no row does.
   claim result.is_empty()
     == if findings.verdict(exception).group is :unexplained {
       any audited in findings.trials {
-        is_covered(audited.trial.job, site) and is_holding_back(audited, exception, findings.terms)
+        is_covered(audited.trial.job, shown.site)
+          and is_holding_back(audited, exception, findings.terms)
       }
     }
 
@@ -124,13 +125,11 @@ fn held_back(findings: Audit, exception: Exception, site: Site?) -> List<Line> {
     }
   }
 
-  match findings.verdict(exception) {
+  match shown.findings.verdict(exception) {
     :unused | :unnecessary | :explained => []
     :untested => ["  held back, since no job's flow changes without it"]
     :held_by_job => {
-      is_shown = findings.trials.any(
-        audited => audited.trial.job.is_at(site) and holds_back(audited, exception, findings.terms)
-      )
+      is_shown = shown.rows(exception).any(row => row.outcome.holds_back)
       if is_shown { [] } else { ["  held back by a job outside this site"] }
     }
   }
@@ -139,30 +138,15 @@ fn held_back(findings: Audit, exception: Exception, site: Site?) -> List<Line> {
 const others_heading: Line =
   "These jobs trigger no exception, but the new solver doesn't match them:"
 
-spec fn has_other_differences(findings: Audit, site: Site?) -> Bool {
-  any audited in findings.trials {
-    audited.trial.old_run.fired.is_empty()
-      and not is_match(audited.trial, findings.terms.tolerance)
-      and is_covered(audited.trial.job, site)
-  }
-}
+fn last_list(shown: AuditExcerpt) -> List<Line> {
+  claim outline(result)
+    == if has_other_differences(shown.findings, shown.site) { [others_heading] } else { [] }
 
-// These jobs trigger no exception, but their answers would change with the solver.
-fn other_differences(findings: Audit, site: Site? = none) -> List<Line> {
-  claim outline(result) == if has_other_differences(findings, site) { [others_heading] } else { [] }
-
-  differing = findings.trials.filter(audited => {
-    audited.trial.old_run.fired.is_empty()
-      and not matches(audited.trial, findings.terms.tolerance)
-      and audited.trial.job.is_at(site)
-  })
-
-  if differing.is_empty() { return [] }
+  if shown.other_differences.is_empty() { return [] }
 
   // It's indented so that no job's name can pass for a heading or an exception.
   heading: List<Line> = ["", others_heading, ""]
-  rows = indented(replay_report.render(differing.map(audited => audited.trial)))
-  prove has_other_differences(findings, site) by { prove findings.trials.has(differing[0]) }
+  rows = indented(replay_report.render(shown.other_differences))
   prove outline(heading) == [others_heading]
   heading + rows
 }

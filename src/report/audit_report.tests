@@ -5,16 +5,19 @@ import ../testing/samples { ordinary }
 import ../testing/solver_model
 import ./solve_report { solution }
 
+fn audit_of(only: Job, terms: Terms) -> Text {
+  findings = Audit.of([only], terms)
+  render(excerpts.of_audit(findings))
+}
+
 test "a job that differs with no exception to blame is still shown" {
-  expect other_differences(Audit.of([ordinary()], Terms.of(2))).is_empty()
-  expect other_differences(Audit.of([ordinary()], Terms.of(0.1))).last()
-    == "  test      -  500.000  498.749"
+  expect audit_of(ordinary(), Terms.of(2)).ends_with("\n== Still needing his explanation (0) ==\n")
+  expect audit_of(ordinary(), Terms.of(0.1)).lines().last() == "  test      -  500.000  498.749"
 }
 
 test "a job's name can't pass for an exception in the last group" {
   forged = Job { ..ordinary(), name: "kx200: ask him" }
-  expect render(Audit.of([forged], Terms.of(0))).lines().count(line => line.starts_with("kx200: "))
-    == 1
+  expect audit_of(forged, Terms.of(0)).lines().count(line => line.starts_with("kx200: ")) == 1
 }
 
 test "any explanations that are accepted can be used, unless they go beyond the limits" (
@@ -26,10 +29,10 @@ test "any explanations that are accepted can be used, unless they go beyond the 
   if solved.is_empty() { return }
 
   expect solved.starts_with(tried.name)
-  expect render(Audit.of([tried], Terms.of(2, entries))).contains("\n== Explained (")
+  expect audit_of(tried, Terms.of(2, entries)).contains("\n== Explained (")
 }
 
 test "any job that's accepted can be audited and solved" (tried: Job, tolerance: Tolerance) {
-  expect render(Audit.of([tried], Terms.of(tolerance))).starts_with("Replayed 1 saved job,")
+  expect audit_of(tried, Terms.of(tolerance)).starts_with("Replayed 1 saved job,")
   expect solution(tried, []).starts_with(tried.name)
 }

@@ -1,78 +1,59 @@
 // The table of jobs that `audit` prints under an exception.
-import ../audit { Audit }
 import ../exceptions { Exception }
-import ../jobs { CubicMetersPerHour, Percent, Site, is_covered }
-import ../matching { Outcome, Tolerance, is_close, is_holding_back, is_match, outcome_of }
+import ../excerpts { AuditExcerpt, Row, table_jobs }
+import ../jobs { Percent }
+import ../matching { Terms, Tolerance, is_close, is_holding_back, is_match }
 import ../reruns { AuditTrial }
-import ../trials { Trial, is_in_table }
+import ../trials { Trial }
 import ./cells { show_flow, show_labels, shows_flow }
 import ./lines { Line, indented_table, outline }
 
-// Shows each job at the site that's in the exception's table, and what happens when it's switched
-// off.
-pub fn render(findings: Audit, exception: Exception, site: Site?) -> List<Line> {
+// A table with no rows isn't printed, and nor are its titles.
+pub fn render(shown: AuditExcerpt, exception: Exception) -> List<Line> {
   claim outline(result).is_empty()
 
-  rows = evidence_rows(findings, exception, site)
+  rows = table_cells(shown, exception)
   if rows.is_empty() { return [] }
 
   titles: List<Text> = ["job", "saved", "old", "without it", "new", "gap"]
   indented_table([titles] + rows, [:left, :right, :right, :right, :right, :right])
 }
 
-fn evidence_rows(findings: Audit, exception: Exception, site: Site?) -> List<List<Text>> {
-  // There's a row for each of those jobs, in order, and for no other.
-  spec bearing = findings.trials.filter(
-    audited => is_in_table(audited.trial, exception) and is_covered(audited.trial.job, site)
-  )
-  claim result.size == bearing.size
-  claim every i, row in result { shows(row, bearing[i], exception, findings) }
+fn table_cells(shown: AuditExcerpt, exception: Exception) -> List<List<Text>> {
+  // There's a row for each job at the site that's in the table, in order, and for no other.
+  spec listed = table_jobs(shown.findings, exception, shown.site)
+  claim result.size == listed.size
+  claim every i, cells in result { shows(cells, listed[i], exception, shown.findings.terms) }
 
-  shown = findings.trials.filter(
-    audited => audited.trial.is_in_table(exception) and audited.trial.job.is_at(site)
-  )
-  shown.map(audited => {
-    evidence_row(audited, exception, audited.flow_without(exception), findings)
-  })
+  shown.rows(exception).map(row => row_cells(row, exception, shown.findings.terms.tolerance))
 }
 
 // The row has the job's own flows in their columns. It says "matches" just if it does, and goes on
 // just if the job holds the exception back all the same.
-spec fn shows(row: [Text], audited: AuditTrial, exception: Exception, findings: Audit) -> Bool {
-  is_holding = is_holding_back(audited, exception, findings.terms)
-  row.size == 7
-    and row[0] == audited.trial.job.name
-    and shows_flow(row[1], audited.trial.job.saved_flow)
-    and shows_flow(row[2], audited.trial.old_run.flow)
-    and shows_flow(row[4], audited.trial.new_flow)
-    and (row[6] == "matches")
-      == (is_match(audited.trial, findings.terms.tolerance) and not is_holding)
-    and (row[6] == "matches only through another's correction")
-      == (is_match(audited.trial, findings.terms.tolerance) and is_holding)
+spec fn shows(cells: [Text], audited: AuditTrial, exception: Exception, terms: Terms) -> Bool {
+  trial = audited.trial
+  is_holding = is_holding_back(audited, exception, terms)
+  cells.size == 7
+    and cells[0] == trial.job.name
+    and shows_flow(cells[1], trial.job.saved_flow)
+    and shows_flow(cells[2], trial.old_run.flow)
+    and shows_flow(cells[4], trial.new_flow)
+    and (cells[6] == "matches") == (is_match(trial, terms.tolerance) and not is_holding)
+    and (cells[6] == "matches only through another's correction")
+      == (is_match(trial, terms.tolerance) and is_holding)
 }
 
-fn evidence_row(
-  audited: AuditTrial,
-  exception: Exception,
-  without: CubicMetersPerHour?,
-  findings: Audit,
-) -> List<Text> {
-  claim shows(result, audited, exception, findings) and shows_flow(result[3], without)
+fn row_cells(row: Row, exception: Exception, tolerance: Tolerance) -> List<Text> {
+  claim result.size == 7 and shows_flow(result[3], row.without)
 
   [
-    audited.trial.job.name,
-    show_flow(audited.trial.job.saved_flow),
-    show_flow(audited.trial.old_run.flow),
-    show_flow(without),
-    show_flow(audited.trial.new_flow),
-    show_gap(audited.trial),
-    remark(
-      audited.trial,
-      exception,
-      outcome_of(audited, exception, findings.terms),
-      without,
-      findings.terms.tolerance,
-    ),
+    row.trial.job.name,
+    show_flow(row.trial.job.saved_flow),
+    show_flow(row.trial.old_run.flow),
+    show_flow(row.without),
+    show_flow(row.trial.new_flow),
+    show_gap(row.trial),
+    remark(row, exception, tolerance),
   ]
 }
 
@@ -88,24 +69,19 @@ fn show_gap(trial: Trial) -> Text {
   if gap > 0 { "+{gap}%" } else { "{gap}%" }
 }
 
-// Says whether a job matched, and if it didn't, whether this exception is the cause. `without` is
-// the old routine's flow when the exception is switched off.
-fn remark(
-  trial: Trial,
-  exception: Exception,
-  outcome: Outcome,
-  without: CubicMetersPerHour?,
-  tolerance: Tolerance,
-) -> Text {
+// Says whether a job matched, and if it didn't, whether this exception is the cause.
+fn remark(row: Row, exception: Exception, tolerance: Tolerance) -> Text {
   // **A corrected job never puts the blame on an exception alone,** and never clears one that it's
   // corrected for, since the correction may be the wrong size.
-  claim if not trial.corrected_for.is_empty() { result != "differs because of it" }
-  claim if trial.corrected_for.has(exception) {
+  claim if not row.trial.corrected_for.is_empty() { result != "differs because of it" }
+  claim if row.trial.corrected_for.has(exception) {
     not result.starts_with("differs because of it") and not result.starts_with("differs without it")
   }
 
-  if outcome is :matches { return "matches" }
-  if outcome is :matches_through_another { return "matches only through another's correction" }
+  if row.outcome is :matches { return "matches" }
+  if row.outcome is :matches_through_another { return "matches only through another's correction" }
+
+  trial = row.trial
   if trial.new_flow is none { return "past the end of a curve" }
   if trial.old_run.flow is none { return "the old routine gave up" }
 
@@ -121,7 +97,7 @@ fn remark(
   others = trial.old_run.fired.filter(other => other != exception)
   see_others = if others.is_empty() { "" } else { " (see {show_labels(others)})" }
   if trial.corrected_for.has(exception) { return "differs despite its correction{see_others}" }
-  if not is_close(trial.new_flow, without, tolerance) {
+  if not is_close(trial.new_flow, row.without, tolerance) {
     return "differs without it too{see_others}"
   }
 

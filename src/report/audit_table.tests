@@ -1,5 +1,5 @@
-import ../jobs { Job }
-import ../matching { Terms }
+import ../jobs { CubicMetersPerHour, Job }
+import ../matching { outcome_of }
 import ../old_routine { Run }
 import ../testing/samples { ordinary, trial, with_reruns }
 
@@ -15,7 +15,8 @@ test "there's no gap from nothing" {
 }
 
 fn remark_on(made_up: Trial, exception: Exception, without: CubicMetersPerHour?) -> Text {
-  remark(made_up, exception, outcome_of(with_reruns(made_up), exception, Terms.of(2)), without, 2)
+  outcome = outcome_of(with_reruns(made_up), exception, Terms.of(2))
+  remark(Row { trial: made_up, outcome, without }, exception, 2)
 }
 
 test "a remark says why a job didn't match" {
