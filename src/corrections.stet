@@ -158,6 +158,13 @@ pub fn solve(job: Job, entries: [Explanation]) -> Answer {
   Answer { crossing: held, corrected_for: corrected_for(job, entries, uncapped) }
 }
 
+pub fn solve_all(saved: [Job], entries: [Explanation]) -> List<Answer> {
+  claim succeeds == every job in saved { is_within_limits(job, entries) }
+  claim if succeeds { result == saved.map(job => solve(job, entries)) }
+
+  saved.map(job => solve(job, entries))
+}
+
 // `flow` is what's left after the cuts, or none if the job has no answer.
 fn applies(entry: Explanation, job: Job, flow: Flow?) -> Bool {
   if entry.max_flow is some(cap) and not (flow is some(left) and left > cap) { return false }

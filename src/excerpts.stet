@@ -1,10 +1,45 @@
-// Picks the results that are shown, which with `--site` are those of that site's jobs.
+// Picks the results that are shown, which with `--site` are those of that site's jobs. No other
+// layer leaves a job out: every command works through the whole file first, since a job at another
+// site may refuse the run, and the reports print all that they're given.
 import ./audit { Audit }
+import ./corrections { Answer }
 import ./exceptions { Exception }
-import ./jobs { CubicMetersPerHour, Site, is_covered }
+import ./explanations { Explanation }
+import ./jobs { CubicMetersPerHour, Job, Site, is_covered }
 import ./matching { Outcome, Terms, is_holding_back, is_match, matches, outcome_of }
 import ./reruns { AuditTrial }
 import ./trials { Trial, is_in_table }
+
+pub data Solution { job: read Job, answer: read Answer }
+
+// They're the jobs at the site, in order, each with its own answer.
+pub spec fn are_solutions(
+  shown: [Solution],
+  saved: [Job],
+  entries: [Explanation],
+  site: Site?,
+) -> Bool {
+  shown.map(one => one.job) == saved.filter(job => is_covered(job, site))
+    and every one in shown { one.answer == corrections.solve(one.job, entries) }
+}
+
+pub fn of_answers(saved: [Job], answers: [Answer], site: Site?) -> List<Solution> {
+  require answers.size == saved.size
+
+  var shown = List<Solution>()
+  for at, job in saved {
+    if job.is_at(site) { shown.push(Solution { job, answer: answers[at] }) }
+  }
+
+  shown
+}
+
+pub fn of_trials(take replayed: List<Trial>, site: Site?) -> List<Trial> {
+  claim result == (old replayed).filter(trial => is_covered(trial.job, site))
+
+  replayed.retain(trial => trial.job.is_at(site))
+  replayed
+}
 
 // A job in an exception's table. `without` is the old flow when that exception is switched off.
 pub data Row { trial: read Trial, outcome: Outcome, without: CubicMetersPerHour? }

@@ -3,7 +3,7 @@ import cli
 import io
 import system
 import ./audit { Audit }
-import ./corrections { BeyondLimits }
+import ./corrections { Answer, BeyondLimits }
 import ./exceptions { Exception }
 import ./excerpts
 import ./explanations { Explanation }
@@ -80,6 +80,44 @@ fn check_site(saved: [Job], site: Site?) {
   }
 }
 
+// What a command does with the jobs.
+type Task = audit(Tolerance) | solve | replay(switched_off: List<Exception>)
+
+// What it finds for all the jobs, at every site.
+type Results = audit(Audit) | answers(List<Answer>) | trials(List<Trial>)
+
+fn work_out(task: Task, saved: [Job], given: List<Explanation>?) -> Results {
+  entries = given else []
+  match task {
+    :audit(tolerance) => :audit(Audit.of(saved, Terms.of(tolerance, given)))
+    :solve => :answers(corrections.solve_all(saved, entries))
+    :replay(switched_off) => :trials(saved.map(job => Trial.of(job, switched_off, entries)))
+  }
+}
+
+fn report_on(file: cli.File, explained: cli.File?, site: Site?, task: Task) -> Text {
+  saved = read_jobs(file)
+  results = work_out(task, saved, read_explanations(explained))
+
+  // This comes after the solving, since only that finds a correction that's beyond a job's limits,
+  // which is reported ahead of a site that no job is at. It comes before the report, which can only
+  // print a site's name because some job has it, and so it has no control characters.
+  check_site(saved, site)
+
+  // A trial has its own copy of its job, so those reports free the jobs first, to save memory.
+  match take results {
+    :audit(findings) => {
+      _ = take saved
+      audit_report.render(excerpts.of_audit(findings, site))
+    }
+    :answers(answers) => solve_report.render(excerpts.of_answers(saved, answers, site))
+    :trials(replayed) => {
+      _ = take saved
+      replay_report.render(excerpts.of_trials(replayed, site))
+    }
+  }
+}
+
 fn run(command: Command) {
   // All that `audit` prints is the report on the jobs and explanations that were read, at the
   // tolerance that was stated. **The site picks its rows, and has no say in its groups.**
@@ -90,8 +128,12 @@ fn run(command: Command) {
           and (any read_explanations(named) returned entries {
             named == options.explained and terms == Terms.of(options.tolerance, entries)
           })
-          and io.printed() is some(text)
-          and audit_report.reports(text, findings, options.site)
+          and any audit_report.render(shown) returned text {
+            shown.findings == findings
+              and shown.site == options.site
+              and io.printed() == text
+              and audit_report.reports(text, findings, options.site)
+          }
       }
     }
   }
@@ -101,35 +143,20 @@ fn run(command: Command) {
     any read_jobs(_) returned saved {
       any read_explanations(named) returned entries {
         named == options.explained
-          and solve_report.render(saved, entries else [], options.site) returned io.printed()
+          and (every job in saved { corrections.is_within_limits(job, entries else []) })
+          and any solve_report.render(shown) returned text {
+            io.printed() == text
+              and excerpts.are_solutions(shown, saved, entries else [], options.site)
+          }
       }
     }
   }
 
   output = match command {
-    :audit(file, options) => {
-      saved = read_jobs(file)
-      findings = Audit.of(saved, Terms.of(options.tolerance, read_explanations(options.explained)))
-      check_site(saved, options.site)
-      audit_report.render(excerpts.of_audit(findings, options.site))
-    }
-    :solve(file, options) => {
-      saved = read_jobs(file)
-      entries = read_explanations(options.explained) else []
-      text = solve_report.render(saved, entries, options.site)
-      check_site(saved, options.site)
-      text
-    }
-    :replay(file, options) => {
-      saved = read_jobs(file)
-      entries = read_explanations(options.explained) else []
-
-      // Every job is replayed, since one at another site may refuse the run.
-      var replayed = saved.map(job => Trial.of(job, options.off, entries))
-      check_site(saved, options.site)
-      replayed.retain(trial => trial.job.is_at(options.site))
-      replay_report.render(replayed)
-    }
+    :audit(file, options) =>
+      report_on(file, options.explained, options.site, :audit(options.tolerance))
+    :solve(file, options) => report_on(file, options.explained, options.site, :solve)
+    :replay(file, options) => report_on(file, options.explained, options.site, :replay(options.off))
     :exceptions => exceptions_report.render()
   }
 

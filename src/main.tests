@@ -22,7 +22,8 @@ test "damaged input is refused or solved, and doesn't hang" (position: u16, new_
   if new_byte is some(byte) { input[index] = byte } else { input.truncate(index) }
   _ = tasks.isolated(limits: tasks.Limits { cpu: :total(1s), memory: 1 << 28 }, () => {
     parsed = jobs.parse(input) catch _ { return 0 }
-    parsed.sum(job => solve_report.solution(job, []).size)
+    answers = corrections.solve_all(parsed, [])
+    solve_report.render(excerpts.of_answers(parsed, answers, none)).size
   })
 }
 

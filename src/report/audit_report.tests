@@ -1,13 +1,19 @@
+import ../corrections
 import ../explanations { Explanation }
 import ../jobs { Job }
 import ../matching { Terms, Tolerance }
 import ../testing/samples { ordinary }
 import ../testing/solver_model
-import ./solve_report { solution }
+import ./solve_report
 
 fn audit_of(only: Job, terms: Terms) -> Text {
   findings = Audit.of([only], terms)
   render(excerpts.of_audit(findings))
+}
+
+fn solution_of(only: Job, entries: [Explanation]) -> Text {
+  answer = corrections.solve(only, entries)
+  solve_report.render([excerpts.Solution { job: only, answer }])
 }
 
 test "a job that differs with no exception to blame is still shown" {
@@ -24,7 +30,7 @@ test "any explanations that are accepted can be used, unless they go beyond the 
   tried: Job,
   entries: List<Explanation>,
 ) {
-  solved = solution(tried, entries) catch _ { "" }
+  solved = solution_of(tried, entries) catch _ { "" }
   expect solved.is_empty() == (solver_model.model_corrected(tried, entries) is none)
   if solved.is_empty() { return }
 
@@ -34,5 +40,5 @@ test "any explanations that are accepted can be used, unless they go beyond the 
 
 test "any job that's accepted can be audited and solved" (tried: Job, tolerance: Tolerance) {
   expect audit_of(tried, Terms.of(tolerance)).starts_with("Replayed 1 saved job,")
-  expect solution(tried, []).starts_with(tried.name)
+  expect solution_of(tried, []).starts_with(tried.name)
 }

@@ -1,40 +1,26 @@
 // What `solve` prints.
-import ../corrections
-import ../explanations { Explanation }
+import ../excerpts { Solution }
 import ../fractions { Fraction }
-import ../jobs { Job, Site, is_covered }
+import ../jobs { Job }
 import ../solver
 import ./cells { show_labels }
 import ./lines { indented_table, text_of }
 
-// Shows the answers of the jobs at the site. The others are solved too, since a correction that's
-// beyond one's limits refuses the run.
-pub fn render(saved: [Job], entries: [Explanation], site: Site?) -> Text {
-  claim succeeds == every job in saved { corrections.is_within_limits(job, entries) }
-
-  // It's the solution of each job that's covered, in order, and nothing else.
-  claim if succeeds {
-    result == saved.filter(job => is_covered(job, site)).map(job => solution(job, entries)).join("")
-  }
+pub fn render(solutions: [Solution]) -> Text {
+  // It's each job's solution, in order, and nothing else.
+  claim result == solutions.map(solution => show_solution(solution)).join("")
 
   var text = ""
-  for job in saved {
-    solved = solution(job, entries)
-    if job.is_at(site) { text.add(solved) }
-  }
-
+  for solution in solutions { text.add(show_solution(solution)) }
   text
 }
 
 // Shows a job's answer, and what it's corrected for.
-pub fn solution(job: Job, entries: [Explanation]) -> Text {
-  claim if succeeds {
-    answer = corrections.solve(job, entries)
-    result.starts_with(operating_point(job, answer.crossing))
-  }
+fn show_solution(solution: Solution) -> Text {
+  claim result.starts_with(operating_point(solution.job, solution.answer.crossing))
 
-  answer = corrections.solve(job, entries)
-  text = operating_point(job, answer.crossing)
+  answer = solution.answer
+  text = operating_point(solution.job, answer.crossing)
   if answer.corrected_for.is_empty() { return text }
   text + "  corrected for {show_labels(answer.corrected_for)}\n"
 }

@@ -1,3 +1,4 @@
+import ../corrections
 import ../jobs { Meters }
 import ../testing/sketches { Grain, Sketch }
 
@@ -24,7 +25,8 @@ test "solve prints the job's flow and head, and then each pump's own" (
   tried = sketch.job(grain)
   crossing = solver.solve(tried) else return
   wanted = [solver.Duty { flow: crossing.flow, head: crossing.head }] + crossing.duties
-  printed = solution(tried, [])
+  answer = corrections.solve(tried, [])
+  printed = show_solution(Solution { job: tried, answer })
   expect printed.lines().size == wanted.size
   for i, line in printed.lines() {
     words = line.words().list()
