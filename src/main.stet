@@ -1,6 +1,7 @@
 // The command line. It reads a file of saved jobs, and prints one report about them.
 import cli
 import io
+import json
 import system
 import ./audit { Audit }
 import ./corrections { Answer, BeyondLimits }
@@ -54,18 +55,18 @@ ReplayOptions is cli.Cli {
 // The ways that a run can fail. Each one holds the message for the user.
 type Failure = bad_input(Text) | write_failed(Text)
 
-fn read_jobs(file: cli.File) -> List<Job> {
+fn read_json<T: Owned>(file: cli.File, parse: fn([u8]) -> T fails json.Error) -> T {
   source = io.read(file.path()) catch e { fail Failure.bad_input("{e}") }
-  jobs.parse(source) catch e { fail Failure.bad_input("{file}: {e}") }
+  parse(source) catch e { fail Failure.bad_input("{file}: {e}") }
 }
+
+fn read_jobs(file: cli.File) -> List<Job> { read_json(file, jobs.parse) }
 
 // Returns none if no file was named.
 fn read_explanations(named: cli.File?) -> List<Explanation>? {
   claim if succeeds { (result is none) == (named is none) }
 
-  file = try named
-  source = io.read(file.path()) catch e { fail Failure.bad_input("{e}") }
-  explanations.parse(source) catch e { fail Failure.bad_input("{file}: {e}") }
+  read_json(try named, explanations.parse)
 }
 
 // A site that no job is at is most likely misspelled.
