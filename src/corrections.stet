@@ -160,7 +160,9 @@ pub fn solve(job: Job, entries: [Explanation]) -> Answer {
 
 pub fn solve_all(saved: [Job], entries: [Explanation]) -> List<Answer> {
   claim succeeds == every job in saved { is_within_limits(job, entries) }
-  claim if succeeds { result == saved.map(job => solve(job, entries)) }
+  claim if succeeds {
+    result.size == saved.size and every i, job in saved { result[i] == solve(job, entries) }
+  }
 
   saved.map(job => solve(job, entries))
 }

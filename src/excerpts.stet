@@ -25,9 +25,16 @@ pub spec fn are_solutions(
 
 pub fn of_answers(saved: [Job], answers: [Answer], site: Site?) -> List<Solution> {
   require answers.size == saved.size
+  claim result.map(one => one.job) == saved.filter(job => is_covered(job, site))
+  claim every one in result {
+    any i, job in saved { one.job == job and one.answer == answers[i] }
+  }
 
   var shown = List<Solution>()
   for at, job in saved {
+    invariant shown.map(one => one.job)
+      == saved[..at].filter(each_job => is_covered(each_job, site))
+
     if job.is_at(site) { shown.push(Solution { job, answer: answers[at] }) }
   }
 
@@ -51,17 +58,19 @@ pub spec fn is_row_of(row: Row, audited: AuditTrial, exception: Exception, terms
 }
 
 // The jobs at the site that are in the exception's table.
-pub spec fn table_jobs(findings: Audit, exception: Exception, site: Site?) -> [AuditTrial] {
-  findings.trials.filter(audited => {
+pub spec fn table_jobs(replayed: [AuditTrial], exception: Exception, site: Site?) -> [AuditTrial] {
+  replayed.filter(audited => {
     is_in_table(audited.trial, exception) and is_covered(audited.trial.job, site)
   })
 }
 
 // There's a row for each of those jobs, in order, and for no other.
 pub spec fn is_table(rows: [Row], findings: Audit, exception: Exception, site: Site?) -> Bool {
-  listed = table_jobs(findings, exception, site)
-  rows.size == listed.size
-    and every i, row in rows { is_row_of(row, listed[i], exception, findings.terms) }
+  are_rows_of(rows, table_jobs(findings.trials, exception, site), exception, findings.terms)
+}
+
+spec fn are_rows_of(rows: [Row], listed: [AuditTrial], exception: Exception, terms: Terms) -> Bool {
+  rows.size == listed.size and every i, row in rows { is_row_of(row, listed[i], exception, terms) }
 }
 
 fn table_of(findings: Audit, exception: Exception, site: Site?) -> List<Row> {
@@ -69,7 +78,14 @@ fn table_of(findings: Audit, exception: Exception, site: Site?) -> List<Row> {
   claim is_table(result, findings, exception, site)
 
   var rows = List<Row>()
-  for audited in findings.trials {
+  for at, audited in findings.trials {
+    invariant are_rows_of(
+      rows,
+      table_jobs(findings.trials[..at], exception, site),
+      exception,
+      findings.terms,
+    )
+
     if not (audited.trial.is_in_table(exception) and audited.trial.job.is_at(site)) { continue }
 
     outcome = outcome_of(audited, exception, findings.terms)

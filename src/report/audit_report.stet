@@ -71,7 +71,9 @@ fn group(shown: AuditExcerpt, title: Line, members: [Exception]) -> List<Line> {
 
     proof exception_line_is_at_margin(exception)
     lines += ["", exception_line(exception)]
-    lines += details(shown, exception)
+    below = details(shown, exception)
+    proof outline_of_both(lines, below)
+    lines += below
   }
 
   lines

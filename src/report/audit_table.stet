@@ -1,6 +1,6 @@
 // The table of jobs that `audit` prints under an exception.
 import ../exceptions { Exception }
-import ../excerpts { AuditExcerpt, Row, table_jobs }
+import ../excerpts { AuditExcerpt, Row, is_row_of, table_jobs }
 import ../jobs { Percent }
 import ../matching { Terms, Tolerance, is_close, is_holding_back, is_match }
 import ../reruns { AuditTrial }
@@ -21,7 +21,7 @@ pub fn render(shown: AuditExcerpt, exception: Exception) -> List<Line> {
 
 fn table_cells(shown: AuditExcerpt, exception: Exception) -> List<List<Text>> {
   // There's a row for each job at the site that's in the table, in order, and for no other.
-  spec listed = table_jobs(shown.findings, exception, shown.site)
+  spec listed = table_jobs(shown.findings.trials, exception, shown.site)
   claim result.size == listed.size
   claim every i, cells in result { shows(cells, listed[i], exception, shown.findings.terms) }
 
@@ -45,6 +45,9 @@ spec fn shows(cells: [Text], audited: AuditTrial, exception: Exception, terms: T
 
 fn row_cells(row: Row, exception: Exception, tolerance: Tolerance) -> List<Text> {
   claim result.size == 7 and shows_flow(result[3], row.without)
+  claim every audited: AuditTrial, terms: Terms {
+    if is_row_of(row, audited, exception, terms) { shows(result, audited, exception, terms) }
+  }
 
   [
     row.trial.job.name,
@@ -71,6 +74,10 @@ fn show_gap(trial: Trial) -> Text {
 
 // Says whether a job matched, and if it didn't, whether this exception is the cause.
 fn remark(row: Row, exception: Exception, tolerance: Tolerance) -> Text {
+  claim (result == "matches") == (row.outcome is :matches)
+  claim (result == "matches only through another's correction")
+    == (row.outcome is :matches_through_another)
+
   // **A corrected job never puts the blame on an exception alone,** and never clears one that it's
   // corrected for, since the correction may be the wrong size.
   claim if not row.trial.corrected_for.is_empty() { result != "differs because of it" }
