@@ -1,5 +1,5 @@
 // Picks the results that are shown, which with `--site` are those of that site's jobs. No other
-// layer leaves a job out: every command works through the whole file first, since a job at another
+// layer picks by site. Every command works through the whole file first, since a job at another
 // site may refuse the run, and the reports print all that they're given.
 import ./audit { Audit }
 import ./corrections { Answer }
@@ -66,11 +66,9 @@ pub spec fn table_jobs(replayed: [AuditTrial], exception: Exception, site: Site?
 
 // There's a row for each of those jobs, in order, and for no other.
 pub spec fn is_table(rows: [Row], findings: Audit, exception: Exception, site: Site?) -> Bool {
-  are_rows_of(rows, table_jobs(findings.trials, exception, site), exception, findings.terms)
-}
-
-spec fn are_rows_of(rows: [Row], listed: [AuditTrial], exception: Exception, terms: Terms) -> Bool {
-  rows.size == listed.size and every i, row in rows { is_row_of(row, listed[i], exception, terms) }
+  listed = table_jobs(findings.trials, exception, site)
+  rows.size == listed.size
+    and every i, row in rows { is_row_of(row, listed[i], exception, findings.terms) }
 }
 
 fn table_of(findings: Audit, exception: Exception, site: Site?) -> List<Row> {
@@ -78,14 +76,7 @@ fn table_of(findings: Audit, exception: Exception, site: Site?) -> List<Row> {
   claim is_table(result, findings, exception, site)
 
   var rows = List<Row>()
-  for at, audited in findings.trials {
-    invariant are_rows_of(
-      rows,
-      table_jobs(findings.trials[..at], exception, site),
-      exception,
-      findings.terms,
-    )
-
+  for audited in findings.trials {
     if not (audited.trial.is_in_table(exception) and audited.trial.job.is_at(site)) { continue }
 
     outcome = outcome_of(audited, exception, findings.terms)
